@@ -1,0 +1,45 @@
+// A queue that merges requests to rebuild a site's paths into fewer jobs. NOTES.md lists what must
+// always hold, and `State.rules` in state.stet refuses any change that would break it.
+import cores
+import settings
+import system
+import server/config
+import server/http
+import server/saved_state
+import server/saved_state_disk
+import ./access { Credentials }
+import ./applications
+import ./state { database }
+
+fn add_routes(edit router: http.Router<Text>) {
+  applications.add_routes(edit router)
+  router.health("/healthz", () => true)
+}
+
+fn main() {
+  system.private_file_modes()  // so that this machine's other users can't read what it saves
+  host = settings.host("HOST") else "127.0.0.1"
+  port = settings.port("PORT") else 8080
+  credentials = Credentials.from_settings()
+  http_config = http.Config {
+    max_body: 16_384,
+    staff_role: access.admin_role,
+    logged_params: ["id"],
+  }
+
+  // Check the settings first, since opening the data may upgrade it, and that can't be undone.
+  http_config.validate(host)
+  with saved_state.Store = saved_state_disk.open(database) {
+    cores.each(config.core_count(port), _ => {
+      http.serve(
+        host,
+        port,
+        http_config,
+        request => credentials.sign_in(request),
+        http.coded_errors,
+        add_routes,
+        store: database.upkeep(),
+      )
+    })
+  }
+}

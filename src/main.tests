@@ -1,0 +1,56 @@
+// These tests run the real server on a simulated network, disk and clock.
+import json
+import server/scenarios { Reply, TestClient, anonymous, as_user, kill, start }
+
+with scenarios
+
+fn token(name: Str) -> Text { "{name}-0123456789abcdef" }
+
+fn client(name: Str) -> TestClient {
+  as_user(name).with_header("authorization", "Bearer {token(name)}")
+}
+
+fn tokens(names: [Str]) -> Text { names.map(name => "{name}:{token(name)}").join(",") }
+
+fn with_server(scene: fn()) {
+  settings = [
+    "APP_TOKENS={tokens(["cms", "shop"])}",
+    "WORKER_TOKENS={tokens(["builder", "helper"])}",
+    "ADMIN_TOKENS={tokens(["root"])}",
+  ]
+
+  scenarios.run(main, settings: settings.map(setting => setting[..]), scene)
+}
+
+fn post_path(sender: TestClient, path: Str) -> Reply {
+  sender.post("/requests", json.object().put("path", path).finish())
+}
+
+test "a request is saved once for each idempotency key, and survives a crash" {
+  with_server(() => {
+    cms = client("cms").with_header("idempotency-key", "edit-1")
+    first = post_path(cms, "/docs/intro/")
+    expect first.status() == 201 and first.text_at("path") == "/docs/intro"
+
+    kill()
+    start([])
+    expect post_path(cms, "/docs/intro/").text_at("id") == first.text_at("id")
+  })
+}
+
+test "a bad path is refused" {
+  with_server(() => {
+    reply = post_path(client("cms"), "/docs/../secret")
+    expect reply.status() == 400 and reply.text_at("field") == "path"
+  })
+}
+
+test "only an application may submit" {
+  with_server(() => {
+    for stranger in [anonymous(), client("nobody")] {
+      expect post_path(stranger, "/").status() == 401
+    }
+
+    for name in ["builder", "root"] { expect post_path(client(name), "/").status() == 403 }
+  })
+}

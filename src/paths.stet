@@ -1,0 +1,29 @@
+// The paths of a site's pages and sections, which form a tree.
+
+pub const max_bytes = 1_024
+pub const max_depth = 32
+
+// A path has one spelling, with a slash at each end, as in "/docs/intro/". The last slash makes a
+// section's path a prefix of just the paths inside it, so that "/doc/" doesn't cover "/docs/".
+pub type SitePath = Text where it.starts_with("/") and it.ends_with("/")
+
+// Reads a path as a caller writes it, with or without the last slash.
+pub fn parse(text: Str) -> SitePath? {
+  if text == "/" { return "/" }
+  written = text.trim_suffix("/")
+  segments = (try written.strip_prefix("/")).split('/').list()
+  if written.size > max_bytes or segments.size > max_depth { return none }
+  if not segments.all(segment => is_segment(segment)) { return none }
+  SitePath.of("{written}/")
+}
+
+// This refuses what a worker could take for a second spelling of another path.
+fn is_segment(segment: Str) -> Bool {
+  segment is not "" | "." | ".."
+    and not segment.bytes.any(byte => byte is 0..=31 | 127 | '\\' | '?' | '#')
+}
+
+// Returns the path as callers and workers see it, without the last slash.
+pub fn show(path: SitePath) -> Text {
+  if path == "/" { path } else { path.trim_suffix("/") }
+}

@@ -1,0 +1,23 @@
+test "a path has one spelling" {
+  expect parse(each("/docs/intro", "/docs/intro/")) == "/docs/intro/"
+  expect parse("/") == "/"
+  expect parse("/café/a b/v1.2") == "/café/a b/v1.2/"
+}
+
+test "what could name another path is refused" {
+  expect parse(
+    each("", "docs", "//", "/a//", "/a//b", "/.", "/a/../b", "/a\\b", "/a?b", "/a#b", "/a\n")
+  ) is none
+}
+
+test "a path may be as long and as deep as the limits" {
+  expect parse("/" + "a".repeat(1_023)) is not none
+  expect parse("/" + "a".repeat(1_024)) is none
+  expect parse("/a".repeat(32)) is not none
+  expect parse("/a".repeat(33)) is none
+}
+
+test "a path is shown as it was written" {
+  written = each("/", "/docs", "/docs/intro")
+  expect parse(written) is some(path) and show(path) == written
+}
