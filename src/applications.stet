@@ -1,24 +1,54 @@
 // The routes for applications, which ask for rebuilds.
 import error
 import json { Json }
+import settings
 import server/http { Created, Reply, Request, Response }
 import server/verbs { Verbs }
 import ./access { Application }
 import ./paths
-import ./state { database, RebuildRequest }
+import ./progress
+import ./queue
+import ./state { database, State }
+import ./timing { Timing }
 
-pub fn add_routes(edit router: http.Router<Text>) { router.write("POST /requests", submit) }
+pub fn add_routes(edit router: http.Router<Text>) {
+  router.write("POST /requests", submit)
+  router.read("GET /requests/:id", show)
+}
 
 data Submission is Json { path: Text }
-data RequestView is Json { id: Text, path: Text, arrived_at: Moment }
+
+type Status = waiting
+data JobView { path: Text, ready_at: Moment? = none, deadline: Moment? = none }
+data RequestView is Json { id: Text, path: Text, arrived_at: Moment, status: Status, job: JobView }
 
 fn submit(application: Application, request: Request, submission: Submission) -> Response {
   path =
     error.check_field("path", paths.parse(submission.path), "must be a path such as /docs/intro")
   database.write(request, application.caller, (state, tx) => {
     id = tx.new_id()
-    arrived = state.next_tick()
-    state.requests.insert((tx.user_id, id), RebuildRequest { path, arrived, arrived_at: tx.now })
-    Created(RequestView { id, path: paths.show(path), arrived_at: tx.now }).respond()
+    queue.submit(edit state, (tx.user_id, id), path, settings.Given<Timing>.get(), tx.now)
+    Created(view(state, tx.user_id, id)).respond()
   })
+}
+
+fn show(application: Application, request: Request, id: Str) -> RequestView {
+  database.read(request, state => view(state, application.caller.id, id))
+}
+
+// Another application's request gets 404, as if it didn't exist.
+fn view(state: State, owner: Str, id: Str) -> RequestView {
+  asked = error.found(state.requests.get((owner, id)))
+  (status, job) = match progress.of(state, asked) {
+    :waiting(path, job) => (
+      Status.waiting,
+      JobView {
+        path: paths.show(path),
+        ready_at: job.schedule.ready_at,
+        deadline: job.schedule.deadline,
+      },
+    )
+  }
+
+  RequestView { id, path: paths.show(asked.path), arrived_at: asked.arrived_at, status, job }
 }

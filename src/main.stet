@@ -10,6 +10,7 @@ import server/saved_state_disk
 import ./access { Credentials }
 import ./applications
 import ./state { database }
+import ./timing { Timing }
 
 fn add_routes(edit router: http.Router<Text>) {
   applications.add_routes(edit router)
@@ -21,6 +22,7 @@ fn main() {
   host = settings.host("HOST") else "127.0.0.1"
   port = settings.port("PORT") else 8080
   credentials = Credentials.from_settings()
+  timing = Timing.from_settings()
   http_config = http.Config {
     max_body: 16_384,
     staff_role: access.admin_role,
@@ -29,7 +31,7 @@ fn main() {
 
   // Check the settings first, since opening the data may upgrade it, and that can't be undone.
   http_config.validate(host)
-  with saved_state.Store = saved_state_disk.open(database) {
+  with saved_state.Store = saved_state_disk.open(database), settings.Given = settings.give(timing) {
     cores.each(config.core_count(port), _ => {
       http.serve(
         host,

@@ -26,6 +26,11 @@ fn post_path(sender: TestClient, path: Str) -> Reply {
   sender.post("/requests", json.object().put("path", path).finish())
 }
 
+// Returns the new request's id.
+fn submit(path: Str) -> Text { post_path(client("cms"), path).text_at("id") }
+
+fn look_up(id: Str) -> Reply { client("cms").get("/requests/{id}") }
+
 test "a request is saved once for each idempotency key, and survives a crash" {
   with_server(() => {
     cms = client("cms").with_header("idempotency-key", "edit-1")
@@ -52,5 +57,22 @@ test "only an application may submit" {
     }
 
     for name in ["builder", "root"] { expect post_path(client(name), "/").status() == 403 }
+  })
+}
+
+test "a request shows the job that it's waiting for" {
+  with_server(() => {
+    _ = submit("/docs")
+    reply = look_up(submit("/docs/intro"))
+    expect reply.text_at("status") == "waiting" and reply.text_at("job.path") == "/docs"
+    expect reply.is_time_near("job.ready_at", 5s) and reply.is_time_near("job.deadline", 60s)
+  })
+}
+
+test "an application sees only its own requests" {
+  with_server(() => {
+    id = submit("/docs")
+    expect client("shop").get("/requests/{id}").status() == 404
+    for name in ["builder", "root"] { expect client(name).get("/requests/{id}").status() == 403 }
   })
 }

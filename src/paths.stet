@@ -27,3 +27,16 @@ fn is_segment(segment: Str) -> Bool {
 pub fn show(path: SitePath) -> Text {
   if path == "/" { path } else { path.trim_suffix("/") }
 }
+
+// Whether rebuilding `section` also rebuilds `path`. A path covers itself.
+pub fn covers(section: SitePath, path: SitePath) -> Bool { path.starts_with(section) }
+
+// Returns the paths that cover this one, from itself up to the root.
+pub fn lineage(path: SitePath) -> List<SitePath> {
+  var found = List<SitePath>()
+  for at in reverse 0..path.size {
+    if path[at] == '/' { found.push(path[..at + 1]) }
+  }
+
+  found
+}

@@ -21,3 +21,11 @@ test "a path is shown as it was written" {
   written = each("/", "/docs", "/docs/intro")
   expect parse(written) is some(path) and show(path) == written
 }
+
+test "a section covers itself and what's inside it, and not a longer name" {
+  expect covers("/docs/", each("/docs/", "/docs/a/", "/docs/a/b/"))
+  expect not covers("/docs/", each("/", "/doc/", "/docs2/", "/a/docs/"))
+}
+
+expect lineage("/docs/é/") == ["/docs/é/", "/docs/", "/"]
+expect lineage("/") == ["/"]

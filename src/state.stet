@@ -2,6 +2,7 @@
 import server/saved_state { Tx }
 import server/store
 import ./paths { SitePath }
+import ./timing { Schedule }
 
 // The place of an event in the order of all arrivals and starts. "After" is judged by this and not
 // by the clock, which gives two events the same time, and can be set back.
@@ -9,10 +10,20 @@ pub type Tick = Int
 
 pub data RebuildRequest { path: SitePath, arrived: Tick, arrived_at: Moment }
 
+pub data WaitingJob { requests: Int, schedule: Schedule }
+
+pub fn WaitingJob.merged_with(self, other: WaitingJob) -> WaitingJob {
+  WaitingJob {
+    requests: @requests + other.requests,
+    schedule: @schedule.merged_with(other.schedule),
+  }
+}
+
 pub type State {
   pub last_tick: Tick = 0,
   // By application and id.
   pub requests: store.Table<(Text, Text), RebuildRequest, store.OnDisk> = store.Table(),
+  pub waiting: store.Table<SitePath, WaitingJob> = store.Table(),
 }
 
 pub State is store.Tables
@@ -24,11 +35,26 @@ pub fn State.next_tick(edit self) -> Tick {
   @last_tick
 }
 
+// Returns the nearest waiting job that covers this path.
+pub fn State.waiting_job_for(self, path: SitePath) -> (SitePath, WaitingJob)? {
+  for section in paths.lineage(path) {
+    if @waiting.get(section) is some(job) { return (section, job) }
+  }
+
+  none
+}
+
+// Whether a waiting job covers this path, and has this deadline or an earlier one.
+fn State.is_due_by(self, path: SitePath, deadline: Moment) -> Bool {
+  paths.lineage(path)
+    .any(section => @waiting.get(section) is some(job) and job.schedule.deadline <= deadline)
+}
+
 pub State is saved_state.Stored {
   // If a rule is broken, nothing is saved. state.tests breaks each one on purpose.
   fn rules(before: State, after: State, edit tx: Tx) {
     // A new table won't compile until it's listed here.
-    State { last_tick, requests } = after
+    State { last_tick, requests, waiting } = after
 
     tx.guard_rule("ticks never go back", before.last_tick <= last_tick)
 
@@ -37,5 +63,19 @@ pub State is saved_state.Stored {
     })
 
     tx.guard_rule("a request gets a new tick, and then never changes", arrive_in_order)
+
+    are_queued = requests.all_changes(before.requests, (_, _, now) => {
+      request = now else return true
+      after.waiting_job_for(request.path) is not none
+    })
+
+    tx.guard_rule("a waiting job covers each new request", are_queued)
+
+    keep_deadlines = waiting.all_changes(before.waiting, (path, was, _) => {
+      job = was else return true
+      after.is_due_by(path, job.schedule.deadline)
+    })
+
+    tx.guard_rule("waiting work is never dropped, or given a later deadline", keep_deadlines)
   }
 }

@@ -1,0 +1,30 @@
+// How long jobs wait.
+import settings
+
+pub data Timing { quiet: Duration = 5s, max_wait: Duration = 60s }
+
+pub fn Timing.from_settings() -> Timing {
+  usual = Timing {}
+  Timing {
+    quiet: settings.duration("QUIET") else usual.quiet,
+    max_wait: settings.duration("MAX_WAIT") else usual.max_wait,
+  }
+}
+
+// A job is ready at the end of its quiet spell, which edits can put off until its deadline.
+pub data Schedule { ready_at: Moment, deadline: Moment } where ready_at <= deadline
+
+pub fn Timing.for_request(self, now: Moment) -> Schedule {
+  claim result.deadline == now + @max_wait
+
+  deadline = now + @max_wait
+  Schedule { ready_at: min(now + @quiet, deadline), deadline }
+}
+
+// One job that does the work of two waits until both are quiet, but misses neither's deadline.
+pub fn Schedule.merged_with(self, other: Schedule) -> Schedule {
+  claim result.ready_at <= @deadline and result.ready_at <= other.deadline
+
+  deadline = min(@deadline, other.deadline)
+  Schedule { ready_at: min(max(@ready_at, other.ready_at), deadline), deadline }
+}
