@@ -54,3 +54,14 @@ pub Application is verbs.Caller<Text> {
     Application { caller: by }
   }
 }
+
+// Claims jobs, and reports on those that it holds.
+pub check Worker { pub readonly caller: SignedIn<Text> }
+
+pub Worker is verbs.Caller<Text> {
+  checks = ["worker"]
+  fn admit(take by: SignedIn<Text>, _given: (), edit _tx: verbs.NoDatabase) -> Worker {
+    if by.role != worker_role { fail error.forbidden() }
+    Worker { caller: by }
+  }
+}

@@ -18,8 +18,15 @@ pub fn add_routes(edit router: http.Router<Text>) {
 
 data Submission is Json { path: Text }
 
-type Status = waiting
-data JobView { path: Text, ready_at: Moment? = none, deadline: Moment? = none }
+type Status = waiting | running
+
+data JobView {
+  path: Text,
+  ready_at: Moment? = none,
+  deadline: Moment? = none,
+  started_at: Moment? = none,
+}
+
 data RequestView is Json { id: Text, path: Text, arrived_at: Moment, status: Status, job: JobView }
 
 fn submit(application: Application, request: Request, submission: Submission) -> Response {
@@ -48,6 +55,8 @@ fn view(state: State, owner: Str, id: Str) -> RequestView {
         deadline: job.schedule.deadline,
       },
     )
+    :running(path, job) =>
+      (Status.running, JobView { path: paths.show(path), started_at: job.started_at })
   }
 
   RequestView { id, path: paths.show(asked.path), arrived_at: asked.arrived_at, status, job }

@@ -11,9 +11,11 @@ import ./access { Credentials }
 import ./applications
 import ./state { database }
 import ./timing { Timing }
+import ./workers
 
 fn add_routes(edit router: http.Router<Text>) {
   applications.add_routes(edit router)
+  workers.add_routes(edit router)
   router.health("/healthz", () => true)
 }
 

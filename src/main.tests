@@ -1,6 +1,7 @@
 // These tests run the real server on a simulated network, disk and clock.
 import json
-import server/scenarios { Reply, TestClient, anonymous, as_user, kill, start }
+import tasks
+import server/scenarios { Reply, TestClient, anonymous, as_user, kill, start, wait }
 
 with scenarios
 
@@ -30,6 +31,8 @@ fn post_path(sender: TestClient, path: Str) -> Reply {
 fn submit(path: Str) -> Text { post_path(client("cms"), path).text_at("id") }
 
 fn look_up(id: Str) -> Reply { client("cms").get("/requests/{id}") }
+
+fn claim_as(worker: Str) -> Reply { client(worker).post("/jobs/claim", "") }
 
 test "a request is saved once for each idempotency key, and survives a crash" {
   with_server(() => {
@@ -74,5 +77,33 @@ test "an application sees only its own requests" {
     id = submit("/docs")
     expect client("shop").get("/requests/{id}").status() == 404
     for name in ["builder", "root"] { expect client(name).get("/requests/{id}").status() == 403 }
+  })
+}
+
+test "a worker claims a job once it's quiet, and only earlier requests are in it" {
+  with_server(() => {
+    early = submit("/docs")
+    expect claim_as("builder").status() == 204
+    wait(5s)
+    expect claim_as("builder").text_at("path") == "/docs"
+    late = submit("/docs")
+    expect look_up(early).text_at("status") == "running"
+    expect look_up(late).text_at("status") == "waiting"
+  })
+}
+
+test "when two workers claim overlapping jobs at once, only one gets a job" {
+  with_server(() => {
+    for path in ["/docs/a", "/docs"] { _ = submit(path) }
+    wait(5s)
+    names = ["builder", "helper"]
+    statuses = simulate(only: [], () => tasks.map_index(2, i => claim_as(names[i]).status()))
+    expect statuses.sorted() == [200, 204]
+  })
+}
+
+test "only a worker may claim" {
+  with_server(() => {
+    for name in ["cms", "root"] { expect claim_as(name).status() == 403 }
   })
 }

@@ -1,6 +1,6 @@
 // How requests become jobs. These functions take the time as a value, and use no ports.
 import ./paths { SitePath }
-import ./state { RebuildRequest, State, WaitingJob }
+import ./state { RebuildRequest, RunningJob, State, WaitingJob }
 import ./timing { Timing }
 
 // Saves a request, and makes sure that a waiting job covers it.
@@ -17,4 +17,44 @@ fn enqueue(edit state: State, path: SitePath, job: WaitingJob) {
   } else {
     state.waiting.insert(path, job)
   }
+}
+
+// Returns the job that has been ready longest, of those that may start now.
+pub fn next_available(state: State, now: Moment) -> SitePath? {
+  for row in state.waiting.all_by(it => it.ready_at).through(now) {
+    if not is_blocked(state, row.key()) { return row.key() }
+  }
+
+  none
+}
+
+fn is_blocked(state: State, path: SitePath) -> Bool {
+  state.running_job_for(path) is not none or state.has_running_inside(path)
+}
+
+// Gives a worker the job that `next_available` found, with all the waiting work that it covers.
+pub fn start(edit state: State, path: SitePath, id: Str, worker: Str, now: Moment) -> RunningJob {
+  waited = take_waiting(edit state, path)
+  job = RunningJob {
+    id,
+    worker,
+    requests: waited.requests,
+    started: state.next_tick(),
+    started_at: now,
+  }
+
+  state.running.insert(path, job)
+  job
+}
+
+// Removes the waiting jobs that a section covers, and returns them as one. There must be some.
+fn take_waiting(edit state: State, section: SitePath) -> WaitingJob {
+  var merged: WaitingJob? = none
+  for path in state.waiting.keys_in(:prefix(section)) {
+    job = state.waiting.get(path) else panic("a key that was just listed has a row")
+    merged = if merged is some(others) { others.merged_with(job) } else { job }
+    state.waiting.remove(path)
+  }
+
+  merged else panic("the section has a waiting job")
 }

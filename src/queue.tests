@@ -27,3 +27,41 @@ test "a page joins a section that's waiting, and its neighbors don't" {
   expect state.waiting_paths() == ["/docs/", "/docs2/"]
   expect state.waiting.get("/docs/")?.requests == 2
 }
+
+// Claims a job as a worker would, and returns its path, which is also its id.
+fn State.claim_at(edit self, seconds: u16) -> SitePath? {
+  path = try next_available(self, at(seconds))
+  _ = start(edit self, path, id: path, worker: "builder", now: at(seconds))
+  path
+}
+
+test "jobs are claimed once they're quiet, and the one that was ready first goes first" {
+  var state = State {}
+  state.ask("/b/", 0)
+  state.ask("/a/", 1)
+  expect state.claim_at(4) is none
+  expect state.claim_at(6) == "/b/"
+  expect state.claim_at(6) == "/a/"
+  expect state.claim_at(6) is none
+}
+
+test "constant edits keep a job only until its deadline" {
+  var state = State {}
+  for second in u16(0)..60 {
+    state.ask("/a/", second)
+    expect state.claim_at(second) is none
+  }
+
+  state.ask("/a/", 60)
+  expect state.claim_at(60) == "/a/"
+}
+
+test "a job waits for a running one that overlaps it, and doesn't hold up the others" {
+  var state = State {}
+  state.ask("/docs/a/", 0)
+  expect state.claim_at(5) == "/docs/a/"
+  state.ask(each("/docs/", "/docs/a/", "/docs/a/b/"), 6)
+  state.ask("/docs2/", 7)
+  expect state.claim_at(500) == "/docs2/"
+  expect state.claim_at(500) is none
+}

@@ -19,11 +19,20 @@ pub fn WaitingJob.merged_with(self, other: WaitingJob) -> WaitingJob {
   }
 }
 
+pub data WaitingIndexes { ready_at: store.Index<Moment> }
+
+pub WaitingIndexes is store.Indexes<SitePath, WaitingJob> {
+  fn add_keys(edit self, _path: SitePath, job: WaitingJob) { @ready_at.add(job.schedule.ready_at) }
+}
+
+pub data RunningJob { id: Text, worker: Text, requests: Int, started: Tick, started_at: Moment }
+
 pub type State {
   pub last_tick: Tick = 0,
   // By application and id.
   pub requests: store.Table<(Text, Text), RebuildRequest, store.OnDisk> = store.Table(),
-  pub waiting: store.Table<SitePath, WaitingJob> = store.Table(),
+  pub waiting: store.Table<SitePath, WaitingJob, store.InMemory, WaitingIndexes> = store.Table(),
+  pub running: store.Table<SitePath, RunningJob> = store.Table(),
 }
 
 pub State is store.Tables
@@ -44,6 +53,23 @@ pub fn State.waiting_job_for(self, path: SitePath) -> (SitePath, WaitingJob)? {
   none
 }
 
+// Returns the running job that covers this path.
+pub fn State.running_job_for(self, path: SitePath) -> (SitePath, RunningJob)? {
+  for section in paths.lineage(path) {
+    if @running.get(section) is some(job) { return (section, job) }
+  }
+
+  none
+}
+
+pub fn State.has_running_inside(self, section: SitePath) -> Bool {
+  not @running.all().with_prefix(section).after(section).limit(1).keys().is_empty()
+}
+
+fn State.has_running_above(self, path: SitePath) -> Bool {
+  paths.lineage(path).any(section => section != path and @running.has(section))
+}
+
 // Whether a waiting job covers this path, and has this deadline or an earlier one.
 fn State.is_due_by(self, path: SitePath, deadline: Moment) -> Bool {
   paths.lineage(path)
@@ -54,7 +80,7 @@ pub State is saved_state.Stored {
   // If a rule is broken, nothing is saved. state.tests breaks each one on purpose.
   fn rules(before: State, after: State, edit tx: Tx) {
     // A new table won't compile until it's listed here.
-    State { last_tick, requests, waiting } = after
+    State { last_tick, requests, waiting, running } = after
 
     tx.guard_rule("ticks never go back", before.last_tick <= last_tick)
 
@@ -74,8 +100,23 @@ pub State is saved_state.Stored {
     keep_deadlines = waiting.all_changes(before.waiting, (path, was, _) => {
       job = was else return true
       after.is_due_by(path, job.schedule.deadline)
+        or (after.running_job_for(path) is some((_, run)) and run.started > before.last_tick)
     })
 
     tx.guard_rule("waiting work is never dropped, or given a later deadline", keep_deadlines)
+
+    run_apart = running.all_changes(before.running, (path, _, now) => {
+      now is none or not (after.has_running_above(path) or after.has_running_inside(path))
+    })
+
+    tx.guard_rule("a path and its ancestor never run together", run_apart)
+
+    start_in_order = running.all_changes(before.running, (_, was, now) => {
+      job = now else return true
+      if was is some(earlier) { return job.started == earlier.started }
+      before.last_tick < job.started <= last_tick
+    })
+
+    tx.guard_rule("a job starts at a new tick, and never replaces a running one", start_in_order)
   }
 }

@@ -16,10 +16,22 @@ fn add_waiting(edit state: State, path: SitePath, deadline: Moment) {
   })
 }
 
+fn add_running(edit state: State, path: SitePath, started: Tick) {
+  state.running.put(path, RunningJob {
+    id: path,
+    worker: "builder",
+    requests: 1,
+    started,
+    started_at: noon,
+  })
+}
+
+// "/docs/a/" is waiting, and "/blog/2027/" is running.
 fn sample() -> State {
   var state = State {}
   add_request(edit state, "first", "/docs/a/", state.next_tick())
   add_waiting(edit state, "/docs/a/", noon)
+  add_running(edit state, "/blog/2027/", state.next_tick())
   state
 }
 
@@ -60,4 +72,17 @@ test "waiting work is never dropped, or given a later deadline" {
   expect broken_by(state => move_waiting(edit state, each("/docs/", "/docs/a/"), noon + 1ms))
     == rule
   expect broken_by(state => move_waiting(edit state, "/docs/a/b/", noon)) == rule
+}
+
+test "a path and its ancestor never run together" {
+  expect broken_by(state => add_running(edit state, "/blog/2026/", state.next_tick())) == ""
+  path = each("/", "/blog/", "/blog/2027/jan/")
+  expect broken_by(state => add_running(edit state, path, state.next_tick()))
+    == "a path and its ancestor never run together"
+}
+
+test "a job starts at a new tick, and never replaces a running one" {
+  rule = "a job starts at a new tick, and never replaces a running one"
+  expect broken_by(state => add_running(edit state, "/shop/", each(1, 99))) == rule
+  expect broken_by(state => add_running(edit state, "/blog/2027/", state.next_tick())) == rule
 }

@@ -1,0 +1,27 @@
+// The routes for workers, which claim jobs and report back.
+import json { Json }
+import server/http { Request, Response }
+import server/rules
+import server/verbs { Verbs }
+import ./access { Worker }
+import ./paths { SitePath }
+import ./queue
+import ./state { database, RunningJob }
+
+pub fn add_routes(edit router: http.Router<Text>) { router.write("POST /jobs/claim", claim_job) }
+
+data Assignment is Json { id: Text, path: Text, requests: Int }
+
+fn assignment(path: SitePath, job: RunningJob) -> Assignment {
+  Assignment { id: job.id, path: paths.show(path), requests: job.requests }
+}
+
+// This ignores an idempotency key, since a repeated response could send a worker to rebuild a job
+// that has ended.
+fn claim_job(worker: Worker, request: Request) -> Response {
+  database.write(request, rules.caller(worker.caller).ignore_idempotency_key(), (state, tx) => {
+    path = queue.next_available(state, tx.now) else return http.empty(204)
+    job = queue.start(edit state, path, tx.new_id(), tx.user_id, tx.now)
+    http.json_of(200, assignment(path, job))
+  })
+}
