@@ -18,13 +18,14 @@ pub fn add_routes(edit router: http.Router<Text>) {
 
 data Submission is Json { path: Text }
 
-type Status = waiting | running
+type Status = waiting | running | satisfied
 
 data JobView {
   path: Text,
   ready_at: Moment? = none,
   deadline: Moment? = none,
   started_at: Moment? = none,
+  finished_at: Moment? = none,
 }
 
 data RequestView is Json { id: Text, path: Text, arrived_at: Moment, status: Status, job: JobView }
@@ -57,6 +58,14 @@ fn view(state: State, owner: Str, id: Str) -> RequestView {
     )
     :running(path, job) =>
       (Status.running, JobView { path: paths.show(path), started_at: job.started_at })
+    :satisfied(path, rebuild) => (
+      Status.satisfied,
+      JobView {
+        path: paths.show(path),
+        started_at: rebuild.started_at,
+        finished_at: rebuild.finished_at,
+      },
+    )
   }
 
   RequestView { id, path: paths.show(asked.path), arrived_at: asked.arrived_at, status, job }

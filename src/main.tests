@@ -1,7 +1,7 @@
 // These tests run the real server on a simulated network, disk and clock.
 import json
 import tasks
-import server/scenarios { Reply, TestClient, anonymous, as_user, kill, start, wait }
+import server/scenarios { Reply, TestClient, anonymous, as_user, kill, move_clock, start, wait }
 
 with scenarios
 
@@ -33,6 +33,20 @@ fn submit(path: Str) -> Text { post_path(client("cms"), path).text_at("id") }
 fn look_up(id: Str) -> Reply { client("cms").get("/requests/{id}") }
 
 fn claim_as(worker: Str) -> Reply { client(worker).post("/jobs/claim", "") }
+
+// Waits out the quiet spell, and returns the id of the job that the builder then gets.
+fn claim_when_quiet(path: Str) -> Text {
+  wait(5s)
+  reply = claim_as("builder")
+  expect reply.text_at("path") == path
+  reply.text_at("id")
+}
+
+fn report_success(worker: Str, job: Str) -> Int {
+  client(worker).post("/jobs/{job}/success", "").status()
+}
+
+fn status_of(id: Str) -> Text { look_up(id).text_at("status") }
 
 test "a request is saved once for each idempotency key, and survives a crash" {
   with_server(() => {
@@ -87,8 +101,8 @@ test "a worker claims a job once it's quiet, and only earlier requests are in it
     wait(5s)
     expect claim_as("builder").text_at("path") == "/docs"
     late = submit("/docs")
-    expect look_up(early).text_at("status") == "running"
-    expect look_up(late).text_at("status") == "waiting"
+    expect status_of(early) == "running"
+    expect status_of(late) == "waiting"
   })
 }
 
@@ -105,5 +119,42 @@ test "when two workers claim overlapping jobs at once, only one gets a job" {
 test "only a worker may claim" {
   with_server(() => {
     for name in ["cms", "root"] { expect claim_as(name).status() == 403 }
+  })
+}
+
+test "a job satisfies the requests that it covers and that came before its start" {
+  with_server(() => {
+    (section, page) = (submit("/docs"), submit("/docs/intro"))
+    wait(1s)
+    neighbor = submit("/docs2")
+    job = claim_when_quiet("/docs")
+    move_clock(-30s)  // The order of events counts, and not their times.
+    late = submit("/docs/intro")
+    expect report_success("builder", job) == 204
+    expect [section, page].all(id => status_of(id) == "satisfied")
+    expect [neighbor, late].all(id => status_of(id) == "waiting")
+  })
+}
+
+test "a request goes on showing the first job that satisfied it" {
+  with_server(() => {
+    id = submit("/docs/a")
+    expect report_success("builder", claim_when_quiet("/docs/a")) == 204
+    first = look_up(id).body
+    for path in ["/", "/docs/a"] {
+      _ = submit(path)
+      expect report_success("builder", claim_when_quiet(path)) == 204
+      expect look_up(id).body == first
+    }
+  })
+}
+
+test "only the worker that holds a job can report on it, and only once" {
+  with_server(() => {
+    _ = submit("/docs")
+    job = claim_when_quiet("/docs")
+    expect report_success("cms", job) == 403 and report_success("helper", job) == 404
+    expect report_success("builder", job) == 204
+    expect report_success("builder", job) == 404
   })
 }

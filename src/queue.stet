@@ -1,6 +1,6 @@
 // How requests become jobs. These functions take the time as a value, and use no ports.
 import ./paths { SitePath }
-import ./state { RebuildRequest, RunningJob, State, WaitingJob }
+import ./state { Rebuild, RebuildRequest, RunningJob, State, WaitingJob }
 import ./timing { Timing }
 
 // Saves a request, and makes sure that a waiting job covers it.
@@ -44,6 +44,27 @@ pub fn start(edit state: State, path: SitePath, id: Str, worker: Str, now: Momen
   }
 
   state.running.insert(path, job)
+  job
+}
+
+// Returns the path of the job with this id, if this worker holds it.
+pub fn held_path(state: State, id: Str, worker: Str) -> SitePath? {
+  (path, job) = try state.running.find(it => it.id, id)
+  if job.worker == worker { path } else { none }
+}
+
+// Ends a running job, which satisfies the requests that it covers and that came before its start.
+pub fn succeed(edit state: State, path: SitePath, now: Moment) {
+  job = take_running(edit state, path)
+  state.rebuilds.insert((path, job.started), Rebuild {
+    started_at: job.started_at,
+    finished_at: now,
+  })
+}
+
+fn take_running(edit state: State, path: SitePath) -> RunningJob {
+  job = state.running.get(path) else panic("the job is running")
+  state.running.remove(path)
   job
 }
 

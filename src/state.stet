@@ -27,12 +27,23 @@ pub WaitingIndexes is store.Indexes<SitePath, WaitingJob> {
 
 pub data RunningJob { id: Text, worker: Text, requests: Int, started: Tick, started_at: Moment }
 
+pub data RunningIndexes { id: store.Index<Text> }
+
+pub RunningIndexes is store.Indexes<SitePath, RunningJob> {
+  fn add_keys(edit self, _path: SitePath, job: RunningJob) { @id.add_unique(job.id) }
+}
+
+// A job that succeeded.
+pub data Rebuild { started_at: Moment, finished_at: Moment }
+
 pub type State {
   pub last_tick: Tick = 0,
   // By application and id.
   pub requests: store.Table<(Text, Text), RebuildRequest, store.OnDisk> = store.Table(),
   pub waiting: store.Table<SitePath, WaitingJob, store.InMemory, WaitingIndexes> = store.Table(),
-  pub running: store.Table<SitePath, RunningJob> = store.Table(),
+  pub running: store.Table<SitePath, RunningJob, store.InMemory, RunningIndexes> = store.Table(),
+  // By path and the tick at which the job started.
+  pub rebuilds: store.Table<(SitePath, Tick), Rebuild, store.OnDisk> = store.Table(),
 }
 
 pub State is store.Tables
@@ -80,7 +91,7 @@ pub State is saved_state.Stored {
   // If a rule is broken, nothing is saved. state.tests breaks each one on purpose.
   fn rules(before: State, after: State, edit tx: Tx) {
     // A new table won't compile until it's listed here.
-    State { last_tick, requests, waiting, running } = after
+    State { last_tick, requests, waiting, running, rebuilds } = after
 
     tx.guard_rule("ticks never go back", before.last_tick <= last_tick)
 
@@ -118,5 +129,18 @@ pub State is saved_state.Stored {
     })
 
     tx.guard_rule("a job starts at a new tick, and never replaces a running one", start_in_order)
+
+    really_ran = rebuilds.all_changes(before.rebuilds, ((path, started), was, _) => {
+      was is none and before.running.get(path)?.started == started and not running.has(path)
+    })
+
+    tx.guard_rule("a rebuild is recorded as its job ends, and then never changes", really_ran)
+
+    end_accounted_for = running.all_changes(before.running, (path, was, now) => {
+      job = was else return true
+      now is not none or rebuilds.has((path, job.started))
+    })
+
+    tx.guard_rule("running work is never dropped", end_accounted_for)
   }
 }

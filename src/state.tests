@@ -29,6 +29,7 @@ fn add_running(edit state: State, path: SitePath, started: Tick) {
 // "/docs/a/" is waiting, and "/blog/2027/" is running.
 fn sample() -> State {
   var state = State {}
+  add_rebuild(edit state, "/", 0)
   add_request(edit state, "first", "/docs/a/", state.next_tick())
   add_waiting(edit state, "/docs/a/", noon)
   add_running(edit state, "/blog/2027/", state.next_tick())
@@ -85,4 +86,26 @@ test "a job starts at a new tick, and never replaces a running one" {
   rule = "a job starts at a new tick, and never replaces a running one"
   expect broken_by(state => add_running(edit state, "/shop/", each(1, 99))) == rule
   expect broken_by(state => add_running(edit state, "/blog/2027/", state.next_tick())) == rule
+}
+
+fn add_rebuild(edit state: State, path: SitePath, started: Tick) {
+  state.rebuilds.put((path, started), Rebuild { started_at: noon, finished_at: noon })
+}
+
+fn end_running(edit state: State, path: SitePath, started: Tick) {
+  state.running.remove("/blog/2027/")
+  add_rebuild(edit state, path, started)
+}
+
+test "a rebuild is recorded as its job ends, and then never changes" {
+  rule = "a rebuild is recorded as its job ends, and then never changes"
+  expect broken_by(state => end_running(edit state, "/blog/2027/", 2)) == ""
+  expect broken_by(state => end_running(edit state, "/blog/2027/", state.next_tick())) == rule
+  expect broken_by(state => end_running(edit state, "/blog/", 2)) == rule
+  expect broken_by(state => add_rebuild(edit state, "/blog/2027/", 2)) == rule
+  expect broken_by(state => state.rebuilds.remove(("/", 0))) == rule
+}
+
+test "running work is never dropped" {
+  expect broken_by(state => state.running.remove("/blog/2027/")) == "running work is never dropped"
 }

@@ -1,4 +1,5 @@
 // The routes for workers, which claim jobs and report back.
+import error
 import json { Json }
 import server/http { Request, Response }
 import server/rules
@@ -8,7 +9,10 @@ import ./paths { SitePath }
 import ./queue
 import ./state { database, RunningJob }
 
-pub fn add_routes(edit router: http.Router<Text>) { router.write("POST /jobs/claim", claim_job) }
+pub fn add_routes(edit router: http.Router<Text>) {
+  router.write("POST /jobs/claim", claim_job)
+  router.write("POST /jobs/:id/success", report_success)
+}
 
 data Assignment is Json { id: Text, path: Text, requests: Int }
 
@@ -23,5 +27,13 @@ fn claim_job(worker: Worker, request: Request) -> Response {
     path = queue.next_available(state, tx.now) else return http.empty(204)
     job = queue.start(edit state, path, tx.new_id(), tx.user_id, tx.now)
     http.json_of(200, assignment(path, job))
+  })
+}
+
+fn report_success(worker: Worker, request: Request, id: Str) -> Response {
+  database.write(request, worker.caller, (state, tx) => {
+    path = error.found(queue.held_path(state, id, tx.user_id))
+    queue.succeed(edit state, path, tx.now)
+    http.empty(204)
   })
 }
