@@ -22,6 +22,7 @@ type Status = waiting | running | satisfied
 
 data JobView {
   path: Text,
+  failures: Int? = none,
   ready_at: Moment? = none,
   deadline: Moment? = none,
   started_at: Moment? = none,
@@ -52,12 +53,15 @@ fn view(state: State, owner: Str, id: Str) -> RequestView {
       Status.waiting,
       JobView {
         path: paths.show(path),
+        failures: job.work.failures,
         ready_at: job.schedule.ready_at,
         deadline: job.schedule.deadline,
       },
     )
-    :running(path, job) =>
-      (Status.running, JobView { path: paths.show(path), started_at: job.started_at })
+    :running(path, job) => (
+      Status.running,
+      JobView { path: paths.show(path), failures: job.work.failures, started_at: job.started_at },
+    )
     :satisfied(path, rebuild) => (
       Status.satisfied,
       JobView {

@@ -158,3 +158,18 @@ test "only the worker that holds a job can report on it, and only once" {
     expect report_success("builder", job) == 404
   })
 }
+
+test "a failed job satisfies nothing, and is tried again under a new id" {
+  with_server(() => {
+    id = submit("/docs")
+    first = claim_when_quiet("/docs")
+    expect client("helper").post("/jobs/{first}/failure", `{"error":"no"}`).status() == 404
+    expect client("builder").post("/jobs/{first}/failure", `{"error":"no"}`).status() == 204
+    expect status_of(id) == "waiting" and look_up(id).int_at("job.failures") == 1
+
+    second = claim_when_quiet("/docs")
+    expect report_success("builder", first) == 404
+    expect report_success("builder", second) == 204
+    expect status_of(id) == "satisfied"
+  })
+}

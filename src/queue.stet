@@ -1,13 +1,16 @@
 // How requests become jobs. These functions take the time as a value, and use no ports.
 import ./paths { SitePath }
-import ./state { Rebuild, RebuildRequest, RunningJob, State, WaitingJob }
+import ./state { Rebuild, Reason, RebuildRequest, RunningJob, State, WaitingJob, Work }
 import ./timing { Timing }
 
 // Saves a request, and makes sure that a waiting job covers it.
 pub fn submit(edit state: State, key: (Text, Text), path: SitePath, timing: Timing, now: Moment) {
   arrived = state.next_tick()
   state.requests.insert(key, RebuildRequest { path, arrived, arrived_at: now })
-  enqueue(edit state, path, WaitingJob { requests: 1, schedule: timing.for_request(now) })
+  enqueue(edit state, path, WaitingJob {
+    work: Work { requests: 1 },
+    schedule: timing.for_request(now),
+  })
 }
 
 // Adds work to the nearest waiting job that covers it, or else makes it a job of its own.
@@ -35,13 +38,7 @@ fn is_blocked(state: State, path: SitePath) -> Bool {
 // Gives a worker the job that `next_available` found, with all the waiting work that it covers.
 pub fn start(edit state: State, path: SitePath, id: Str, worker: Str, now: Moment) -> RunningJob {
   waited = take_waiting(edit state, path)
-  job = RunningJob {
-    id,
-    worker,
-    requests: waited.requests,
-    started: state.next_tick(),
-    started_at: now,
-  }
+  job = RunningJob { id, worker, work: waited.work, started: state.next_tick(), started_at: now }
 
   state.running.insert(path, job)
   job
@@ -60,6 +57,13 @@ pub fn succeed(edit state: State, path: SitePath, now: Moment) {
     started_at: job.started_at,
     finished_at: now,
   })
+}
+
+// Ends a running job that didn't succeed, and queues its work again.
+pub fn retry(edit state: State, path: SitePath, reason: Reason, timing: Timing, now: Moment) {
+  job = take_running(edit state, path)
+  work = Work { ..job.work, failures: job.work.failures + 1, last_error: reason }
+  enqueue(edit state, path, WaitingJob { work, schedule: timing.for_retry(work.failures, now) })
 }
 
 fn take_running(edit state: State, path: SitePath) -> RunningJob {

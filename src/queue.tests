@@ -25,7 +25,7 @@ test "a page joins a section that's waiting, and its neighbors don't" {
   var state = State {}
   for path in ["/docs/", "/docs/a/b/", "/docs2/"] { state.ask(path, 0) }
   expect state.waiting_paths() == ["/docs/", "/docs2/"]
-  expect state.waiting.get("/docs/")?.requests == 2
+  expect state.waiting.get("/docs/")?.work.requests == 2
 }
 
 // Claims a job as a worker would, and returns its path, which is also its id.
@@ -64,4 +64,32 @@ test "a job waits for a running one that overlaps it, and doesn't hold up the ot
   state.ask("/docs2/", 7)
   expect state.claim_at(500) == "/docs2/"
   expect state.claim_at(500) is none
+}
+
+fn State.fail_at(edit self, path: SitePath, seconds: u16) {
+  retry(edit self, path, "out of memory", Timing {}, at(seconds))
+}
+
+test "a job that keeps failing waits twice as long each time, up to the maximum wait" {
+  var state = State {}, now: u16 = 5
+  state.ask("/a/", 0)
+  expect state.claim_at(now) == "/a/"
+  for delay in [u16(1), 2, 4, 8, 16, 32, 60, 60] {
+    state.fail_at("/a/", now)
+    now += delay
+    expect state.claim_at(now - 1) is none
+    expect state.claim_at(now) == "/a/"
+  }
+}
+
+test "a failed job merges with newer edits, which don't put off its retry" {
+  var state = State {}
+  state.ask("/a/", 0)
+  _ = state.claim_at(5)
+  state.ask("/a/", 9)
+  state.fail_at("/a/", 10)
+  state.ask("/a/b/", 10)
+  expect state.claim_at(11) == "/a/"
+  expect state.running.get("/a/")?.work
+    == Work { requests: 3, failures: 1, last_error: "out of memory" }
 }

@@ -10,11 +10,21 @@ pub type Tick = Int
 
 pub data RebuildRequest { path: SitePath, arrived: Tick, arrived_at: Moment }
 
-pub data WaitingJob { requests: Int, schedule: Schedule }
+pub type Reason = Text where 1 <= it.size <= 1_000
+
+// What a job carries from waiting to running, and back again if it fails.
+pub data Work { requests: Int, failures: Int = 0, last_error: Reason? = none }
+
+fn Work.merged_with(self, other: Work) -> Work {
+  worse = if @failures >= other.failures { self } else { other }
+  Work { ..worse, requests: @requests + other.requests }
+}
+
+pub data WaitingJob { work: Work, schedule: Schedule }
 
 pub fn WaitingJob.merged_with(self, other: WaitingJob) -> WaitingJob {
   WaitingJob {
-    requests: @requests + other.requests,
+    work: @work.merged_with(other.work),
     schedule: @schedule.merged_with(other.schedule),
   }
 }
@@ -25,7 +35,7 @@ pub WaitingIndexes is store.Indexes<SitePath, WaitingJob> {
   fn add_keys(edit self, _path: SitePath, job: WaitingJob) { @ready_at.add(job.schedule.ready_at) }
 }
 
-pub data RunningJob { id: Text, worker: Text, requests: Int, started: Tick, started_at: Moment }
+pub data RunningJob { id: Text, worker: Text, work: Work, started: Tick, started_at: Moment }
 
 pub data RunningIndexes { id: store.Index<Text> }
 
@@ -138,7 +148,9 @@ pub State is saved_state.Stored {
 
     end_accounted_for = running.all_changes(before.running, (path, was, now) => {
       job = was else return true
-      now is not none or rebuilds.has((path, job.started))
+      now is not none
+        or rebuilds.has((path, job.started))
+        or after.waiting_job_for(path) is not none
     })
 
     tx.guard_rule("running work is never dropped", end_accounted_for)

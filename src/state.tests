@@ -11,7 +11,7 @@ fn add_request(edit state: State, id: Str, path: SitePath, arrived: Tick) {
 
 fn add_waiting(edit state: State, path: SitePath, deadline: Moment) {
   state.waiting.put(path, WaitingJob {
-    requests: 1,
+    work: Work { requests: 1 },
     schedule: Schedule { ready_at: deadline, deadline },
   })
 }
@@ -20,7 +20,7 @@ fn add_running(edit state: State, path: SitePath, started: Tick) {
   state.running.put(path, RunningJob {
     id: path,
     worker: "builder",
-    requests: 1,
+    work: Work { requests: 1 },
     started,
     started_at: noon,
   })
@@ -108,4 +108,8 @@ test "a rebuild is recorded as its job ends, and then never changes" {
 
 test "running work is never dropped" {
   expect broken_by(state => state.running.remove("/blog/2027/")) == "running work is never dropped"
+  expect broken_by(state => {
+    state.running.remove("/blog/2027/")
+    add_waiting(edit state, "/blog/", noon)
+  }) == ""
 }

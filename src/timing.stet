@@ -21,6 +21,20 @@ pub fn Timing.for_request(self, now: Moment) -> Schedule {
   Schedule { ready_at: min(now + @quiet, deadline), deadline }
 }
 
+// The wait doubles with each failure. The job has had its quiet spell, so edits can't put it off.
+pub fn Timing.for_retry(self, failures: Int, now: Moment) -> Schedule {
+  claim result.deadline <= now + @max_wait
+
+  var delay = 1s
+  for _ in 1..failures {
+    if delay >= @max_wait { break }
+    delay = delay * 2
+  }
+
+  retry_at = now + min(delay, @max_wait)
+  Schedule { ready_at: retry_at, deadline: retry_at }
+}
+
 // One job that does the work of two waits until both are quiet, but misses neither's deadline.
 pub fn Schedule.merged_with(self, other: Schedule) -> Schedule {
   claim result.ready_at <= @deadline and result.ready_at <= other.deadline

@@ -1,23 +1,26 @@
 // The routes for workers, which claim jobs and report back.
 import error
 import json { Json }
+import settings
 import server/http { Request, Response }
 import server/rules
 import server/verbs { Verbs }
 import ./access { Worker }
 import ./paths { SitePath }
 import ./queue
-import ./state { database, RunningJob }
+import ./state { database, Reason, RunningJob }
+import ./timing { Timing }
 
 pub fn add_routes(edit router: http.Router<Text>) {
   router.write("POST /jobs/claim", claim_job)
   router.write("POST /jobs/:id/success", report_success)
+  router.write("POST /jobs/:id/failure", report_failure)
 }
 
 data Assignment is Json { id: Text, path: Text, requests: Int }
 
 fn assignment(path: SitePath, job: RunningJob) -> Assignment {
-  Assignment { id: job.id, path: paths.show(path), requests: job.requests }
+  Assignment { id: job.id, path: paths.show(path), requests: job.work.requests }
 }
 
 // This ignores an idempotency key, since a repeated response could send a worker to rebuild a job
@@ -34,6 +37,16 @@ fn report_success(worker: Worker, request: Request, id: Str) -> Response {
   database.write(request, worker.caller, (state, tx) => {
     path = error.found(queue.held_path(state, id, tx.user_id))
     queue.succeed(edit state, path, tx.now)
+    http.empty(204)
+  })
+}
+
+data Failure is Json { error: Reason }
+
+fn report_failure(worker: Worker, request: Request, id: Str, failure: Failure) -> Response {
+  database.write(request, worker.caller, (state, tx) => {
+    path = error.found(queue.held_path(state, id, tx.user_id))
+    queue.retry(edit state, path, failure.error, settings.Given<Timing>.get(), tx.now)
     http.empty(204)
   })
 }
