@@ -173,3 +173,35 @@ test "a failed job satisfies nothing, and is tried again under a new id" {
     expect status_of(id) == "satisfied"
   })
 }
+
+test "a silent worker loses its job, even across a restart, and its late report counts for nothing" {
+  with_server(() => {
+    id = submit("/docs")
+    lost = claim_when_quiet("/docs")
+    kill()
+    start([])
+    wait(55s)
+    expect claim_as("helper").status() == 204
+    wait(10s)
+    job = claim_as("helper").text_at("id")
+    expect client("builder").post("/jobs/{lost}/renew", "").status() == 404
+    expect report_success("builder", lost) == 404 and status_of(id) == "running"
+    expect report_success("helper", job) == 204 and status_of(id) == "satisfied"
+  })
+}
+
+test "a worker keeps its job for as long as it renews the lease" {
+  with_server(() => {
+    _ = submit("/docs")
+    job = claim_when_quiet("/docs")
+    builder = client("builder").with_header("idempotency-key", "the same each time")
+    for _ in 0..3 {
+      wait(45s)
+      expect builder.post("/jobs/{job}/renew", "").is_time_near("lease_ends_at", 60s)
+      expect client("helper").post("/jobs/{job}/renew", "").status() == 404
+      expect claim_as("helper").status() == 204
+    }
+
+    expect report_success("builder", job) == 204
+  })
+}

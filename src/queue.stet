@@ -36,18 +36,40 @@ fn is_blocked(state: State, path: SitePath) -> Bool {
 }
 
 // Gives a worker the job that `next_available` found, with all the waiting work that it covers.
-pub fn start(edit state: State, path: SitePath, id: Str, worker: Str, now: Moment) -> RunningJob {
-  waited = take_waiting(edit state, path)
-  job = RunningJob { id, worker, work: waited.work, started: state.next_tick(), started_at: now }
+pub fn start(
+  edit state: State,
+  path: SitePath,
+  id: Str,
+  worker: Str,
+  timing: Timing,
+  now: Moment,
+) -> RunningJob {
+  job = RunningJob {
+    id,
+    worker,
+    work: take_waiting(edit state, path).work,
+    started: state.next_tick(),
+    started_at: now,
+    lease_ends_at: now + timing.lease,
+  }
 
   state.running.insert(path, job)
   job
 }
 
-// Returns the path of the job with this id, if this worker holds it.
-pub fn held_path(state: State, id: Str, worker: Str) -> SitePath? {
+// Returns the path of the job with this id, if this worker holds it and its lease hasn't ended.
+pub fn held_path(state: State, id: Str, worker: Str, now: Moment) -> SitePath? {
   (path, job) = try state.running.find(it => it.id, id)
-  if job.worker == worker { path } else { none }
+  if job.worker == worker and now < job.lease_ends_at { path } else { none }
+}
+
+// The worker relies on the end that it was last given, so this never shortens a lease, even if the
+// setting has been lowered since.
+pub fn renew(edit state: State, path: SitePath, timing: Timing, now: Moment) -> RunningJob {
+  var job = state.running.get(path) else panic("the job is running")
+  job.lease_ends_at = max(job.lease_ends_at, now + timing.lease)
+  state.running.put(path, job)
+  job
 }
 
 // Ends a running job, which satisfies the requests that it covers and that came before its start.

@@ -31,7 +31,7 @@ test "a page joins a section that's waiting, and its neighbors don't" {
 // Claims a job as a worker would, and returns its path, which is also its id.
 fn State.claim_at(edit self, seconds: u16) -> SitePath? {
   path = try next_available(self, at(seconds))
-  _ = start(edit self, path, id: path, worker: "builder", now: at(seconds))
+  _ = start(edit self, path, id: path, worker: "builder", timing: Timing {}, now: at(seconds))
   path
 }
 
@@ -92,4 +92,13 @@ test "a failed job merges with newer edits, which don't put off its retry" {
   expect state.claim_at(11) == "/a/"
   expect state.running.get("/a/")?.work
     == Work { requests: 3, failures: 1, last_error: "out of memory" }
+}
+
+test "a worker holds a job until just before its lease ends, and renewing never shortens that" {
+  var state = State {}
+  state.ask("/a/", 0)
+  _ = state.claim_at(5)
+  expect renew(edit state, "/a/", Timing { lease: 1s }, at(6)).lease_ends_at == at(65)
+  expect held_path(state, id: "/a/", worker: "builder", now: at(64)) == "/a/"
+  expect held_path(state, id: "/a/", worker: "builder", now: at(65)) is none
 }

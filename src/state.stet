@@ -35,12 +35,22 @@ pub WaitingIndexes is store.Indexes<SitePath, WaitingJob> {
   fn add_keys(edit self, _path: SitePath, job: WaitingJob) { @ready_at.add(job.schedule.ready_at) }
 }
 
-pub data RunningJob { id: Text, worker: Text, work: Work, started: Tick, started_at: Moment }
+pub data RunningJob {
+  id: Text,
+  worker: Text,
+  work: Work,
+  started: Tick,
+  started_at: Moment,
+  lease_ends_at: Moment,
+}
 
-pub data RunningIndexes { id: store.Index<Text> }
+pub data RunningIndexes { id: store.Index<Text>, lease_ends_at: store.Due }
 
 pub RunningIndexes is store.Indexes<SitePath, RunningJob> {
-  fn add_keys(edit self, _path: SitePath, job: RunningJob) { @id.add_unique(job.id) }
+  fn add_keys(edit self, _path: SitePath, job: RunningJob) {
+    @id.add_unique(job.id)
+    @lease_ends_at.add(job.lease_ends_at)
+  }
 }
 
 // A job that succeeded.

@@ -23,6 +23,7 @@ fn add_running(edit state: State, path: SitePath, started: Tick) {
     work: Work { requests: 1 },
     started,
     started_at: noon,
+    lease_ends_at: noon + 1m,
   })
 }
 

@@ -1,13 +1,16 @@
-// How long jobs wait.
+// How long jobs wait, and how long a worker may hold one.
 import settings
 
-pub data Timing { quiet: Duration = 5s, max_wait: Duration = 60s }
+pub data Timing { quiet: Duration = 5s, max_wait: Duration = 60s, lease: Duration = 60s }
 
 pub fn Timing.from_settings() -> Timing {
   usual = Timing {}
+  lease = settings.duration("LEASE") else usual.lease
+  if lease < 1s { fail settings.invalid("LEASE", "must be at least 1s") }
   Timing {
     quiet: settings.duration("QUIET") else usual.quiet,
     max_wait: settings.duration("MAX_WAIT") else usual.max_wait,
+    lease,
   }
 }
 

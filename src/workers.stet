@@ -3,24 +3,37 @@ import error
 import json { Json }
 import settings
 import server/http { Request, Response }
+import server/jobs
 import server/rules
+import server/saved_state { Tx }
 import server/verbs { Verbs }
 import ./access { Worker }
 import ./paths { SitePath }
 import ./queue
-import ./state { database, Reason, RunningJob }
+import ./state { database, Reason, RunningJob, State }
 import ./timing { Timing }
 
 pub fn add_routes(edit router: http.Router<Text>) {
   router.write("POST /jobs/claim", claim_job)
+  router.write("POST /jobs/:id/renew", renew_lease)
   router.write("POST /jobs/:id/success", report_success)
   router.write("POST /jobs/:id/failure", report_failure)
+  router.background(
+    () => jobs.when_due(database, state => state.running.times(it => it.lease_ends_at), end_lease)
+  )
 }
 
-data Assignment is Json { id: Text, path: Text, requests: Int }
+fn given_timing() -> Timing { settings.Given<Timing>.get() }
+
+data Assignment is Json { id: Text, path: Text, requests: Int, lease_ends_at: Moment }
 
 fn assignment(path: SitePath, job: RunningJob) -> Assignment {
-  Assignment { id: job.id, path: paths.show(path), requests: job.work.requests }
+  Assignment {
+    id: job.id,
+    path: paths.show(path),
+    requests: job.work.requests,
+    lease_ends_at: job.lease_ends_at,
+  }
 }
 
 // This ignores an idempotency key, since a repeated response could send a worker to rebuild a job
@@ -28,14 +41,23 @@ fn assignment(path: SitePath, job: RunningJob) -> Assignment {
 fn claim_job(worker: Worker, request: Request) -> Response {
   database.write(request, rules.caller(worker.caller).ignore_idempotency_key(), (state, tx) => {
     path = queue.next_available(state, tx.now) else return http.empty(204)
-    job = queue.start(edit state, path, tx.new_id(), tx.user_id, tx.now)
+    job = queue.start(edit state, path, tx.new_id(), tx.user_id, given_timing(), tx.now)
+    http.json_of(200, assignment(path, job))
+  })
+}
+
+// This ignores an idempotency key too, since a repeated response wouldn't extend the lease.
+fn renew_lease(worker: Worker, request: Request, id: Str) -> Response {
+  database.write(request, rules.caller(worker.caller).ignore_idempotency_key(), (state, tx) => {
+    path = error.found(queue.held_path(state, id, tx.user_id, tx.now))
+    job = queue.renew(edit state, path, given_timing(), tx.now)
     http.json_of(200, assignment(path, job))
   })
 }
 
 fn report_success(worker: Worker, request: Request, id: Str) -> Response {
   database.write(request, worker.caller, (state, tx) => {
-    path = error.found(queue.held_path(state, id, tx.user_id))
+    path = error.found(queue.held_path(state, id, tx.user_id, tx.now))
     queue.succeed(edit state, path, tx.now)
     http.empty(204)
   })
@@ -45,8 +67,12 @@ data Failure is Json { error: Reason }
 
 fn report_failure(worker: Worker, request: Request, id: Str, failure: Failure) -> Response {
   database.write(request, worker.caller, (state, tx) => {
-    path = error.found(queue.held_path(state, id, tx.user_id))
-    queue.retry(edit state, path, failure.error, settings.Given<Timing>.get(), tx.now)
+    path = error.found(queue.held_path(state, id, tx.user_id, tx.now))
+    queue.retry(edit state, path, failure.error, given_timing(), tx.now)
     http.empty(204)
   })
+}
+
+fn end_lease(edit state: State, edit tx: Tx, path: SitePath) {
+  queue.retry(edit state, path, "the worker's lease ended", given_timing(), tx.now)
 }
