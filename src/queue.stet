@@ -20,12 +20,33 @@ fn enqueue(edit state: State, path: SitePath, job: WaitingJob) {
   } else {
     state.waiting.insert(path, job)
   }
+
+  merge_upward(edit state, path)
 }
+
+// Makes the merges that a change at this path calls for.
+//
+// A section with a rebuild running inside it has to wait for that to end. Jobs that were merged
+// into it would wait too, perhaps past their deadlines, so its merge is left until then.
+fn merge_upward(edit state: State, path: SitePath) {
+  for section in paths.lineage(path) {
+    if state.has_running_inside(section) { return }
+    if should_absorb(state, section) {
+      merged = take_waiting(edit state, section)
+      state.waiting.insert(section, merged)
+    }
+  }
+}
+
+// Whether the jobs that are waiting inside this section should become one job for all of it.
+fn should_absorb(state: State, section: SitePath) -> Bool { state.waiting.has(section) }
 
 // Returns the job that has been ready longest, of those that may start now.
 pub fn next_available(state: State, now: Moment) -> SitePath? {
   for row in state.waiting.all_by(it => it.ready_at).through(now) {
-    if not is_blocked(state, row.key()) { return row.key() }
+    path = row.key()
+    if is_blocked(state, path) { continue }
+    if row.value().schedule.deadline <= now or not awaits_merge(state, path) { return path }
   }
 
   none
@@ -33,6 +54,12 @@ pub fn next_available(state: State, now: Moment) -> SitePath? {
 
 fn is_blocked(state: State, path: SitePath) -> Bool {
   state.running_job_for(path) is not none or state.has_running_inside(path)
+}
+
+// Whether a section above is only waiting for the rebuilds inside it to end before it absorbs this
+// job. Starting the job would waste work and put that off, so it's kept back until its deadline.
+fn awaits_merge(state: State, path: SitePath) -> Bool {
+  paths.lineage(path).any(section => section != path and should_absorb(state, section))
 }
 
 // Gives a worker the job that `next_available` found, with all the waiting work that it covers.
@@ -79,6 +106,8 @@ pub fn succeed(edit state: State, path: SitePath, now: Moment) {
     started_at: job.started_at,
     finished_at: now,
   })
+
+  merge_upward(edit state, path)
 }
 
 // Ends a running job that didn't succeed, and queues its work again.

@@ -102,3 +102,52 @@ test "a worker holds a job until just before its lease ends, and renewing never 
   expect held_path(state, id: "/a/", worker: "builder", now: at(64)) == "/a/"
   expect held_path(state, id: "/a/", worker: "builder", now: at(65)) is none
 }
+
+test "a section absorbs the jobs that are waiting inside it, and keeps the earliest deadline" {
+  var state = State {}
+  for path in ["/docs/a/", "/docs/b/c/", "/docs2/"] { state.ask(path, 0) }
+  state.ask("/docs/", 3)
+  expect state.waiting_paths() == ["/docs/", "/docs2/"]
+  expect state.waiting.get("/docs/") == WaitingJob {
+    work: Work { requests: 3 },
+    schedule: Schedule { ready_at: at(8), deadline: at(60) },
+  }
+}
+
+// "/docs/slow/" is running, and "/docs/a/" and then "/docs/" are waiting.
+fn busy_section() -> State {
+  var state = State {}
+  state.ask("/docs/slow/", 0)
+  _ = state.claim_at(5)
+  state.ask("/docs/a/", 10)
+  state.ask("/docs/", 11)
+  state
+}
+
+test "a section absorbs its pages once the rebuild inside it has ended" {
+  var state = busy_section()
+  expect state.claim_at(20) is none
+  if each(true, false) {
+    succeed(edit state, "/docs/slow/", at(20))
+  } else {
+    state.fail_at("/docs/slow/", 20)
+  }
+
+  expect state.waiting_paths() == ["/docs/"]
+  expect state.claim_at(21) == "/docs/"
+}
+
+test "an edit to a busy section doesn't keep an earlier page past its deadline" {
+  var state = busy_section()
+  expect state.claim_at(69) is none
+  expect state.claim_at(70) == "/docs/a/"
+}
+
+test "later edits inside a waiting section can't keep it busy" {
+  var state = busy_section()
+  for second in u16(12)..200 { state.ask("/docs/{second}/", second) }
+  expect state.claim_at(200) == "/docs/a/"
+  expect state.claim_at(200) is none
+  for path in ["/docs/slow/", "/docs/a/"] { succeed(edit state, path, at(200)) }
+  expect state.claim_at(200) == "/docs/"
+}
