@@ -32,8 +32,7 @@ data JobView {
 data RequestView is Json { id: Text, path: Text, arrived_at: Moment, status: Status, job: JobView }
 
 fn submit(application: Application, request: Request, submission: Submission) -> Response {
-  path =
-    error.check_field("path", paths.parse(submission.path), "must be a path such as /docs/intro")
+  path = paths.from_request(submission.path)
   database.write(request, application.caller, (state, tx) => {
     id = tx.new_id()
     queue.submit(edit state, (tx.user_id, id), path, settings.Given<Timing>.get(), tx.now)

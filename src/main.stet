@@ -8,6 +8,7 @@ import server/http
 import server/saved_state
 import server/saved_state_disk
 import ./access { Credentials }
+import ./admin
 import ./applications
 import ./state { database }
 import ./timing { Timing }
@@ -16,6 +17,7 @@ import ./workers
 fn add_routes(edit router: http.Router<Text>) {
   applications.add_routes(edit router)
   workers.add_routes(edit router)
+  admin.add_routes(edit router)
   router.health("/healthz", () => true)
 }
 

@@ -46,6 +46,10 @@ fn report_success(worker: Str, job: Str) -> Int {
   client(worker).post("/jobs/{job}/success", "").status()
 }
 
+fn set_cost(path: Str, cost: Int) -> Int {
+  client("root").put("/costs", json.object().put("path", path).put("cost", cost).finish()).status()
+}
+
 fn status_of(id: Str) -> Text { look_up(id).text_at("status") }
 
 test "a request is saved once for each idempotency key, and survives a crash" {
@@ -203,5 +207,19 @@ test "a worker keeps its job for as long as it renews the lease" {
     }
 
     expect report_success("builder", job) == 204
+  })
+}
+
+test "an administrator's costs decide when siblings are promoted" {
+  with_server(() => {
+    expect set_cost("/docs", 0) == 400 and set_cost("docs", 2) == 400
+    expect set_cost("/docs", 2) == 204 and set_cost("/blog", 2) == 204
+    expect client("root").delete("/costs?path=/blog").status() == 204
+    expect client("root").get("/costs").json_at("costs") == `[{"path":"/docs","cost":2}]`
+    for page in ["a", "b", "c"] {
+      expect look_up(submit("/blog/{page}")).text_at("job.path") == "/blog/{page}"
+      expect look_up(submit("/docs/{page}")).text_at("job.path")
+        == if page == "c" { "/docs" } else { "/docs/{page}" }
+    }
   })
 }

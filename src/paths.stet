@@ -1,4 +1,5 @@
 // The paths of a site's pages and sections, which form a tree.
+import error
 
 pub const max_bytes = 1_024
 pub const max_depth = 32
@@ -15,6 +16,11 @@ pub fn parse(text: Str) -> SitePath? {
   if written.size > max_bytes or segments.size > max_depth { return none }
   if not segments.all(segment => is_segment(segment)) { return none }
   SitePath.of("{written}/")
+}
+
+// Like `parse`, but fails with a 400 for the request's field "path".
+pub fn from_request(text: Str) -> SitePath {
+  error.check_field("path", parse(text), "must be a path such as /docs/intro")
 }
 
 // This refuses what a worker could take for a second spelling of another path.
@@ -39,4 +45,10 @@ pub fn lineage(path: SitePath) -> List<SitePath> {
   }
 
   found
+}
+
+// Returns the section that this path is directly inside, or none for the root.
+pub fn parent(path: SitePath) -> SitePath? {
+  last_slash = try path[..path.size - 1].find_last('/')
+  path[..last_slash + 1]
 }

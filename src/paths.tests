@@ -29,3 +29,4 @@ test "a section covers itself and what's inside it, and not a longer name" {
 
 expect lineage("/docs/é/") == ["/docs/é/", "/docs/", "/"]
 expect lineage("/") == ["/"]
+expect parent("/docs/é/") == "/docs/" and parent("/docs/") == "/" and parent("/") is none

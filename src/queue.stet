@@ -1,6 +1,6 @@
 // How requests become jobs. These functions take the time as a value, and use no ports.
 import ./paths { SitePath }
-import ./state { Rebuild, Reason, RebuildRequest, RunningJob, State, WaitingJob, Work }
+import ./state { Cost, Reason, Rebuild, RebuildRequest, RunningJob, State, WaitingJob, Work }
 import ./timing { Timing }
 
 // Saves a request, and makes sure that a waiting job covers it.
@@ -10,6 +10,7 @@ pub fn submit(edit state: State, key: (Text, Text), path: SitePath, timing: Timi
   enqueue(edit state, path, WaitingJob {
     work: Work { requests: 1 },
     schedule: timing.for_request(now),
+    cost: state.cost_of(path),
   })
 }
 
@@ -33,13 +34,31 @@ fn merge_upward(edit state: State, path: SitePath) {
     if state.has_running_inside(section) { return }
     if should_absorb(state, section) {
       merged = take_waiting(edit state, section)
-      state.waiting.insert(section, merged)
+      state.waiting.insert(section, WaitingJob { ..merged, cost: state.cost_of(section) })
     }
   }
 }
 
 // Whether the jobs that are waiting inside this section should become one job for all of it.
-fn should_absorb(state: State, section: SitePath) -> Bool { state.waiting.has(section) }
+fn should_absorb(state: State, section: SitePath) -> Bool {
+  state.waiting.has(section) or is_worth_promoting(state, section)
+}
+
+// Whether several jobs are waiting directly inside this section, and cost more than it does. A
+// section whose cost is unknown could be any size, so it's never promoted to.
+fn is_worth_promoting(state: State, section: SitePath) -> Bool {
+  cost = state.costs.get(section) else return false
+  state.waiting.count_by(it => it.parent, section) >= 2
+    and cost < state.waiting.sum_by(it => it.parent, section)
+}
+
+// Sets what a path costs, or with none forgets it, and makes any promotion that's now cheaper.
+pub fn set_cost(edit state: State, path: SitePath, cost: Cost?) {
+  if cost is some(known) { state.costs.put(path, known) } else { state.costs.remove(path) }
+  current = state.cost_of(path)
+  _ = state.waiting.update(path, job => { job.cost = current })
+  merge_upward(edit state, path)
+}
 
 // Returns the job that has been ready longest, of those that may start now.
 pub fn next_available(state: State, now: Moment) -> SitePath? {
@@ -114,7 +133,8 @@ pub fn succeed(edit state: State, path: SitePath, now: Moment) {
 pub fn retry(edit state: State, path: SitePath, reason: Reason, timing: Timing, now: Moment) {
   job = take_running(edit state, path)
   work = Work { ..job.work, failures: job.work.failures + 1, last_error: reason }
-  enqueue(edit state, path, WaitingJob { work, schedule: timing.for_retry(work.failures, now) })
+  schedule = timing.for_retry(work.failures, now)
+  enqueue(edit state, path, WaitingJob { work, schedule, cost: state.cost_of(path) })
 }
 
 fn take_running(edit state: State, path: SitePath) -> RunningJob {

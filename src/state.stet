@@ -10,6 +10,9 @@ pub type Tick = Int
 
 pub data RebuildRequest { path: SitePath, arrived: Tick, arrived_at: Moment }
 
+// What it costs to rebuild a path, with all that's inside it. An ordinary page costs 1.
+pub type Cost = Int where 1 <= it <= 1_000_000_000
+
 pub type Reason = Text where 1 <= it.size <= 1_000
 
 // What a job carries from waiting to running, and back again if it fails.
@@ -20,19 +23,25 @@ fn Work.merged_with(self, other: Work) -> Work {
   Work { ..worse, requests: @requests + other.requests }
 }
 
-pub data WaitingJob { work: Work, schedule: Schedule }
+// `cost` is a copy of its path's, so that the index can add up what siblings cost.
+pub data WaitingJob { work: Work, schedule: Schedule, cost: Cost }
 
+// Returns this job, with the other's work added to it.
 pub fn WaitingJob.merged_with(self, other: WaitingJob) -> WaitingJob {
   WaitingJob {
+    ..self,
     work: @work.merged_with(other.work),
     schedule: @schedule.merged_with(other.schedule),
   }
 }
 
-pub data WaitingIndexes { ready_at: store.Index<Moment> }
+pub data WaitingIndexes { ready_at: store.Index<Moment>, parent: store.Index<SitePath> }
 
 pub WaitingIndexes is store.Indexes<SitePath, WaitingJob> {
-  fn add_keys(edit self, _path: SitePath, job: WaitingJob) { @ready_at.add(job.schedule.ready_at) }
+  fn add_keys(edit self, path: SitePath, job: WaitingJob) {
+    @ready_at.add(job.schedule.ready_at)
+    if paths.parent(path) is some(section) { @parent.add_amount(section, job.cost) }
+  }
 }
 
 pub data RunningJob {
@@ -64,6 +73,7 @@ pub type State {
   pub running: store.Table<SitePath, RunningJob, store.InMemory, RunningIndexes> = store.Table(),
   // By path and the tick at which the job started.
   pub rebuilds: store.Table<(SitePath, Tick), Rebuild, store.OnDisk> = store.Table(),
+  pub costs: store.Table<SitePath, Cost> = store.Table(),
 }
 
 pub State is store.Tables
@@ -74,6 +84,9 @@ pub fn State.next_tick(edit self) -> Tick {
   @last_tick += 1
   @last_tick
 }
+
+// A path whose cost hasn't been set counts as an ordinary page.
+pub fn State.cost_of(self, path: SitePath) -> Cost { @costs.get(path) else 1 }
 
 // Returns the nearest waiting job that covers this path.
 pub fn State.waiting_job_for(self, path: SitePath) -> (SitePath, WaitingJob)? {
@@ -107,11 +120,16 @@ fn State.is_due_by(self, path: SitePath, deadline: Moment) -> Bool {
     .any(section => @waiting.get(section) is some(job) and job.schedule.deadline <= deadline)
 }
 
+fn State.has_current_cost(self, path: SitePath) -> Bool {
+  job = @waiting.get(path) else return true
+  job.cost == @cost_of(path)
+}
+
 pub State is saved_state.Stored {
   // If a rule is broken, nothing is saved. state.tests breaks each one on purpose.
   fn rules(before: State, after: State, edit tx: Tx) {
     // A new table won't compile until it's listed here.
-    State { last_tick, requests, waiting, running, rebuilds } = after
+    State { last_tick, requests, waiting, running, rebuilds, costs } = after
 
     tx.guard_rule("ticks never go back", before.last_tick <= last_tick)
 
@@ -164,5 +182,10 @@ pub State is saved_state.Stored {
     })
 
     tx.guard_rule("running work is never dropped", end_accounted_for)
+
+    costs_agree = waiting.all_changes(before.waiting, (path, _, _) => after.has_current_cost(path))
+      and costs.all_changes(before.costs, (path, _, _) => after.has_current_cost(path))
+
+    tx.guard_rule("a waiting job has its path's cost", costs_agree)
   }
 }

@@ -13,6 +13,7 @@ fn add_waiting(edit state: State, path: SitePath, deadline: Moment) {
   state.waiting.put(path, WaitingJob {
     work: Work { requests: 1 },
     schedule: Schedule { ready_at: deadline, deadline },
+    cost: 1,
   })
 }
 
@@ -113,4 +114,11 @@ test "running work is never dropped" {
     state.running.remove("/blog/2027/")
     add_waiting(edit state, "/blog/", noon)
   }) == ""
+}
+
+test "a waiting job has its path's cost" {
+  rule = "a waiting job has its path's cost"
+  expect broken_by(state => state.costs.put("/docs/", 9)) == ""
+  expect broken_by(state => state.costs.put("/docs/a/", 9)) == rule
+  expect broken_by(state => _ = state.waiting.update("/docs/a/", job => { job.cost = 9 })) == rule
 }
