@@ -7,13 +7,100 @@ import ./queue
 import ./state { Cost, database }
 
 pub fn add_routes(edit router: http.Router<Text>) {
+  router.read("GET /stats", show_stats)
+  router.read("GET /jobs/waiting", list_waiting)
+  router.read("GET /jobs/running", list_running)
   router.write("PUT /costs", set_cost)
   router.write("DELETE /costs", remove_cost)
   router.read("GET /costs", list_costs)
 }
 
+data Stats is Json {
+  requests_received: Int,
+  requests_satisfied: Int,
+  jobs_waiting: Int,
+  jobs_running: Int,
+  jobs_succeeded: Int,
+  jobs_failed: Int,
+  jobs_saved: Int,
+  unmerged_cost: Int,
+  merged_cost: Int,
+  cost_saved: Int,
+}
+
+fn show_stats(_: Staff<Text>) -> Stats {
+  state = database.state()
+  totals = state.totals
+  Stats {
+    requests_received: totals.requests_received,
+    requests_satisfied: totals.requests_satisfied,
+    jobs_waiting: state.waiting.size(),
+    jobs_running: state.running.size(),
+    jobs_succeeded: totals.jobs_succeeded,
+    jobs_failed: totals.jobs_failed,
+    jobs_saved: totals.requests_satisfied - totals.jobs_succeeded,
+    unmerged_cost: totals.unmerged_cost,
+    merged_cost: totals.merged_cost,
+    cost_saved: totals.unmerged_cost - totals.merged_cost,
+  }
+}
+
 type PageSize = Int where 1 <= it <= 200
 data Paging is http.Query { from: Text = "", limit: PageSize = 50 }
+
+data WaitingView {
+  path: Text,
+  requests: Int,
+  failures: Int,
+  last_error: Text?,
+  ready_at: Moment,
+  deadline: Moment,
+}
+
+data WaitingJobs is Json { jobs: List<WaitingView>, next: Text? }
+
+fn list_waiting(_: Staff<Text>, request: Request, paging: Paging) -> WaitingJobs {
+  database.read(request, state => {
+    page = state.waiting.all().page(paging.from, paging.limit, (path, job) => WaitingView {
+      path: paths.show(path),
+      requests: job.work.requests,
+      failures: job.work.failures,
+      last_error: job.work.last_error,
+      ready_at: job.schedule.ready_at,
+      deadline: job.schedule.deadline,
+    })
+
+    WaitingJobs { jobs: page.items, next: page.next }
+  })
+}
+
+data RunningView {
+  path: Text,
+  requests: Int,
+  failures: Int,
+  last_error: Text?,
+  worker: Text,
+  started_at: Moment,
+  lease_ends_at: Moment,
+}
+
+data RunningJobs is Json { jobs: List<RunningView>, next: Text? }
+
+fn list_running(_: Staff<Text>, request: Request, paging: Paging) -> RunningJobs {
+  database.read(request, state => {
+    page = state.running.all().page(paging.from, paging.limit, (path, job) => RunningView {
+      path: paths.show(path),
+      requests: job.work.requests,
+      failures: job.work.failures,
+      last_error: job.work.last_error,
+      worker: job.worker,
+      started_at: job.started_at,
+      lease_ends_at: job.lease_ends_at,
+    })
+
+    RunningJobs { jobs: page.items, next: page.next }
+  })
+}
 
 data PathCost is Json { path: Text, cost: Cost }
 data OfPath is http.Query { path: Text }

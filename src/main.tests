@@ -223,3 +223,56 @@ test "an administrator's costs decide when siblings are promoted" {
     }
   })
 }
+
+test "an administrator sees the queue, and the work that was saved" {
+  with_server(() => {
+    root = client("root")
+    _ = set_cost("/docs", 2)
+    for path in ["/docs/a", "/docs/a", "/docs/b", "/docs/c", "/docs"] { _ = submit(path) }
+    failed = claim_when_quiet("/docs")
+    expect root.get("/jobs/running").text_at("jobs.0.worker") == "builder"
+    _ = client("builder").post("/jobs/{failed}/failure", `{"error":"out of memory"}`)
+    expect root.get("/jobs/waiting").text_at("jobs.0.last_error") == "out of memory"
+    _ = report_success("builder", claim_when_quiet("/docs"))
+    _ = submit("/blog")
+
+    stats = root.get("/stats")
+    for (name, count) in [
+      ("requests_received", 6),
+      ("requests_satisfied", 5),
+      ("jobs_waiting", 1),
+      ("jobs_running", 0),
+      ("jobs_succeeded", 1),
+      ("jobs_failed", 1),
+      ("jobs_saved", 4),
+      ("unmerged_cost", 6),
+      ("merged_cost", 2),
+      ("cost_saved", 4),
+    ] {
+      expect stats.int_at(name) == count
+    }
+  })
+}
+
+test "the queue is listed in pages" {
+  with_server(() => {
+    for path in ["/a", "/b", "/c"] { _ = submit(path) }
+    first = client("root").get("/jobs/waiting?limit=2")
+    rest = client("root").get("/jobs/waiting?from={first.text_at("next")}")
+    expect first.int_at("jobs.size") == 2
+    expect rest.int_at("jobs.size") == 1 and rest.text_at("jobs.0.path") == "/c"
+  })
+}
+
+test "only an administrator may see the savings and the queue, or set costs" {
+  with_server(() => {
+    for other in [client("cms"), client("builder")] {
+      for path in ["/stats", "/jobs/waiting", "/jobs/running", "/costs"] {
+        expect other.get(path).status() == 403
+      }
+
+      expect other.put("/costs", `{"path":"/","cost":1}`).status() == 403
+      expect other.delete("/costs?path=/").status() == 403
+    }
+  })
+}

@@ -7,11 +7,10 @@ import ./timing { Timing }
 pub fn submit(edit state: State, key: (Text, Text), path: SitePath, timing: Timing, now: Moment) {
   arrived = state.next_tick()
   state.requests.insert(key, RebuildRequest { path, arrived, arrived_at: now })
-  enqueue(edit state, path, WaitingJob {
-    work: Work { requests: 1 },
-    schedule: timing.for_request(now),
-    cost: state.cost_of(path),
-  })
+  state.totals.requests_received += 1
+  cost = state.cost_of(path)
+  work = Work { requests: 1, unmerged_cost: cost }
+  enqueue(edit state, path, WaitingJob { work, schedule: timing.for_request(now), cost })
 }
 
 // Adds work to the nearest waiting job that covers it, or else makes it a job of its own.
@@ -126,12 +125,17 @@ pub fn succeed(edit state: State, path: SitePath, now: Moment) {
     finished_at: now,
   })
 
+  state.totals.jobs_succeeded += 1
+  state.totals.requests_satisfied += job.work.requests
+  state.totals.unmerged_cost += job.work.unmerged_cost
+  state.totals.merged_cost += state.cost_of(path)
   merge_upward(edit state, path)
 }
 
 // Ends a running job that didn't succeed, and queues its work again.
 pub fn retry(edit state: State, path: SitePath, reason: Reason, timing: Timing, now: Moment) {
   job = take_running(edit state, path)
+  state.totals.jobs_failed += 1
   work = Work { ..job.work, failures: job.work.failures + 1, last_error: reason }
   schedule = timing.for_retry(work.failures, now)
   enqueue(edit state, path, WaitingJob { work, schedule, cost: state.cost_of(path) })

@@ -91,7 +91,7 @@ test "a failed job merges with newer edits, which don't put off its retry" {
   state.ask("/a/b/", 10)
   expect state.claim_at(11) == "/a/"
   expect state.running.get("/a/")?.work
-    == Work { requests: 3, failures: 1, last_error: "out of memory" }
+    == Work { requests: 3, unmerged_cost: 3, failures: 1, last_error: "out of memory" }
 }
 
 test "a worker holds a job until just before its lease ends, and renewing never shortens that" {
@@ -109,7 +109,7 @@ test "a section absorbs the jobs that are waiting inside it, and keeps the earli
   state.ask("/docs/", 3)
   expect state.waiting_paths() == ["/docs/", "/docs2/"]
   expect state.waiting.get("/docs/") == WaitingJob {
-    work: Work { requests: 3 },
+    work: Work { requests: 3, unmerged_cost: 3 },
     schedule: Schedule { ready_at: at(8), deadline: at(60) },
     cost: 1,
   }

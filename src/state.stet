@@ -15,12 +15,17 @@ pub type Cost = Int where 1 <= it <= 1_000_000_000
 
 pub type Reason = Text where 1 <= it.size <= 1_000
 
-// What a job carries from waiting to running, and back again if it fails.
-pub data Work { requests: Int, failures: Int = 0, last_error: Reason? = none }
+// What a job carries from waiting to running, and back again if it fails. `unmerged_cost` is what
+// its requests would have cost, if each had been rebuilt by itself.
+pub data Work { requests: Int, unmerged_cost: Int, failures: Int = 0, last_error: Reason? = none }
 
 fn Work.merged_with(self, other: Work) -> Work {
   worse = if @failures >= other.failures { self } else { other }
-  Work { ..worse, requests: @requests + other.requests }
+  Work {
+    ..worse,
+    requests: @requests + other.requests,
+    unmerged_cost: @unmerged_cost + other.unmerged_cost,
+  }
 }
 
 // `cost` is a copy of its path's, so that the index can add up what siblings cost.
@@ -65,7 +70,18 @@ pub RunningIndexes is store.Indexes<SitePath, RunningJob> {
 // A job that succeeded.
 pub data Rebuild { started_at: Moment, finished_at: Moment }
 
+// Both costs count only the jobs that succeeded.
+pub data Totals {
+  requests_received: Int = 0,
+  requests_satisfied: Int = 0,
+  jobs_succeeded: Int = 0,
+  jobs_failed: Int = 0,
+  unmerged_cost: Int = 0,
+  merged_cost: Int = 0,
+}
+
 pub type State {
+  pub totals: Totals = Totals {},
   pub last_tick: Tick = 0,
   // By application and id.
   pub requests: store.Table<(Text, Text), RebuildRequest, store.OnDisk> = store.Table(),
@@ -129,7 +145,7 @@ pub State is saved_state.Stored {
   // If a rule is broken, nothing is saved. state.tests breaks each one on purpose.
   fn rules(before: State, after: State, edit tx: Tx) {
     // A new table won't compile until it's listed here.
-    State { last_tick, requests, waiting, running, rebuilds, costs } = after
+    State { totals, last_tick, requests, waiting, running, rebuilds, costs } = after
 
     tx.guard_rule("ticks never go back", before.last_tick <= last_tick)
 
@@ -187,5 +203,14 @@ pub State is saved_state.Stored {
       and costs.all_changes(before.costs, (path, _, _) => after.has_current_cost(path))
 
     tx.guard_rule("a waiting job has its path's cost", costs_agree)
+
+    more_in_jobs = waiting.total_change(before.waiting, job => job.work.requests)
+      + running.total_change(before.running, job => job.work.requests)
+    received = i128(totals.requests_received) - i128(before.totals.requests_received)
+    satisfied = i128(totals.requests_satisfied) - i128(before.totals.requests_satisfied)
+    tx.guard_rule(
+      "each request is counted in one job, or as satisfied",
+      received == more_in_jobs + satisfied,
+    )
   }
 }

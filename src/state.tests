@@ -9,9 +9,10 @@ fn add_request(edit state: State, id: Str, path: SitePath, arrived: Tick) {
   state.requests.put(("cms", id), RebuildRequest { path, arrived, arrived_at: noon })
 }
 
+// The jobs here count no requests, so that moving one leaves the totals right.
 fn add_waiting(edit state: State, path: SitePath, deadline: Moment) {
   state.waiting.put(path, WaitingJob {
-    work: Work { requests: 1 },
+    work: Work { requests: 0, unmerged_cost: 0 },
     schedule: Schedule { ready_at: deadline, deadline },
     cost: 1,
   })
@@ -21,7 +22,7 @@ fn add_running(edit state: State, path: SitePath, started: Tick) {
   state.running.put(path, RunningJob {
     id: path,
     worker: "builder",
-    work: Work { requests: 1 },
+    work: Work { requests: 0, unmerged_cost: 0 },
     started,
     started_at: noon,
     lease_ends_at: noon + 1m,
@@ -121,4 +122,12 @@ test "a waiting job has its path's cost" {
   expect broken_by(state => state.costs.put("/docs/", 9)) == ""
   expect broken_by(state => state.costs.put("/docs/a/", 9)) == rule
   expect broken_by(state => _ = state.waiting.update("/docs/a/", job => { job.cost = 9 })) == rule
+}
+
+test "each request is counted in one job, or as satisfied" {
+  rule = "each request is counted in one job, or as satisfied"
+  expect broken_by(state => state.totals.requests_received += 1) == rule
+  expect broken_by(state => state.totals.requests_satisfied += 1) == rule
+  expect broken_by(state => _ = state.waiting.update("/docs/a/", job => { job.work.requests += 1 }))
+    == rule
 }
