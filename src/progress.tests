@@ -1,0 +1,177 @@
+// Plays generated days on a small site, and judges the queue by the spec's words. The judge keeps
+// only a diary of requests and rebuilds, and has its own idea of which paths cover which.
+import random
+import server/saved_state
+import ./queue
+import ./timing { Timing }
+
+const site: List<SitePath> = [
+  "/", "/a/", "/a/x/", "/a/x/1/", "/a/x/2/", "/a/y/", "/a/z/", "/ab/", "/b/", "/b/x/", "/b/y/",
+]
+
+const max_wait = 60s
+
+fn names(path: Str) -> List<Str> { path.split('/').filter(name => name != "") }
+
+fn contains(section: Str, path: Str) -> Bool {
+  (outer, inner) = (names(section), names(path))
+  outer.size <= inner.size and outer[..] == inner[..outer.size]
+}
+
+fn overlap(one: Str, other: Str) -> Bool { contains(one, other) or contains(other, one) }
+
+// `queued_in` is the job that it was shown when it arrived, or when its rebuild last failed.
+data Asked { path: SitePath, queued_in: SitePath, queued_at: Moment }
+type Outcome = running | succeeded | failed
+
+// `heard` is how many requests had arrived when it started.
+data Run { path: SitePath, heard: Int, outcome: Outcome = :running }
+
+fn Run.serves(self, number: Int, asked: Asked) -> Bool {
+  number < @heard and contains(@path, asked.path)
+}
+
+type Day {
+  state: State = State {},
+  now: Moment = Moment.epoch(),
+  costs: Map<Text, Int> = Map(),
+  asked: List<Asked> = [],
+  runs: List<Run> = [],
+}
+
+// Makes a change as the store would, which includes passing its rules.
+fn Day.change(edit self, make_edit: fn(edit State)) {
+  before = copy @state
+  make_edit(edit @state)
+  var tx = saved_state.fake_tx("", @now)
+  saved_state.run_rules(before, @state, edit tx)
+  expect tx.broken_rule is none
+}
+
+fn Day.shown(self, number: Int) -> Progress {
+  of(@state, @state.requests.get(("cms", "{number}")) else panic("a request is lost"))
+}
+
+fn Day.first_run_for(self, number: Int) -> Run? {
+  @runs.first_where(run => run.outcome is not :failed and run.serves(number, @asked[number]))
+}
+
+fn Day.note_queued(edit self, number: Int) {
+  :waiting(path, _) = @shown(number) else panic("the request should be waiting")
+  @asked[number] = Asked { ..@asked[number], queued_in: path, queued_at: @now }
+}
+
+fn Day.ask(edit self, path: SitePath) {
+  (number, now) = (@asked.size, @now)
+  @change(state => queue.submit(edit state, ("cms", "{number}"), path, Timing {}, now))
+  @asked.push(Asked { path, queued_in: path, queued_at: now })
+  @note_queued(number)
+}
+
+fn Day.is_busy(self, path: Str) -> Bool {
+  @runs.any(run => run.outcome is :running and overlap(run.path, path))
+}
+
+fn Day.unserved(self) -> List<Asked> {
+  var found = List<Asked>()
+  for number, asked in @asked {
+    if @first_run_for(number) is none { found.push(asked) }
+  }
+
+  found
+}
+
+fn Day.cost(self, path: Str) -> Int { @costs.get(path) else 1 }
+
+fn Day.claim_job(edit self) -> Bool {
+  now = @now
+  path = queue.next_available(@state, now) else {
+    // Only a rebuild excuses a longer wait, and not a merge that came after the request.
+    expect @unserved().all(asked => now < asked.queued_at + max_wait or @is_busy(asked.queued_in))
+    return false
+  }
+
+  expect not @is_busy(path)
+
+  // The job was asked for, or else it's cheaper than what was.
+  wanted = Set.of(
+    @unserved().map(asked => asked.path).filter(each_path => contains(path, each_path))
+  ).keys()
+  expect wanted.has(path) or (@costs.has(path) and @cost(path) < wanted.sum(page => @cost(page)))
+
+  @change(state => _ = queue.start(edit state, path, path, "builder", Timing {}, now))
+  @runs.push(Run { path, heard: @asked.size })
+  true
+}
+
+// Ends the job that's running at this path, if there is one.
+fn Day.report(edit self, path: SitePath, has_succeeded: Bool) {
+  at = @runs.find_where(run => run.outcome is :running and run.path == path) else return
+  now = @now
+  if has_succeeded {
+    @change(state => queue.succeed(edit state, path, now))
+    @runs[at].outcome = :succeeded
+    return
+  }
+
+  @change(state => queue.retry(edit state, path, "it broke", Timing {}, now))
+  @runs[at].outcome = :failed
+  for number in 0..@asked.size {
+    if @runs[at].serves(number, @asked[number]) and @first_run_for(number) is none {
+      @note_queued(number)
+    }
+  }
+}
+
+fn Day.check_progress(self) {
+  for number, asked in @asked {
+    run = @first_run_for(number)
+    match @shown(number) {
+      :waiting(path, _) => expect run is none and contains(path, asked.path)
+      :running(path, _) => expect run?.outcome == :running and run?.path == path
+      :satisfied(path, _) => expect run?.outcome == :succeeded and run?.path == path
+    }
+  }
+}
+
+// Once the edits stop and the workers succeed, every request is satisfied.
+fn Day.finish(edit self) {
+  @now += max_wait
+  loop {
+    for path in site { @report(path, true) }
+    if not @claim_job() { break }
+  }
+
+  @check_progress()
+  expect @unserved().is_empty() and @state.waiting.size() == 0
+  succeeded = @runs.filter(run => run.outcome is :succeeded)
+  totals = @state.totals
+  expect totals.requests_satisfied == @asked.size and totals.jobs_succeeded == succeeded.size
+  expect totals.unmerged_cost == @asked.sum(asked => @cost(asked.path))
+  expect totals.merged_cost == succeeded.sum(run => @cost(run.path))
+}
+
+test "a day of edits, claims and reports keeps the spec's rules" (seed: u64) {
+  set_time_limit(120s)
+  var day = Day {}, rng = random.new(seed)
+  for path in site {
+    cost = state.Cost.of(rng.below(4)) else continue
+    day.costs[path] = cost
+    day.change(state => queue.set_cost(edit state, path, cost))
+  }
+
+  for _ in 0..80 {
+    // The deeper of two paths is asked for, or sections would soon absorb everything.
+    (one, other) = (site[rng.below(site.size)], site[rng.below(site.size)])
+    match rng.below(8) {
+      0..=2 => day.ask(if one.size > other.size { one } else { other })
+      3..=4 => _ = day.claim_job()
+      5 => day.now += [1s, 5s, 55s, 60s][rng.below(4)]
+      else => for path in [one, other] { day.report(path, rng.below(3) > 0) }
+    }
+
+    day.check_progress()
+  }
+
+  day.finish()
+}
