@@ -85,7 +85,7 @@ fn Day.cost(self, path: Str) -> Int { @costs.get(path) else 1 }
 
 fn Day.claim_job(edit self) -> Bool {
   now = @now
-  path = queue.next_available(@state, now) else {
+  path = queue.next_available(@state, Timing {}, now) else {
     // Only a rebuild excuses a longer wait, and not a merge that came after the request.
     expect @unserved().all(asked => now < asked.queued_at + max_wait or @is_busy(asked.queued_in))
     return false

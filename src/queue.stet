@@ -60,7 +60,13 @@ pub fn set_cost(edit state: State, path: SitePath, cost: Cost?) {
 }
 
 // Returns the job that has been ready longest, of those that may start now.
-pub fn next_available(state: State, now: Moment) -> SitePath? {
+pub fn next_available(state: State, timing: Timing, now: Moment) -> SitePath? {
+  // A job that's ready later than any wait allows was queued before the clock was set back. Nobody
+  // can tell how long it has waited, so it counts as overdue.
+  for row in state.waiting.all_by(it => it.ready_at).after(now + timing.max_wait) {
+    if not is_blocked(state, row.key()) { return row.key() }
+  }
+
   for row in state.waiting.all_by(it => it.ready_at).through(now) {
     path = row.key()
     if is_blocked(state, path) { continue }

@@ -30,7 +30,7 @@ test "a page joins a section that's waiting, and its neighbors don't" {
 
 // Claims a job as a worker would, and returns its path, which is also its id.
 fn State.claim_at(edit self, seconds: u16) -> SitePath? {
-  path = try next_available(self, at(seconds))
+  path = try next_available(self, Timing {}, at(seconds))
   _ = start(edit self, path, id: path, worker: "builder", timing: Timing {}, now: at(seconds))
   path
 }
@@ -203,4 +203,12 @@ test "a promotion waits for a running sibling, but keeps no page past its deadli
   expect state.claim_at(70) == "/docs/a/"
   for path in ["/docs/slow/", "/docs/a/"] { succeed(edit state, path, at(71)) }
   expect state.claim_at(71) == "/docs/"
+}
+
+test "a job isn't stranded when the clock is set back" {
+  var state = State {}
+  state.ask("/a/", 3_600)
+  state.ask("/b/", 0)
+  expect state.claim_at(0) == "/a/"
+  expect state.claim_at(0) is none
 }

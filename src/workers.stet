@@ -40,7 +40,7 @@ fn assignment(path: SitePath, job: RunningJob) -> Assignment {
 // that has ended.
 fn claim_job(worker: Worker, request: Request) -> Response {
   database.write(request, rules.caller(worker.caller).ignore_idempotency_key(), (state, tx) => {
-    path = queue.next_available(state, tx.now) else return http.empty(204)
+    path = queue.next_available(state, given_timing(), tx.now) else return http.empty(204)
     job = queue.start(edit state, path, tx.new_id(), tx.user_id, given_timing(), tx.now)
     http.json_of(200, assignment(path, job))
   })
