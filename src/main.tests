@@ -1,7 +1,11 @@
 // These tests run the real server on a simulated network, disk and clock.
 import json
 import tasks
-import server/scenarios { Reply, TestClient, anonymous, as_user, kill, move_clock, start, wait }
+import server/access_test { Customer }
+import server/request_search
+import server/scenarios {
+  Reply, TestClient, anonymous, as_user, checkpoint, kill, move_clock, start, wait,
+}
 
 with scenarios
 
@@ -15,7 +19,7 @@ fn tokens(names: [Str]) -> Text { names.map(name => "{name}:{token(name)}").join
 
 fn with_server(scene: fn()) {
   settings = [
-    "APP_TOKENS={tokens(["cms", "shop"])}",
+    "APP_TOKENS={tokens(["cms", "shop"])},{tokens(access_test.names)}",
     "WORKER_TOKENS={tokens(["builder", "helper"])}",
     "ADMIN_TOKENS={tokens(["root"])}",
   ]
@@ -275,4 +279,98 @@ test "only an administrator may see the savings and the queue, or set costs" {
       expect other.delete("/costs?path=/").status() == 403
     }
   })
+}
+
+test "a request that races with a claim is satisfied only if that job has it" {
+  with_server(() => {
+    _ = submit("/docs")
+    move_clock(60s)
+    (id, job) =
+      simulate(only: [], () => tasks.all(() => submit("/docs/a"), () => claim_as("builder")))
+    expect report_success("builder", job.text_at("id")) == 204
+    expect status_of(id) == if job.int_at("requests") == 2 { "satisfied" } else { "waiting" }
+  })
+}
+
+fn post_page(number: Int) -> Reply {
+  post_path(client("cms").with_header("idempotency-key", "edit-{number}"), "/docs/{number}")
+}
+
+// `simulate` runs this with a crash, a power loss, a full disk or a failed sync at each write.
+test "whatever fails, an accepted request is kept, and a retry doesn't count it twice" {
+  set_time_limit(120s)
+  with_server(() => {
+    _ = set_cost("/docs", 2)
+    replies = simulate(() => tasks.map_index(3, i => post_page(i)))
+    for reply in replies {
+      if reply.end is :status(201) { expect status_of(reply.text_at("id")) == "waiting" }
+    }
+
+    ids = tasks.map_index(3, i => post_page(i).text_at("id"))
+    wait(55s)  // A fault may set the clock back, which stretches the quiet spell.
+    expect report_success("builder", claim_when_quiet("/docs")) == 204
+    expect ids.all(id => status_of(id) == "satisfied")
+    expect client("root").get("/stats").int_at("requests_satisfied") == 3
+  })
+}
+
+test "whatever fails, a job that was handed out isn't handed out again while its lease lasts" {
+  set_time_limit(120s)
+  with_server(() => {
+    _ = submit("/docs")
+    wait(5s)
+    began = checkpoint().at
+    first = simulate(() => claim_as("builder"))
+    second = claim_as("helper")
+    if first.end is :status(200) and checkpoint().at - began < 60_000 {
+      expect second.status() == 204
+    }
+  })
+}
+
+test "whatever fails, a reported job either satisfies its request or is tried again" {
+  set_time_limit(120s)
+  with_server(() => {
+    id = submit("/docs")
+    job = claim_when_quiet("/docs")
+    report = simulate(() => client("builder").post("/jobs/{job}/success", ""))
+    if report.end is :status(204) { expect status_of(id) == "satisfied" }
+    if status_of(id) != "satisfied" {
+      move_clock(60s)
+      expect report_success("builder", claim_when_quiet("/docs")) == 204
+    }
+
+    expect status_of(id) == "satisfied"
+    expect client("root").get("/stats").int_at("jobs_succeeded") == 1
+  })
+}
+
+// A customer is an application. This passes through each state that a job can be in.
+fn set_up_customer(name: Str) -> Customer {
+  (application, builder) = (client(name), client("builder"))
+  _ = set_cost("/{name}", 1)
+  for page in ["a", "b"] { _ = post_path(application, "/{name}/{page}") }
+  wait(5s)
+  failed = claim_as("builder").text_at("id")
+  _ = builder.post("/jobs/{failed}/renew", "")
+  _ = builder.post("/jobs/{failed}/failure", `{"error":"out of memory"}`)
+  wait(5s)
+  _ = report_success("builder", claim_as("builder").text_at("id"))
+  _ = client("root").delete("/costs?path=/{name}")
+  Customer {
+    people: [application],
+    staff: [builder, client("root")],
+    staff_only: ["/jobs/*", "/costs", "/stats"],
+  }
+}
+
+test "each route keeps applications apart" {
+  set_time_limit(5m)
+
+  // Applications share one site, so their requests merge into the same jobs.
+  access_test.run(with_server, set_up_customer, [:shared_table("waiting")])
+}
+
+test "no sequence of requests breaks a rule" (seed: request_search.Seed) {
+  request_search.run(with_server, seed, set_up_customer)
 }
