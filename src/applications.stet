@@ -36,6 +36,14 @@ fn submit(application: Application, request: Request, submission: Submission) ->
   database.write(request, application.caller, (state, tx) => {
     id = tx.new_id()
     queue.submit(edit state, (tx.user_id, id), path, settings.Given<Timing>.get(), tx.now)
+    if queue.has_too_many_jobs(state) {
+      fail error.new(
+        429,
+        "The queue is full. Try again later, or ask for a whole section.",
+        code: "queue_full",
+      )
+    }
+
     Created(view(state, tx.user_id, id)).respond()
   })
 }

@@ -29,6 +29,10 @@ fn main() {
   timing = Timing.from_settings()
   http_config = http.Config {
     max_body: 16_384,
+    // Merging a full queue of the longest paths takes about a second. If that change were stopped,
+    // the job whose end calls for it could never end.
+    cpu: 10s,
+    max_background_slice: 10s,
     staff_role: access.admin_role,
     logged_params: ["id"],
   }

@@ -3,6 +3,14 @@ import ./paths { SitePath }
 import ./state { Cost, Reason, Rebuild, RebuildRequest, RunningJob, State, WaitingJob, Work }
 import ./timing { Timing }
 
+// One change may have to merge every job, and other writers wait for it.
+const max_jobs = 10_000
+
+// Only a new request can add to the jobs, so only `submit` has to be followed by this test.
+pub fn has_too_many_jobs(state: State) -> Bool {
+  state.waiting.size() + state.running.size() > max_jobs
+}
+
 // Saves a request, and makes sure that a waiting job covers it.
 pub fn submit(edit state: State, key: (Text, Text), path: SitePath, timing: Timing, now: Moment) {
   arrived = state.next_tick()

@@ -39,9 +39,15 @@ fn assignment(path: SitePath, job: RunningJob) -> Assignment {
 // This ignores an idempotency key, since a repeated response could send a worker to rebuild a job
 // that has ended.
 fn claim_job(worker: Worker, request: Request) -> Response {
+  // Idle workers poll, and their searches of a long, blocked queue shouldn't hold up writers.
+  (timing, now) = (given_timing(), Clock.now())
+  if database.read(request, state => queue.next_available(state, timing, now)) is none {
+    return http.empty(204)
+  }
+
   database.write(request, rules.caller(worker.caller).ignore_idempotency_key(), (state, tx) => {
-    path = queue.next_available(state, given_timing(), tx.now) else return http.empty(204)
-    job = queue.start(edit state, path, tx.new_id(), tx.user_id, given_timing(), tx.now)
+    path = queue.next_available(state, timing, tx.now) else return http.empty(204)
+    job = queue.start(edit state, path, tx.new_id(), tx.user_id, timing, tx.now)
     http.json_of(200, assignment(path, job))
   })
 }
