@@ -39,8 +39,18 @@ pub fn covers(section: SitePath, path: SitePath) -> Bool { path.starts_with(sect
 
 // Returns the paths that cover this one, from itself up to the root.
 pub fn lineage(path: SitePath) -> List<SitePath> {
+  claim every section in result { covers(section, path) }
+  claim every section: SitePath {
+    if covers(section, path) { result.has(section) }
+  }
+
   var found = List<SitePath>()
   for at in reverse 0..path.size {
+    invariant every section in found { covers(section, path) }
+    invariant every section: SitePath {
+      if covers(section, path) and section.size > at { found.has(section) }
+    }
+
     if path[at] == '/' { found.push(path[..at + 1]) }
   }
 

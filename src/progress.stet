@@ -9,8 +9,25 @@ pub type Progress =
   | running(SitePath, RunningJob)
   | satisfied(SitePath, Rebuild)
 
+// Whether a rebuild of `path` started at this tick and succeeded, in time to satisfy the request.
+spec fn satisfies(state: State, path: SitePath, started: Tick, request: RebuildRequest) -> Bool {
+  paths.covers(path, request.path)
+    and started > request.arrived
+    and state.rebuilds.row((path, started)) is not none
+}
+
 pub fn of(state: State, request: RebuildRequest) -> Progress {
-  if first_rebuild_for(state, request) is some(((path, _), rebuild)) {
+  // A request is satisfied only by a covering rebuild that started after it arrived.
+  claim if result is :satisfied(path, _) {
+    any started: Tick { satisfies(state, path, started, request) }
+  }
+
+  // And any such rebuild satisfies it.
+  claim every path: SitePath, started: Tick {
+    if satisfies(state, path, started, request) { result is :satisfied(_, _) }
+  }
+
+  if first_rebuild_for(state, request) is some((path, _, rebuild)) {
     return :satisfied(path, rebuild)
   }
 
@@ -24,14 +41,53 @@ pub fn of(state: State, request: RebuildRequest) -> Progress {
 
 // Returns the earliest rebuild that covers the request and started after it arrived. Such rebuilds
 // overlap, so they ran one at a time, and a later one never changes the answer.
-fn first_rebuild_for(state: State, request: RebuildRequest) -> ((SitePath, Tick), Rebuild)? {
-  var first: ((SitePath, Tick), Rebuild)? = none
-  for section in paths.lineage(request.path) {
-    later = state.rebuilds.all().under(section).after((section, request.arrived)).limit(1).to_list()
-    (key, rebuild) = later.first() else continue
-    if first is some(((_, started), _)) and started < key.1 { continue }
-    first = (key, rebuild)
+fn first_rebuild_for(state: State, request: RebuildRequest) -> (SitePath, Tick, Rebuild)? {
+  claim if result is some((path, started, rebuild)) {
+    satisfies(state, path, started, request)
+      and state.rebuilds.row((path, started)) == some(rebuild)
+  }
+
+  claim if result is none {
+    every path: SitePath, started: Tick { not satisfies(state, path, started, request) }
+  }
+
+  var first: (SitePath, Tick, Rebuild)? = none
+  sections = paths.lineage(request.path)
+  for done, section in sections {
+    invariant if first is some((path, started, rebuild)) {
+      satisfies(state, path, started, request)
+        and state.rebuilds.row((path, started)) == some(rebuild)
+    }
+
+    invariant if first is none {
+      every path in sections[..done] {
+        every started: Tick { not satisfies(state, path, started, request) }
+      }
+    }
+
+    (started, rebuild) = next_rebuild_of(state, section, request.arrived) else continue
+    if first is some((_, earlier, _)) and earlier < started { continue }
+    first = (section, started, rebuild)
   }
 
   first
+}
+
+// Returns the first rebuild of just this path that started after this tick.
+fn next_rebuild_of(state: State, path: SitePath, after: Tick) -> (Tick, Rebuild)? {
+  claim if result is some((started, rebuild)) {
+    started > after and state.rebuilds.row((path, started)) == some(rebuild)
+  }
+
+  claim if result is none {
+    every started: Tick {
+      if started > after { state.rebuilds.row((path, started)) is none }
+    }
+  }
+
+  for row in state.rebuilds.all().under(path).after((path, after)) {
+    return (row.key().1, row.value())
+  }
+
+  none
 }

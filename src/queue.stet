@@ -69,6 +69,19 @@ pub fn set_cost(edit state: State, path: SitePath, cost: Cost?) {
 
 // Returns the job that has been ready longest, of those that may start now.
 pub fn next_available(state: State, timing: Timing, now: Moment) -> SitePath? {
+  claim if result is some(path) {
+    state.waiting.row(path) is not none and not overlaps_running(state, path)
+  }
+
+  // Workers are never sent away while a job is past its deadline, unless a rebuild is in its way.
+  claim if result is none {
+    every path: SitePath {
+      if state.waiting.row(path) is some(job) and job.schedule.deadline <= now {
+        overlaps_running(state, path)
+      }
+    }
+  }
+
   // A job that's ready later than any wait allows was queued before the clock was set back. Nobody
   // can tell how long it has waited, so it counts as overdue.
   for row in state.waiting.all_by(it => it.ready_at).after(now + timing.max_wait) {
@@ -84,7 +97,16 @@ pub fn next_available(state: State, timing: Timing, now: Moment) -> SitePath? {
   none
 }
 
+spec fn overlaps_running(state: State, path: SitePath) -> Bool {
+  any other: SitePath {
+    state.running.row(other) is not none
+      and (paths.covers(other, path) or paths.covers(path, other))
+  }
+}
+
 fn is_blocked(state: State, path: SitePath) -> Bool {
+  claim result == overlaps_running(state, path)
+
   state.running_job_for(path) is not none or state.has_running_inside(path)
 }
 

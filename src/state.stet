@@ -106,6 +106,16 @@ pub fn State.cost_of(self, path: SitePath) -> Cost { @costs.get(path) else 1 }
 
 // Returns the nearest waiting job that covers this path.
 pub fn State.waiting_job_for(self, path: SitePath) -> (SitePath, WaitingJob)? {
+  claim if result is some((section, job)) {
+    paths.covers(section, path) and @waiting.row(section) == some(job)
+  }
+
+  claim if result is none {
+    every section: SitePath {
+      if paths.covers(section, path) { @waiting.row(section) is none }
+    }
+  }
+
   for section in paths.lineage(path) {
     if @waiting.get(section) is some(job) { return (section, job) }
   }
@@ -115,6 +125,16 @@ pub fn State.waiting_job_for(self, path: SitePath) -> (SitePath, WaitingJob)? {
 
 // Returns the running job that covers this path.
 pub fn State.running_job_for(self, path: SitePath) -> (SitePath, RunningJob)? {
+  claim if result is some((section, job)) {
+    paths.covers(section, path) and @running.row(section) == some(job)
+  }
+
+  claim if result is none {
+    every section: SitePath {
+      if paths.covers(section, path) { @running.row(section) is none }
+    }
+  }
+
   for section in paths.lineage(path) {
     if @running.get(section) is some(job) { return (section, job) }
   }
@@ -123,6 +143,10 @@ pub fn State.running_job_for(self, path: SitePath) -> (SitePath, RunningJob)? {
 }
 
 pub fn State.has_running_inside(self, section: SitePath) -> Bool {
+  claim result == any path: SitePath {
+    path != section and paths.covers(section, path) and @running.row(path) is not none
+  }
+
   not @running.all().with_prefix(section).after(section).limit(1).keys().is_empty()
 }
 
