@@ -13,6 +13,8 @@ pub fn has_too_many_jobs(state: State) -> Bool {
 
 // Saves a request, and makes sure that a waiting job covers it.
 pub fn submit(edit state: State, key: (Text, Text), path: SitePath, timing: Timing, now: Moment) {
+  claim is_due_by(state, path, now + timing.max_wait)
+
   arrived = state.next_tick()
   state.requests.insert(key, RebuildRequest { path, arrived, arrived_at: now })
   state.totals.requests_received += 1
@@ -21,8 +23,27 @@ pub fn submit(edit state: State, key: (Text, Text), path: SitePath, timing: Timi
   enqueue(edit state, path, WaitingJob { work, schedule: timing.for_request(now), cost })
 }
 
+// Whether a waiting job covers this path, and has this deadline or an earlier one.
+spec fn is_due_by(state: State, path: SitePath, deadline: Moment) -> Bool {
+  any section: SitePath {
+    paths.covers(section, path)
+      and state.waiting.row(section) is some(job)
+      and job.schedule.deadline <= deadline
+  }
+}
+
+// Whether all the work that was waiting before still is, and is no worse off.
+spec fn keeps_all(before: State, after: State) -> Bool {
+  every path: SitePath {
+    if before.waiting.row(path) is some(job) { after.keeps(path, job.schedule.deadline) }
+  }
+}
+
 // Adds work to the nearest waiting job that covers it, or else makes it a job of its own.
 fn enqueue(edit state: State, path: SitePath, job: WaitingJob) {
+  claim keeps_all(old state, state)
+  claim is_due_by(state, path, job.schedule.deadline)
+
   if state.waiting_job_for(path) is some((section, earlier)) {
     state.waiting.put(section, earlier.merged_with(job))
   } else {
@@ -37,7 +58,11 @@ fn enqueue(edit state: State, path: SitePath, job: WaitingJob) {
 // A section with a rebuild running inside it has to wait for that to end. Jobs that were merged
 // into it would wait too, perhaps past their deadlines, so its merge is left until then.
 fn merge_upward(edit state: State, path: SitePath) {
+  claim keeps_all(old state, state)
+
   for section in paths.lineage(path) {
+    invariant keeps_all(old state, state)
+
     if state.has_running_inside(section) { return }
     if should_absorb(state, section) {
       merged = take_waiting(edit state, section)
@@ -185,8 +210,31 @@ fn take_running(edit state: State, path: SitePath) -> RunningJob {
 
 // Removes the waiting jobs that a section covers, and returns them as one. There must be some.
 fn take_waiting(edit state: State, section: SitePath) -> WaitingJob {
+  claim every path: SitePath {
+    state.waiting.row(path)
+      == if paths.covers(section, path) { none } else { (old state).waiting.row(path) }
+  }
+
+  claim every path: SitePath {
+    if paths.covers(section, path) and (old state).waiting.row(path) is some(job) {
+      result.schedule.deadline <= job.schedule.deadline
+    }
+  }
+
   var merged: WaitingJob? = none
-  for path in state.waiting.keys_in(:prefix(section)) {
+  covered = state.waiting.keys_in(:prefix(section))
+  for done, path in covered {
+    invariant every other: SitePath {
+      state.waiting.row(other)
+        == if covered[..done].has(other) { none } else { (old state).waiting.row(other) }
+    }
+
+    invariant every taken in covered[..done] {
+      (old state).waiting.row(taken) is some(job)
+        and merged is some(all)
+        and all.schedule.deadline <= job.schedule.deadline
+    }
+
     job = state.waiting.get(path) else panic("a key that was just listed has a row")
     merged = if merged is some(others) { others.merged_with(job) } else { job }
     state.waiting.remove(path)

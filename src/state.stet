@@ -143,21 +143,58 @@ pub fn State.running_job_for(self, path: SitePath) -> (SitePath, RunningJob)? {
 }
 
 pub fn State.has_running_inside(self, section: SitePath) -> Bool {
-  claim result == any path: SitePath {
+  claim result == @is_busy_inside(section)
+
+  inside = @running.all().with_prefix(section).after(section).limit(1).keys()
+  prove if inside.first() is some(path) {
     path != section and paths.covers(section, path) and @running.row(path) is not none
   }
 
-  not @running.all().with_prefix(section).after(section).limit(1).keys().is_empty()
+  not inside.is_empty()
 }
 
 fn State.has_running_above(self, path: SitePath) -> Bool {
+  claim result == any section: SitePath {
+    section != path and paths.covers(section, path) and @running.row(section) is not none
+  }
+
   paths.lineage(path).any(section => section != path and @running.has(section))
 }
 
-// Whether a waiting job covers this path, and has this deadline or an earlier one.
-fn State.is_due_by(self, path: SitePath, deadline: Moment) -> Bool {
-  paths.lineage(path)
-    .any(section => @waiting.get(section) is some(job) and job.schedule.deadline <= deadline)
+pub spec fn State.is_busy_inside(self, section: SitePath) -> Bool {
+  any path: SitePath {
+    path != section and paths.covers(section, path) and @running.row(path) is not none
+  }
+}
+
+// Whether work that was waiting at `path` is no worse off in the job at `section`. That job covers
+// it, has no later deadline, and can't be blocked by a rebuild that wouldn't block `path` too.
+pub spec fn State.job_keeps(self, section: SitePath, path: SitePath, deadline: Moment) -> Bool {
+  paths.covers(section, path)
+    and @waiting.row(section) is some(job)
+    and job.schedule.deadline <= deadline
+    and (section == path or not @is_busy_inside(section))
+}
+
+pub spec fn State.keeps(self, path: SitePath, deadline: Moment) -> Bool {
+  any section: SitePath { @job_keeps(section, path, deadline) }
+}
+
+fn State.is_still_waiting(self, path: SitePath, deadline: Moment) -> Bool {
+  claim result == @keeps(path, deadline)
+
+  paths.lineage(path).any(section => {
+    job = @waiting.get(section) else return false
+    job.schedule.deadline <= deadline and (section == path or not @has_running_inside(section))
+  })
+}
+
+fn State.has_started_since(self, path: SitePath, tick: Tick) -> Bool {
+  claim result == any section: SitePath {
+    paths.covers(section, path) and @running.row(section) is some(job) and job.started > tick
+  }
+
+  paths.lineage(path).any(section => @running.get(section) is some(job) and job.started > tick)
 }
 
 fn State.has_current_cost(self, path: SitePath) -> Bool {
@@ -171,34 +208,41 @@ pub State is saved_state.Stored {
     // A new table won't compile until it's listed here.
     State { totals, last_tick, requests, waiting, running, rebuilds, costs } = after
 
-    tx.guard_rule("ticks never go back", before.last_tick <= last_tick)
+    kept_ticks = tx.keeps_rule("ticks never go back", before.last_tick <= last_tick)
+    proved require kept_ticks
 
     arrive_in_order = requests.all_changes(before.requests, (_, was, now) => {
       was is none and now is some(request) and before.last_tick < request.arrived <= last_tick
     })
 
-    tx.guard_rule("a request gets a new tick, and then never changes", arrive_in_order)
+    kept_arrivals =
+      tx.keeps_rule("a request gets a new tick, and then never changes", arrive_in_order)
+    proved require kept_arrivals
 
     are_queued = requests.all_changes(before.requests, (_, _, now) => {
       request = now else return true
       after.waiting_job_for(request.path) is not none
     })
 
-    tx.guard_rule("a waiting job covers each new request", are_queued)
+    kept_queued = tx.keeps_rule("a waiting job covers each new request", are_queued)
+    proved require kept_queued
 
-    keep_deadlines = waiting.all_changes(before.waiting, (path, was, _) => {
+    no_worse_off = waiting.all_changes(before.waiting, (path, was, _) => {
       job = was else return true
-      after.is_due_by(path, job.schedule.deadline)
-        or (after.running_job_for(path) is some((_, run)) and run.started > before.last_tick)
+      after.is_still_waiting(path, job.schedule.deadline)
+        or after.has_started_since(path, before.last_tick)
     })
 
-    tx.guard_rule("waiting work is never dropped, or given a later deadline", keep_deadlines)
+    kept_waiting = tx.keeps_rule("waiting work is never dropped or delayed", no_worse_off)
+    proved require kept_waiting
 
-    run_apart = running.all_changes(before.running, (path, _, now) => {
-      now is none or not (after.has_running_above(path) or after.has_running_inside(path))
+    run_apart = running.all_changes(before.running, (path, was, now) => {
+      is_new = was is none and now is not none
+      not is_new or not (after.has_running_above(path) or after.has_running_inside(path))
     })
 
-    tx.guard_rule("a path and its ancestor never run together", run_apart)
+    kept_apart = tx.keeps_rule("a path and its ancestor never run together", run_apart)
+    proved require kept_apart
 
     start_in_order = running.all_changes(before.running, (_, was, now) => {
       job = now else return true
@@ -206,13 +250,17 @@ pub State is saved_state.Stored {
       before.last_tick < job.started <= last_tick
     })
 
-    tx.guard_rule("a job starts at a new tick, and never replaces a running one", start_in_order)
+    kept_starts =
+      tx.keeps_rule("a job starts at a new tick, and never replaces a running one", start_in_order)
+    proved require kept_starts
 
     really_ran = rebuilds.all_changes(before.rebuilds, ((path, started), was, _) => {
       was is none and before.running.get(path)?.started == started and not running.has(path)
     })
 
-    tx.guard_rule("a rebuild is recorded as its job ends, and then never changes", really_ran)
+    kept_rebuilds =
+      tx.keeps_rule("a rebuild is recorded as its job ends, and then never changes", really_ran)
+    proved require kept_rebuilds
 
     end_accounted_for = running.all_changes(before.running, (path, was, now) => {
       job = was else return true
@@ -221,7 +269,8 @@ pub State is saved_state.Stored {
         or after.waiting_job_for(path) is not none
     })
 
-    tx.guard_rule("running work is never dropped", end_accounted_for)
+    kept_running = tx.keeps_rule("running work is never dropped", end_accounted_for)
+    proved require kept_running
 
     costs_agree = waiting.all_changes(before.waiting, (path, _, _) => after.has_current_cost(path))
       and costs.all_changes(before.costs, (path, _, _) => after.has_current_cost(path))

@@ -70,12 +70,15 @@ fn move_waiting(edit state: State, to: SitePath, deadline: Moment) {
   add_waiting(edit state, to, deadline)
 }
 
-test "waiting work is never dropped, or given a later deadline" {
-  rule = "waiting work is never dropped, or given a later deadline"
+test "waiting work is never dropped or delayed" {
+  rule = "waiting work is never dropped or delayed"
   expect broken_by(state => move_waiting(edit state, "/docs/", noon)) == ""
   expect broken_by(state => move_waiting(edit state, each("/docs/", "/docs/a/"), noon + 1ms))
     == rule
   expect broken_by(state => move_waiting(edit state, "/docs/a/b/", noon)) == rule
+
+  // The blog would block it.
+  expect broken_by(state => move_waiting(edit state, "/", noon)) == rule
 }
 
 test "a path and its ancestor never run together" {
