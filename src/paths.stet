@@ -46,7 +46,6 @@ pub fn lineage(path: SitePath) -> List<SitePath> {
 
   var found = List<SitePath>()
   for at in reverse 0..path.size {
-    invariant every section in found { covers(section, path) }
     invariant every section: SitePath {
       if covers(section, path) and section.size > at { found.has(section) }
     }

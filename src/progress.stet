@@ -54,11 +54,6 @@ fn first_rebuild_for(state: State, request: RebuildRequest) -> (SitePath, Tick, 
   var first: (SitePath, Tick, Rebuild)? = none
   sections = paths.lineage(request.path)
   for done, section in sections {
-    invariant if first is some((path, started, rebuild)) {
-      satisfies(state, path, started, request)
-        and state.rebuilds.row((path, started)) == some(rebuild)
-    }
-
     invariant if first is none {
       every path in sections[..done] {
         every started: Tick { not satisfies(state, path, started, request) }

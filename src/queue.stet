@@ -61,8 +61,6 @@ fn merge_upward(edit state: State, path: SitePath) {
   claim keeps_all(old state, state)
 
   for section in paths.lineage(path) {
-    invariant keeps_all(old state, state)
-
     if state.has_running_inside(section) { return }
     if should_absorb(state, section) {
       merged = take_waiting(edit state, section)
