@@ -374,3 +374,38 @@ test "each route keeps applications apart" {
 test "no sequence of requests breaks a rule" (seed: request_search.Seed) {
   request_search.run(with_server, seed, set_up_customer)
 }
+
+test "the waits and the lease can be set" {
+  with_server(() => {
+    kill()
+    start(["QUIET=20s", "MAX_WAIT=30s", "LEASE=10m"])
+    id = submit("/docs")
+    expect look_up(id).is_time_near("job.ready_at", 20s)
+    wait(19s)
+    _ = submit("/docs")
+    wait(10s)
+    expect claim_as("builder").status() == 204
+    wait(1s)
+    expect claim_as("builder").is_time_near("lease_ends_at", 10m)
+  })
+}
+
+test "a job is still offered after the clock is set back, by a little or a lot" {
+  with_server(() => {
+    _ = submit("/docs")
+    move_clock(each(-30s, -1h))
+    wait(60s)
+    expect claim_as("builder").text_at("path") == "/docs"
+  })
+}
+
+test "the server won't start with a name or a token in two roles, or a lease that's too short" {
+  with_server(() => {
+    kill()
+    since = checkpoint()
+    start([
+      each("ADMIN_TOKENS=root:{token("cms")}", "WORKER_TOKENS=cms:{token("other")}", "LEASE=0s"),
+    ])
+    expect since.exit_codes().has(2)
+  })
+}
