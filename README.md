@@ -1,3 +1,84 @@
 # Merging rebuild requests
 
 An HTTP queue that folds bursts of rebuild requests into fewer jobs over a tree of paths.
+Applications submit paths. A job waits for a quiet spell, absorbs the pages inside its section, and
+replaces many siblings when their section costs less. Workers claim the jobs and report back.
+Applications can check each request, and administrators see the work saved.
+
+## Running it
+
+    stet build
+    APP_TOKENS=cms:[REDACTED] \
+      WORKER_TOKENS=builder:[REDACTED] \
+      ADMIN_TOKENS=root:[REDACTED] \
+      tmp/main
+
+| Setting | Default | Meaning |
+|-|-|-|
+| `APP_TOKENS`, `WORKER_TOKENS`, `ADMIN_TOKENS` | required | `name:token` pairs with commas between. Use random tokens of 16 bytes or more |
+| `QUIET` | `5s` | How long a job has to go without an edit before it's ready |
+| `MAX_WAIT` | `60s` | How long edits can put a job off, counted from its oldest request |
+| `LEASE` | `60s` | How long a worker holds a job after claiming or renewing it. At least `1s` |
+| `HOST`, `PORT`, `DATA` | `127.0.0.1`, `8080`, `data` | Where it listens, and the folder for its data |
+
+In another terminal, say that /docs costs as much as two pages, edit three, and rebuild them as one:
+
+    app='Authorization: Bearer [REDACTED]'
+    worker='Authorization: Bearer [REDACTED]'
+    admin='Authorization: Bearer [REDACTED]'
+    id() { cut -d '"' -f 4; }
+
+    curl -s 127.0.0.1:8080/costs -X PUT -H "$admin" --json '{"path": "/docs", "cost": 2}'
+    request=$(curl -s 127.0.0.1:8080/requests -H "$app" --json '{"path": "/docs/a"}' | id)
+    curl -s 127.0.0.1:8080/requests -H "$app" --json '{"path": "/docs/b"}'
+    curl -s 127.0.0.1:8080/requests -H "$app" --json '{"path": "/docs/c"}'
+    sleep 6
+    job=$(curl -s 127.0.0.1:8080/jobs/claim -X POST -H "$worker" | id)
+    curl -s 127.0.0.1:8080/jobs/$job/success -X POST -H "$worker"
+    curl -s 127.0.0.1:8080/requests/$request -H "$app"    # "satisfied", by the job for /docs
+    curl -s 127.0.0.1:8080/stats -H "$admin"              # "jobs_saved":2 and "cost_saved":1
+
+## Routes
+
+| Who | Route | What it does |
+|-|-|-|
+| Application | `POST /requests` `{"path"}` | 201 with the request. Send an `Idempotency-Key` to retry safely |
+| Application | `GET /requests/:id` | Its `status`, which is `waiting`, `running` or `satisfied`, and the `job` that covers it |
+| Worker | `POST /jobs/claim` | 200 with a job's `id`, `path`, `requests` and `lease_ends_at`, or 204 if none is available |
+| Worker | `POST /jobs/:id/renew` | The same job, with its lease extended |
+| Worker | `POST /jobs/:id/success` | 204. The job's requests are satisfied |
+| Worker | `POST /jobs/:id/failure` `{"error"}` | 204. The job is queued again |
+| Admin | `GET /stats` | Counts of requests and jobs, with `jobs_saved` and `cost_saved` |
+| Admin | `GET /jobs/waiting`, `GET /jobs/running` | The queue, with each job's failures and last error |
+| Admin | `PUT /costs` `{"path", "cost"}` | Sets what a path costs to rebuild, counted in ordinary pages |
+| Admin | `GET /costs`, `DELETE /costs?path=` | Lists the costs, or forgets one |
+| Anyone | `GET /healthz` | Whether the server is up |
+
+A list takes `limit`, up to 200, and `from`, which is the previous page's `next`.
+
+- **A worker rebuilds its path and everything inside it.** It has to stop by `lease_ends_at` unless it
+  has renewed, and at once if it gets a 404, since the job may then go to another worker.
+- **Siblings are promoted only to a section whose cost has been set.**
+- NOTES.md has the finer rules and the limits.
+
+## What's proved, and what's only tested
+
+Proved, taking the store library's word for how its tables work:
+- A request shows as satisfied exactly when a covering job that started after it arrived has been
+  recorded as a success. Only a running job can be recorded so, and the record never changes.
+- No route starts a job while its path, an ancestor or a descendant is running. That's about the jobs
+  that the queue has handed out: it can't stop a worker who goes on past the lease.
+- A new request is put in a covering job whose deadline is at most the maximum wait away. No edit or
+  merge drops a waiting job's work, gives it a later deadline, or moves it into a section that has a
+  rebuild running inside.
+- The search for a job to hand out never comes up empty while one is past its deadline, unless that
+  job overlaps a running one.
+- A job that ends without success leaves a waiting job that covers its path.
+
+Checked at run time, on every change: each request is counted in one job or as satisfied, and a
+waiting job has its path's current cost. The proved rules about saved rows are checked then too.
+
+Only tested: reading a path, the quiet spell, promoting just when it's cheaper, that later edits can't
+starve a waiting section, retries and leases, the savings, who may call what, the routes' JSON, and
+surviving races, crashes and disk faults. A script runs a full queue of the longest paths through the
+built server.
