@@ -10,6 +10,8 @@ const site: List<SitePath> = [
 ]
 
 const max_wait = 60s
+const lease = 60s
+const workers: List<Text> = ["builder", "helper"]
 
 fn names(path: Str) -> List<Str> { path.split('/').filter(name => name != "") }
 
@@ -24,8 +26,14 @@ fn overlap(one: Str, other: Str) -> Bool { contains(one, other) or contains(othe
 data Asked { path: SitePath, queued_in: SitePath, queued_at: Moment }
 type Outcome = running | succeeded | failed
 
-// `heard` is how many requests had arrived when it started.
-data Run { path: SitePath, heard: Int, outcome: Outcome = :running }
+// `heard` is how many requests had arrived when it started. Its id is its place in the diary.
+data Run {
+  path: SitePath,
+  heard: Int,
+  worker: Text,
+  lease_end: Moment,
+  outcome: Outcome = :running,
+}
 
 fn Run.serves(self, number: Int, asked: Asked) -> Bool {
   number < @heard and contains(@path, asked.path)
@@ -40,10 +48,10 @@ type Day {
 }
 
 // Makes a change as the store would, which includes passing its rules.
-fn Day.change(edit self, make_edit: fn(edit State)) {
+fn Day.change(edit self, user: Str, make_edit: fn(edit State)) {
   before = copy @state
   make_edit(edit @state)
-  var tx = saved_state.fake_tx("", @now)
+  var tx = saved_state.fake_tx(user, @now)
   saved_state.run_rules(before, @state, edit tx)
   expect tx.broken_rule is none
 }
@@ -63,7 +71,7 @@ fn Day.note_queued(edit self, number: Int) {
 
 fn Day.ask(edit self, path: SitePath) {
   (number, now) = (@asked.size, @now)
-  @change(state => queue.submit(edit state, ("cms", "{number}"), path, Timing {}, now))
+  @change("cms", state => queue.submit(edit state, ("cms", "{number}"), path, Timing {}, now))
   @asked.push(Asked { path, queued_in: path, queued_at: now })
   @note_queued(number)
 }
@@ -83,7 +91,7 @@ fn Day.unserved(self) -> List<Asked> {
 
 fn Day.cost(self, path: Str) -> Int { @costs.get(path) else 1 }
 
-fn Day.claim_job(edit self) -> Bool {
+fn Day.claim_job(edit self, worker: Str) -> Bool {
   now = @now
   path = queue.next_available(@state, Timing {}, now) else {
     // Only a rebuild excuses a longer wait, and not a merge that came after the request.
@@ -99,22 +107,48 @@ fn Day.claim_job(edit self) -> Bool {
   ).keys()
   expect wanted.has(path) or (@costs.has(path) and @cost(path) < wanted.sum(page => @cost(page)))
 
-  @change(state => _ = queue.start(edit state, path, path, "builder", Timing {}, now))
-  @runs.push(Run { path, heard: @asked.size })
+  id = "{@runs.size}"
+  @change(worker, state => _ = queue.start(edit state, path, id, worker, Timing {}, now))
+  @runs.push(Run { path, heard: @asked.size, worker, lease_end: now + lease })
   true
 }
 
-// Ends the job that's running at this path, if there is one.
-fn Day.report(edit self, path: SitePath, has_succeeded: Bool) {
-  at = @runs.find_where(run => run.outcome is :running and run.path == path) else return
-  now = @now
-  if has_succeeded {
-    @change(state => queue.succeed(edit state, path, now))
-    @runs[at].outcome = :succeeded
-    return
-  }
+type Report = success | failure | renewal
 
-  @change(state => queue.retry(edit state, path, "it broke", Timing {}, now))
+// Anyone may try to report on any run, however old. Only its worker is heard, and only in time.
+fn Day.report(edit self, at: Int, worker: Str, report: Report) {
+  (run, now) = (copy @runs[at], @now)
+  is_held = run.outcome is :running and run.worker == worker and now < run.lease_end
+  expect queue.held_path(@state, "{at}", worker, now) == if is_held { some(run.path) } else { none }
+  if not is_held { return }
+
+  match report {
+    :success => {
+      @change(worker, state => queue.succeed(edit state, run.path, now))
+      @runs[at].outcome = :succeeded
+    }
+    :failure => {
+      @change(worker, state => queue.retry(edit state, run.path, "it broke", Timing {}, now))
+      @note_failed(at)
+    }
+    :renewal => {
+      @change(worker, state => _ = queue.renew(edit state, run.path, Timing {}, now))
+      @runs[at].lease_end = now + lease
+    }
+  }
+}
+
+// The server's timer may run early or late, so this isn't tied to the passing of time.
+fn Day.end_leases(edit self) {
+  now = @now
+  for at, run in copy @runs {
+    if run.outcome is not :running { continue }
+    @change("", state => queue.end_lease(edit state, run.path, Timing {}, now))
+    if run.lease_end <= now { @note_failed(at) }
+  }
+}
+
+fn Day.note_failed(edit self, at: Int) {
   @runs[at].outcome = :failed
   for number in 0..@asked.size {
     if @runs[at].serves(number, @asked[number]) and @first_run_for(number) is none {
@@ -134,13 +168,20 @@ fn Day.check_progress(self) {
   }
 }
 
+// The jobs that are out are just those that the workers think they hold.
+fn Day.check_leases(self) {
+  held =
+    @runs.filter(run => run.outcome is :running).map(run => (run.path, run.worker, run.lease_end))
+  expect @state.running.all().to_list().map(((path, job)) => (path, job.worker, job.lease_ends_at))
+    == held.sorted_by(((path, _, _)) => path[..])
+}
+
 // Once the edits stop and the workers succeed, every request is satisfied.
 fn Day.finish(edit self) {
+  @now += lease
+  @end_leases()
   @now += max_wait
-  loop {
-    for path in site { @report(path, true) }
-    if not @claim_job() { break }
-  }
+  while @claim_job("builder") { @report(@runs.size - 1, "builder", :success) }
 
   @check_progress()
   expect @unserved().is_empty() and @state.waiting.size() == 0
@@ -151,26 +192,40 @@ fn Day.finish(edit self) {
   expect totals.merged_cost == succeeded.sum(run => @cost(run.path))
 }
 
+// Usually a worker reports on a job that it holds, but it may be another's, or one that has ended.
+fn Day.report_at_random(edit self, edit rng: random.Rng) {
+  report: Report = [Report.success, :success, :failure, :renewal][rng.below(4)]
+  for at, run in copy @runs {
+    if run.outcome is :running and rng.below(3) == 0 { @report(at, run.worker, report) }
+  }
+
+  if not @runs.is_empty() {
+    @report(rng.below(@runs.size), workers[rng.below(2)], report)
+  }
+}
+
 test "a day of edits, claims and reports keeps the spec's rules" (seed: u64) {
   set_time_limit(120s)
   var day = Day {}, rng = random.new(seed)
   for path in site {
     cost = state.Cost.of(rng.below(4)) else continue
     day.costs[path] = cost
-    day.change(state => queue.set_cost(edit state, path, cost))
+    day.change("root", state => queue.set_cost(edit state, path, cost))
   }
 
-  for _ in 0..80 {
+  for _ in 0..90 {
     // The deeper of two paths is asked for, or sections would soon absorb everything.
     (one, other) = (site[rng.below(site.size)], site[rng.below(site.size)])
-    match rng.below(8) {
+    match rng.below(9) {
       0..=2 => day.ask(if one.size > other.size { one } else { other })
-      3..=4 => _ = day.claim_job()
+      3..=4 => _ = day.claim_job(workers[rng.below(2)])
       5 => day.now += [1s, 5s, 55s, 60s][rng.below(4)]
-      else => for path in [one, other] { day.report(path, rng.below(3) > 0) }
+      6 => day.end_leases()
+      else => day.report_at_random(edit rng)
     }
 
     day.check_progress()
+    day.check_leases()
   }
 
   day.finish()

@@ -161,8 +161,20 @@ pub fn start(
   job
 }
 
+spec fn holds(state: State, path: SitePath, id: Str, worker: Str, now: Moment) -> Bool {
+  state.running.row(path) is some(job)
+    and job.id == id
+    and job.worker == worker
+    and now < job.lease_ends_at
+}
+
 // Returns the path of the job with this id, if this worker holds it and its lease hasn't ended.
 pub fn held_path(state: State, id: Str, worker: Str, now: Moment) -> SitePath? {
+  claim if result is some(path) { holds(state, path, id, worker, now) }
+  claim every path: SitePath {
+    if holds(state, path, id, worker, now) { result == path }
+  }
+
   (path, job) = try state.running.find(it => it.id, id)
   if job.worker == worker and now < job.lease_ends_at { path } else { none }
 }
@@ -198,6 +210,14 @@ pub fn retry(edit state: State, path: SitePath, reason: Reason, timing: Timing, 
   work = Work { ..job.work, failures: job.work.failures + 1, last_error: reason }
   schedule = timing.for_retry(work.failures, now)
   enqueue(edit state, path, WaitingJob { work, schedule, cost: state.cost_of(path) })
+}
+
+// Queues a job again if its lease has ended. That's tested here, and not left to whoever calls
+// this.
+pub fn end_lease(edit state: State, path: SitePath, timing: Timing, now: Moment) {
+  if state.running.get(path) is some(job) and job.lease_ends_at <= now {
+    retry(edit state, path, "the worker's lease ended", timing, now)
+  }
 }
 
 fn take_running(edit state: State, path: SitePath) -> RunningJob {

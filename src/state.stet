@@ -161,6 +161,10 @@ fn State.has_running_above(self, path: SitePath) -> Bool {
   paths.lineage(path).any(section => section != path and @running.has(section))
 }
 
+fn State.has_running_around(self, path: SitePath) -> Bool {
+  @has_running_above(path) or @has_running_inside(path)
+}
+
 pub spec fn State.is_busy_inside(self, section: SitePath) -> Bool {
   any path: SitePath {
     path != section and paths.covers(section, path) and @running.row(path) is not none
@@ -238,7 +242,9 @@ pub State is saved_state.Stored {
 
     run_apart = running.all_changes(before.running, (path, was, now) => {
       is_new = was is none and now is not none
-      not is_new or not (after.has_running_above(path) or after.has_running_inside(path))
+
+      // Looking at `before` too means that a claim can't end a job to make room for another.
+      not is_new or not (before.has_running_around(path) or after.has_running_around(path))
     })
 
     kept_apart = tx.keeps_rule("a path and its ancestor never run together", run_apart)
@@ -271,6 +277,37 @@ pub State is saved_state.Stored {
 
     kept_running = tx.keeps_rule("running work is never dropped", end_accounted_for)
     proved require kept_running
+
+    by_holder = running.all_changes(before.running, (_, was, now) => {
+      job = was else return true
+      if tx.now < job.lease_ends_at { return tx.user_id == job.worker }
+      tx.user_id == "" and now is none  // The server's own changes have no user.
+    })
+
+    kept_holder =
+      tx.keeps_rule("only its worker can change a job, until the lease ends it", by_holder)
+    proved require kept_holder
+
+    in_time = rebuilds.all_changes(before.rebuilds, ((path, _), _, _) => {
+      before.running.get(path) is some(job) and tx.now < job.lease_ends_at
+    })
+
+    kept_in_time = tx.keeps_rule("a job succeeds only while its lease lasts", in_time)
+    proved require kept_in_time
+
+    leases_stand = running.all_changes(before.running, (_, was, now) => {
+      job = now else return true
+      earlier = was else return job.worker == tx.user_id
+      job.worker == earlier.worker
+        and job.id == earlier.id
+        and job.lease_ends_at >= earlier.lease_ends_at
+    })
+
+    kept_leases = tx.keeps_rule(
+      "a lease stays with the worker that claimed it, and never shrinks",
+      leases_stand,
+    )
+    proved require kept_leases
 
     costs_agree = waiting.all_changes(before.waiting, (path, _, _) => after.has_current_cost(path))
       and costs.all_changes(before.costs, (path, _, _) => after.has_current_cost(path))

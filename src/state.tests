@@ -40,9 +40,11 @@ fn sample() -> State {
 }
 
 // Returns the name of the rule that this edit to the sample breaks, or "" if it's allowed.
-fn broken_by(make_edit: fn(edit State)) -> Text {
+fn broken_by(make_edit: fn(edit State)) -> Text { broken_as("builder", noon, make_edit) }
+
+fn broken_as(user: Str, now: Moment, make_edit: fn(edit State)) -> Text {
   before = sample()
-  var after = copy before, tx = saved_state.fake_tx("cms", noon)
+  var after = copy before, tx = saved_state.fake_tx(user, now)
   make_edit(edit after)
   saved_state.run_rules(before, after, edit tx)
   tx.broken_rule.map(rule => "{rule.text()}") else ""
@@ -118,6 +120,57 @@ test "running work is never dropped" {
     state.running.remove("/blog/2027/")
     add_waiting(edit state, "/blog/", noon)
   }) == ""
+}
+
+fn queue_again(edit state: State) {
+  state.running.remove("/blog/2027/")
+  add_waiting(edit state, "/blog/2027/", noon)
+}
+
+fn edit_running(edit state: State, make_edit: fn(edit RunningJob)) {
+  expect state.running.update("/blog/2027/", job => make_edit(edit job))
+}
+
+fn extend_lease(edit state: State) { edit_running(edit state, job => job.lease_ends_at += 1m) }
+
+const lease_end = noon + 1m
+
+test "only its worker can change a job, until the lease ends it" {
+  rule = "only its worker can change a job, until the lease ends it"
+  just_in_time = lease_end - 1ms
+  expect broken_as("builder", just_in_time, queue_again) == ""
+  expect broken_as("builder", just_in_time, extend_lease) == ""
+  for other in ["helper", ""] {
+    expect broken_as(other, just_in_time, queue_again) == rule
+    expect broken_as(other, just_in_time, extend_lease) == rule
+    expect broken_as(other, just_in_time, state => end_running(edit state, "/blog/2027/", 2))
+      == rule
+  }
+
+  expect broken_as("", lease_end, queue_again) == ""
+  expect broken_as(each("builder", "helper"), lease_end, queue_again) == rule
+  expect broken_as(each("builder", ""), lease_end, extend_lease) == rule
+}
+
+test "a job succeeds only while its lease lasts" {
+  expect broken_as("", lease_end, state => end_running(edit state, "/blog/2027/", 2))
+    == "a job succeeds only while its lease lasts"
+}
+
+test "a lease stays with the worker that claimed it, and never shrinks" {
+  rule = "a lease stays with the worker that claimed it, and never shrinks"
+  expect broken_by(state => edit_running(edit state, job => job.lease_ends_at -= 1ms)) == rule
+  expect broken_by(state => edit_running(edit state, job => job.worker = "helper")) == rule
+  expect broken_by(state => edit_running(edit state, job => job.id = "another")) == rule
+  expect broken_as("helper", noon, state => add_running(edit state, "/shop/", state.next_tick()))
+    == rule
+}
+
+test "a claim can't end a job to make room for another" {
+  expect broken_by(state => {
+    queue_again(edit state)
+    add_running(edit state, each("/blog/", "/blog/2027/jan/"), state.next_tick())
+  }) == "a path and its ancestor never run together"
 }
 
 test "a waiting job has its path's cost" {

@@ -80,5 +80,5 @@ fn report_failure(worker: Worker, request: Request, id: Str, failure: Failure) -
 }
 
 fn end_lease(edit state: State, edit tx: Tx, path: SitePath) {
-  queue.retry(edit state, path, "the worker's lease ended", given_timing(), tx.now)
+  queue.end_lease(edit state, path, given_timing(), tx.now)
 }
