@@ -1,29 +1,22 @@
 // Plays generated days on a small site, and judges the queue by the spec's words. The judge keeps
-// only a diary of requests and rebuilds, and has its own idea of which paths cover which.
+// a diary of requests and rebuilds, and has its own idea of which paths cover which. The finer
+// rules, on when jobs merge and which goes first, are compared with a plain version.
 import random
 import server/saved_state
+import ./plain_queue { PlainQueue, contains, max_wait, overlap }
 import ./queue
+import ./state { Cost }
 import ./timing { Timing }
 
 const site: List<SitePath> = [
   "/", "/a/", "/a/x/", "/a/x/1/", "/a/x/2/", "/a/y/", "/a/z/", "/ab/", "/b/", "/b/x/", "/b/y/",
 ]
 
-const max_wait = 60s
 const lease = 60s
 const workers: List<Text> = ["builder", "helper"]
 
-fn names(path: Str) -> List<Str> { path.split('/').filter(name => name != "") }
-
-fn contains(section: Str, path: Str) -> Bool {
-  (outer, inner) = (names(section), names(path))
-  outer.size <= inner.size and outer[..] == inner[..outer.size]
-}
-
-fn overlap(one: Str, other: Str) -> Bool { contains(one, other) or contains(other, one) }
-
 // `queued_in` is the job that it was shown when it arrived, or when its rebuild last failed.
-data Asked { path: SitePath, queued_in: SitePath, queued_at: Moment }
+data Asked { path: SitePath, cost: Int, queued_in: SitePath, queued_at: Moment }
 type Outcome = running | succeeded | failed
 
 // `heard` is how many requests had arrived when it started. Its id is its place in the diary.
@@ -42,9 +35,11 @@ fn Run.serves(self, number: Int, asked: Asked) -> Bool {
 type Day {
   state: State = State {},
   now: Moment = Moment.epoch(),
-  costs: Map<Text, Int> = Map(),
+  plain: PlainQueue = PlainQueue(),
   asked: List<Asked> = [],
   runs: List<Run> = [],
+  merged_cost: Int = 0,
+  has_fixed_costs: Bool = true,
 }
 
 // Makes a change as the store would, which includes passing its rules.
@@ -72,7 +67,8 @@ fn Day.note_queued(edit self, number: Int) {
 fn Day.ask(edit self, path: SitePath) {
   (number, now) = (@asked.size, @now)
   @change("cms", state => queue.submit(edit state, ("cms", "{number}"), path, Timing {}, now))
-  @asked.push(Asked { path, queued_in: path, queued_at: now })
+  @plain.ask(path, now)
+  @asked.push(Asked { path, cost: @cost(path), queued_in: path, queued_at: now })
   @note_queued(number)
 }
 
@@ -89,26 +85,36 @@ fn Day.unserved(self) -> List<Asked> {
   found
 }
 
-fn Day.cost(self, path: Str) -> Int { @costs.get(path) else 1 }
+fn Day.cost(self, path: Str) -> Int { @plain.cost(path) }
+
+fn Day.set_cost(edit self, path: SitePath, cost: Cost?) {
+  @change("root", state => queue.set_cost(edit state, path, cost))
+  @plain.set_cost(path, cost.map(known => Int(known)))
+}
 
 fn Day.claim_job(edit self, worker: Str) -> Bool {
   now = @now
   path = queue.next_available(@state, Timing {}, now) else {
     // Only a rebuild excuses a longer wait, and not a merge that came after the request.
     expect @unserved().all(asked => now < asked.queued_at + max_wait or @is_busy(asked.queued_in))
+    expect @plain.next_choices(now).is_empty()
     return false
   }
 
   expect not @is_busy(path)
+  expect @plain.next_choices(now).has(path)
 
-  // The job was asked for, or else it's cheaper than what was.
+  // The job was asked for, or else it's cheaper than what was. A promotion isn't undone when costs
+  // change, so on such days only the plain version can judge it.
   wanted = Set.of(
     @unserved().map(asked => asked.path).filter(each_path => contains(path, each_path))
   ).keys()
-  expect wanted.has(path) or (@costs.has(path) and @cost(path) < wanted.sum(page => @cost(page)))
+  is_cheaper = @plain.costs.has(path) and @cost(path) < wanted.sum(page => @cost(page))
+  expect wanted.has(path) or is_cheaper or not @has_fixed_costs
 
   id = "{@runs.size}"
   @change(worker, state => _ = queue.start(edit state, path, id, worker, Timing {}, now))
+  @plain.start(path)
   @runs.push(Run { path, heard: @asked.size, worker, lease_end: now + lease })
   true
 }
@@ -125,7 +131,9 @@ fn Day.report(edit self, at: Int, worker: Str, report: Report) {
   match report {
     :success => {
       @change(worker, state => queue.succeed(edit state, run.path, now))
+      @plain.succeed(run.path)
       @runs[at].outcome = :succeeded
+      @merged_cost += @cost(run.path)
     }
     :failure => {
       @change(worker, state => queue.retry(edit state, run.path, "it broke", Timing {}, now))
@@ -149,6 +157,7 @@ fn Day.end_leases(edit self) {
 }
 
 fn Day.note_failed(edit self, at: Int) {
+  @plain.retry(@runs[at].path, @now)
   @runs[at].outcome = :failed
   for number in 0..@asked.size {
     if @runs[at].serves(number, @asked[number]) and @first_run_for(number) is none {
@@ -176,6 +185,17 @@ fn Day.check_leases(self) {
     == held.sorted_by(((path, _, _)) => path[..])
 }
 
+fn Day.check_waiting(self) {
+  jobs = @state.waiting.all().to_list().map(((path, job)) => plain_queue.Job {
+    path,
+    ready_at: job.schedule.ready_at,
+    deadline: job.schedule.deadline,
+    failures: job.work.failures,
+  })
+
+  expect jobs == @plain.waiting.sorted_by(job => job.path[..])
+}
+
 // Once the edits stop and the workers succeed, every request is satisfied.
 fn Day.finish(edit self) {
   @now += lease
@@ -188,8 +208,8 @@ fn Day.finish(edit self) {
   succeeded = @runs.filter(run => run.outcome is :succeeded)
   totals = @state.totals
   expect totals.requests_satisfied == @asked.size and totals.jobs_succeeded == succeeded.size
-  expect totals.unmerged_cost == @asked.sum(asked => @cost(asked.path))
-  expect totals.merged_cost == succeeded.sum(run => @cost(run.path))
+  expect totals.unmerged_cost == @asked.sum(asked => asked.cost)
+  expect totals.merged_cost == @merged_cost
 }
 
 // Usually a worker reports on a job that it holds, but it may be another's, or one that has ended.
@@ -204,28 +224,30 @@ fn Day.report_at_random(edit self, edit rng: random.Rng) {
   }
 }
 
+fn Day.check(self) {
+  @check_progress()
+  @check_leases()
+  @check_waiting()
+}
+
 test "a day of edits, claims and reports keeps the spec's rules" (seed: u64) {
   set_time_limit(120s)
-  var day = Day {}, rng = random.new(seed)
-  for path in site {
-    cost = state.Cost.of(rng.below(4)) else continue
-    day.costs[path] = cost
-    day.change("root", state => queue.set_cost(edit state, path, cost))
-  }
+  var rng = random.new(seed), day = Day { has_fixed_costs: each(true, false) }
+  for path in site { day.set_cost(path, Cost.of(rng.below(4))) }
 
-  for _ in 0..90 {
+  for _ in 0..100 {
     // The deeper of two paths is asked for, or sections would soon absorb everything.
     (one, other) = (site[rng.below(site.size)], site[rng.below(site.size)])
-    match rng.below(9) {
+    match rng.below(10) {
       0..=2 => day.ask(if one.size > other.size { one } else { other })
       3..=4 => _ = day.claim_job(workers[rng.below(2)])
-      5 => day.now += [1s, 5s, 55s, 60s][rng.below(4)]
+      5 => day.now += [1s, 4s, 5s, 55s, 60s][rng.below(5)]
       6 => day.end_leases()
+      7 => if not day.has_fixed_costs { day.set_cost(one, Cost.of(rng.below(4))) }
       else => day.report_at_random(edit rng)
     }
 
-    day.check_progress()
-    day.check_leases()
+    day.check()
   }
 
   day.finish()

@@ -1,0 +1,120 @@
+// A slow, plain version of the waiting jobs, written from NOTES.md. It shares no code with the
+// queue, and after each event it looks over the whole site for merges that are due.
+
+pub const quiet = 5s
+pub const max_wait = 60s
+
+fn names(path: Str) -> List<Str> { path.split('/').filter(name => name != "") }
+
+pub fn contains(section: Str, path: Str) -> Bool {
+  (outer, inner) = (names(section), names(path))
+  outer.size <= inner.size and outer[..] == inner[..outer.size]
+}
+
+pub fn is_inside(section: Str, path: Str) -> Bool { section != path and contains(section, path) }
+
+pub fn overlap(one: Str, other: Str) -> Bool { contains(one, other) or contains(other, one) }
+
+pub data Job { path: Text, ready_at: Moment, deadline: Moment, failures: Int }
+
+// The job is quiet when its last part is, and is due when its first part is.
+fn merged(path: Str, parts: [Job]) -> Job {
+  var job = Job { ..parts[0], path }
+  for part in parts {
+    job.ready_at = max(job.ready_at, part.ready_at)
+    job.deadline = min(job.deadline, part.deadline)
+    job.failures = max(job.failures, part.failures)
+  }
+
+  Job { ..job, ready_at: min(job.ready_at, job.deadline) }
+}
+
+pub type PlainQueue {
+  pub readonly waiting: List<Job> = [],
+  pub readonly costs: Map<Text, Int> = Map(),
+  running: List<Job> = [],
+}
+
+pub fn PlainQueue.new() -> PlainQueue { PlainQueue {} }
+
+pub fn PlainQueue.cost(self, path: Str) -> Int { @costs.get(path) else 1 }
+
+fn PlainQueue.should_be_one_job(self, section: Str) -> Bool {
+  if @waiting.any(job => job.path == section) { return true }
+  cost = @costs.get(section) else return false
+  siblings = @waiting.filter(job => {
+    contains(section, job.path) and names(job.path).size == names(section).size + 1
+  })
+
+  siblings.size >= 2 and cost < siblings.sum(job => @cost(job.path))
+}
+
+fn PlainQueue.take_all(edit self, section: Str) -> Job {
+  job = merged(section, @waiting.filter(job => contains(section, job.path)))
+  @waiting.retain(other => not contains(section, other.path))
+  job
+}
+
+fn PlainQueue.make_due_merges(edit self) {
+  sections = @costs.keys() + @waiting.map(job => job.path)
+  for section in sections.sorted_by(section => -section.size) {
+    if @should_be_one_job(section) and not @running.any(job => is_inside(section, job.path)) {
+      job = @take_all(section)
+      @waiting.push(job)
+    }
+  }
+}
+
+fn PlainQueue.add(edit self, job: Job) {
+  nearest = @waiting.find_max_by(other => {
+    if contains(other.path, job.path) { other.path.size } else { 0 }
+  })
+
+  if nearest is some(at) and contains(@waiting[at].path, job.path) {
+    @waiting[at] = merged(@waiting[at].path, [@waiting[at], job])
+  } else {
+    @waiting.push(job)
+  }
+
+  @make_due_merges()
+}
+
+pub fn PlainQueue.ask(edit self, path: Str, now: Moment) {
+  @add(Job { path, ready_at: now + quiet, deadline: now + max_wait, failures: 0 })
+}
+
+pub fn PlainQueue.set_cost(edit self, path: Str, cost: Int?) {
+  if cost is some(known) { @costs[path] = known } else { _ = @costs.swap_remove(path) }
+  @make_due_merges()
+}
+
+// Returns the paths that a worker may be given. There are several only if they tie.
+pub fn PlainQueue.next_choices(self, now: Moment) -> List<Text> {
+  sections = @costs.keys() + @waiting.map(job => job.path)
+  available = @waiting.filter(job => {
+    is_kept_back =
+      sections.any(section => is_inside(section, job.path) and @should_be_one_job(section))
+    now >= (if is_kept_back { job.deadline } else { job.ready_at })
+      and not @running.any(other => overlap(other.path, job.path))
+  })
+
+  available
+    .filter(job => available.all(other => job.ready_at <= other.ready_at))
+    .map(job => job.path)
+}
+
+pub fn PlainQueue.start(edit self, path: Str) {
+  job = @take_all(path)
+  @running.push(job)
+}
+
+pub fn PlainQueue.succeed(edit self, path: Str) {
+  @running.retain(job => job.path != path)
+  @make_due_merges()
+}
+
+pub fn PlainQueue.retry(edit self, path: Str, now: Moment) {
+  failed = @running.remove(@running.find_where(job => job.path == path) else panic("it's running"))
+  retry_at = now + min(1s * 2.pow(min(failed.failures, 10)), max_wait)
+  @add(Job { path, ready_at: retry_at, deadline: retry_at, failures: failed.failures + 1 })
+}
