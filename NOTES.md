@@ -35,13 +35,15 @@
   strictly more than it. A promoted section can be promoted in turn. A promotion is never undone.
 - A cost is a whole number from 1 to 1,000,000,000. A path with none counts as 1.
 - A failed job is ready again after 1 s, doubling with each failure up to the maximum wait. It merges
-  as a new request would, and edits don't put its retry off. A lease that ends counts as a failure.
+  as a new request would, except that it absorbs any jobs waiting inside it instead of joining a
+  section above. Edits don't put its retry off. A lease that ends counts as a failure.
 - Each claim has a new id. Only the worker that claimed it may renew it or report on it, and only
   before its lease ends. Anything else gets 404. A failure's `error` has 1 to 1,000 bytes.
 - Claims and renewals ignore `Idempotency-Key`. If a claim's response is lost, its job waits out the
   lease.
 - There are at most 10,000 jobs, waiting and running. A request that would make one more gets 429
   `queue_full`, and one that joins or merges jobs is still accepted.
+- The administrator's counts of requests are always what the requests themselves show.
 - The savings count only jobs that succeeded. `jobs_saved` is their requests less their number.
   `cost_saved` is each request's cost when it arrived, less each job's cost when it ended.
 - Waits and leases go by the machine's clock, and run on while the server is down. Setting it back

@@ -63,7 +63,7 @@ fn list_waiting(_: Staff<Text>, request: Request, paging: Paging) -> WaitingJobs
   database.read(request, state => {
     page = state.waiting.all().page(paging.from, paging.limit, (path, job) => WaitingView {
       path: paths.show(path),
-      requests: job.work.requests,
+      requests: state.requests_in(path, job),
       failures: job.work.failures,
       last_error: job.work.last_error,
       ready_at: job.schedule.ready_at,

@@ -258,6 +258,50 @@ test "an administrator sees the queue, and the work that was saved" {
   })
 }
 
+fn report_failure(worker: Str, job: Str) -> Int {
+  client(worker).post("/jobs/{job}/failure", `{"error":"it broke"}`).status()
+}
+
+// Checks that the administrator's counts are what these requests show.
+fn expect_counts(ids: [Text], satisfied: Int) {
+  stats = client("root").get("/stats")
+  expect ids.count(id => status_of(id) == "satisfied") == satisfied
+  expect stats.int_at("requests_satisfied") == satisfied
+  expect stats.int_at("unmerged_cost") == satisfied
+  expect client("root").get("/jobs/waiting").int_at("jobs.0.requests")
+    == ids.count(id => status_of(id) == "waiting")
+}
+
+test "the counts are right when a job fails inside a busy section, with a page waiting inside it" {
+  with_server(() => {
+    var ids = ["/a/x", "/a", "/slow"].map(path => submit(path))
+    failed = claim_when_quiet("/a")
+    _ = claim_when_quiet("/slow")
+    for path in ["/a/x", "/", "/a/y", "/b"] { ids.push(submit(path)) }
+    expect report_failure("builder", failed) == 204
+    expect report_success("builder", claim_when_quiet("/a")) == 204
+    expect_counts(ids, satisfied: 4)
+  })
+}
+
+test "the counts are right when pages are promoted inside a busy section, across a restart" {
+  with_server(() => {
+    var ids: List<Text> = [submit("/slow")]
+    slow = claim_when_quiet("/slow")
+    for path in ["/a/x", "/a/y", "/", "/a/z", "/b"] { ids.push(submit(path)) }
+    expect client("root").get("/jobs/waiting").int_at("jobs.0.requests") == 3
+
+    kill()
+    start([])
+    _ = set_cost("/a", 1)
+    wait(30s)
+    _ = client("builder").post("/jobs/{slow}/renew", "")
+    wait(25s)
+    expect report_success("builder", claim_when_quiet("/a")) == 204
+    expect_counts(ids, satisfied: 3)
+  })
+}
+
 test "the queue is listed in pages" {
   with_server(() => {
     for path in ["/a", "/b", "/c"] { _ = submit(path) }

@@ -116,5 +116,8 @@ pub fn PlainQueue.succeed(edit self, path: Str) {
 pub fn PlainQueue.retry(edit self, path: Str, now: Moment) {
   failed = @running.remove(@running.find_where(job => job.path == path) else panic("it's running"))
   retry_at = now + min(1s * 2.pow(min(failed.failures, 10)), max_wait)
-  @add(Job { path, ready_at: retry_at, deadline: retry_at, failures: failed.failures + 1 })
+  job = Job { path, ready_at: retry_at, deadline: retry_at, failures: failed.failures + 1 }
+  if not @waiting.any(other => is_inside(path, other.path)) { return @add(job) }
+  @waiting.push(job)
+  @make_due_merges()
 }

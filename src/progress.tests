@@ -5,13 +5,14 @@ import random
 import server/saved_state
 import ./plain_queue { PlainQueue, contains, max_wait, overlap }
 import ./queue
-import ./state { Cost }
+import ./state { Cost, Totals }
 import ./timing { Timing }
 
 const site: List<SitePath> = [
   "/", "/a/", "/a/x/", "/a/x/1/", "/a/x/2/", "/a/y/", "/a/z/", "/ab/", "/b/", "/b/x/", "/b/y/",
 ]
 
+const slow_page: SitePath = "/slow/"
 const lease = 60s
 const workers: List<Text> = ["builder", "helper"]
 
@@ -112,9 +113,10 @@ fn Day.claim_job(edit self, worker: Str) -> Bool {
   is_cheaper = @plain.costs.has(path) and @cost(path) < wanted.sum(page => @cost(page))
   expect wanted.has(path) or is_cheaper or not @has_fixed_costs
 
-  id = "{@runs.size}"
+  (id, served) = ("{@runs.size}", @unserved().count(asked => contains(path, asked.path)))
   @change(worker, state => _ = queue.start(edit state, path, id, worker, Timing {}, now))
   @plain.start(path)
+  expect @state.running.get(path)?.work.requests == served
   @runs.push(Run { path, heard: @asked.size, worker, lease_end: now + lease })
   true
 }
@@ -196,6 +198,31 @@ fn Day.check_waiting(self) {
   expect jobs == @plain.waiting.sorted_by(job => job.path[..])
 }
 
+// The administrator's counts agree with what the requests show.
+fn Day.check_counts(self) {
+  var satisfied = List<Asked>()
+  for number, asked in @asked {
+    if @first_run_for(number)?.outcome == :succeeded { satisfied.push(asked) }
+  }
+
+  expect @state.totals == Totals {
+    requests_received: @asked.size,
+    requests_satisfied: satisfied.size,
+    jobs_succeeded: @runs.count(run => run.outcome is :succeeded),
+    jobs_failed: @runs.count(run => run.outcome is :failed),
+    unmerged_cost: satisfied.sum(asked => asked.cost),
+    merged_cost: @merged_cost,
+  }
+
+  waiting_for = List.filled_by(@asked.size, number => {
+    if @shown(number) is :waiting(path, _) { some(path) } else { none }
+  })
+
+  for (path, job) in @state.waiting.all().to_list() {
+    expect @state.requests_in(path, job) == waiting_for.count(shown => shown == path)
+  }
+}
+
 // Once the edits stop and the workers succeed, every request is satisfied.
 fn Day.finish(edit self) {
   @now += lease
@@ -203,20 +230,18 @@ fn Day.finish(edit self) {
   @now += max_wait
   while @claim_job("builder") { @report(@runs.size - 1, "builder", :success) }
 
-  @check_progress()
+  @check()
   expect @unserved().is_empty() and @state.waiting.size() == 0
-  succeeded = @runs.filter(run => run.outcome is :succeeded)
-  totals = @state.totals
-  expect totals.requests_satisfied == @asked.size and totals.jobs_succeeded == succeeded.size
-  expect totals.unmerged_cost == @asked.sum(asked => asked.cost)
-  expect totals.merged_cost == @merged_cost
+  expect @state.totals.requests_satisfied == @asked.size
 }
 
 // Usually a worker reports on a job that it holds, but it may be another's, or one that has ended.
 fn Day.report_at_random(edit self, edit rng: random.Rng) {
   report: Report = [Report.success, :success, :failure, :renewal][rng.below(4)]
   for at, run in copy @runs {
-    if run.outcome is :running and rng.below(3) == 0 { @report(at, run.worker, report) }
+    if run.outcome is :running and run.path != slow_page and rng.below(3) == 0 {
+      @report(at, run.worker, report)
+    }
   }
 
   if not @runs.is_empty() {
@@ -228,27 +253,61 @@ fn Day.check(self) {
   @check_progress()
   @check_leases()
   @check_waiting()
+  @check_counts()
+}
+
+// Meanwhile the worker that has the slow page keeps renewing its lease.
+fn Day.pass(edit self, time: Duration) {
+  for _ in 0..2 {
+    @now += time / 2
+    if @runs.find_last_where(run => run.path == slow_page) is some(at) {
+      @report(at, "builder", :renewal)
+    }
+  }
+}
+
+fn Day.play(edit self, edit rng: random.Rng, steps: Int) {
+  for _ in 0..steps {
+    // The deeper of two paths is asked for, or sections would soon absorb everything.
+    (one, other) = (site[rng.below(site.size)], site[rng.below(site.size)])
+    match rng.below(10) {
+      0..=2 => @ask(if one.size > other.size { one } else { other })
+      3..=4 => _ = @claim_job(workers[rng.below(2)])
+      5 => @pass([1s, 4s, 5s, 55s, 60s][rng.below(5)])
+      6 => @end_leases()
+      7 => if not @has_fixed_costs { @set_cost(one, Cost.of(rng.below(4))) }
+      else => @report_at_random(edit rng)
+    }
+
+    @check()
+  }
+}
+
+fn new_day(edit rng: random.Rng) -> Day {
+  var day = Day { has_fixed_costs: each(true, false) }
+  for path in site { day.set_cost(path, Cost.of(rng.below(4))) }
+  day
 }
 
 test "a day of edits, claims and reports keeps the spec's rules" (seed: u64) {
   set_time_limit(120s)
-  var rng = random.new(seed), day = Day { has_fixed_costs: each(true, false) }
-  for path in site { day.set_cost(path, Cost.of(rng.below(4))) }
+  var rng = random.new(seed), day = new_day(edit rng)
+  day.play(edit rng, 100)
+  day.finish()
+}
 
-  for _ in 0..100 {
-    // The deeper of two paths is asked for, or sections would soon absorb everything.
-    (one, other) = (site[rng.below(site.size)], site[rng.below(site.size)])
-    match rng.below(10) {
-      0..=2 => day.ask(if one.size > other.size { one } else { other })
-      3..=4 => _ = day.claim_job(workers[rng.below(2)])
-      5 => day.now += [1s, 4s, 5s, 55s, 60s][rng.below(5)]
-      6 => day.end_leases()
-      7 => if not day.has_fixed_costs { day.set_cost(one, Cost.of(rng.below(4))) }
-      else => day.report_at_random(edit rng)
-    }
+// An ordinary day seldom has jobs that run, fail and are promoted inside a section that's waiting.
+test "so does a day on which the whole site waits for one slow page" (seed: u64) {
+  set_time_limit(120s)
+  var rng = random.new(seed), day = new_day(edit rng)
+  day.ask(slow_page)
+  for _ in 0..2 { day.ask(site[1 + rng.below(site.size - 1)]) }
+  day.pass(max_wait)
+  while day.claim_job("builder") {}
 
-    day.check()
-  }
-
+  pages = site.filter(path => path.size > "/ab/".size)
+  for _ in 0..6 { day.ask(pages[rng.below(pages.size)]) }
+  day.ask("/")
+  day.play(edit rng, 60)
   day.finish()
 }

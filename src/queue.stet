@@ -1,5 +1,6 @@
 // How requests become jobs. These functions take the time as a value, and use no ports.
 import ./paths { SitePath }
+import ./shares
 import ./state { Cost, Reason, Rebuild, RebuildRequest, RunningJob, State, WaitingJob, Work }
 import ./timing { Timing }
 
@@ -45,7 +46,8 @@ fn enqueue(edit state: State, path: SitePath, job: WaitingJob) {
   claim is_due_by(state, path, job.schedule.deadline)
 
   if state.waiting_job_for(path) is some((section, earlier)) {
-    state.waiting.put(section, earlier.merged_with(job))
+    work = shares.set_aside(edit state, section, path, job.work)
+    state.waiting.put(section, earlier.merged_with(WaitingJob { ..job, work }))
   } else {
     state.waiting.insert(path, job)
   }
@@ -209,7 +211,16 @@ pub fn retry(edit state: State, path: SitePath, reason: Reason, timing: Timing, 
   state.totals.jobs_failed += 1
   work = Work { ..job.work, failures: job.work.failures + 1, last_error: reason }
   schedule = timing.for_retry(work.failures, now)
-  enqueue(edit state, path, WaitingJob { work, schedule, cost: state.cost_of(path) })
+  failed = WaitingJob { work, schedule, cost: state.cost_of(path) }
+
+  // A job that's waiting inside this one would satisfy some of its requests, and nothing records
+  // how many. So it absorbs such jobs, instead of leaving them behind to join a section above.
+  if state.has_waiting_inside(path) and not state.waiting.has(path) {
+    state.waiting.insert(path, failed)
+    merge_upward(edit state, path)
+  } else {
+    enqueue(edit state, path, failed)
+  }
 }
 
 // Queues a job again if its lease has ended. That's tested here, and not left to whoever calls
@@ -258,5 +269,6 @@ fn take_waiting(edit state: State, section: SitePath) -> WaitingJob {
     state.waiting.remove(path)
   }
 
-  merged else panic("the section has a waiting job")
+  job = merged else panic("the section has a waiting job")
+  WaitingJob { ..job, work: shares.collect(edit state, section, job.work) }
 }

@@ -49,6 +49,18 @@ pub WaitingIndexes is store.Indexes<SitePath, WaitingJob> {
   }
 }
 
+// Requests that joined the waiting job at `host`, but that a job inside it may serve first. They're
+// counted here, and not in that job's work. shares.stet says why.
+pub data Share { host: SitePath, requests: Size, unmerged_cost: Int }
+
+pub data ShareIndexes { host: store.Index<SitePath> }
+
+pub ShareIndexes is store.Indexes<SitePath, Share> {
+  fn add_keys(edit self, _section: SitePath, share: Share) {
+    @host.add_amount(share.host, share.requests)
+  }
+}
+
 pub data RunningJob {
   id: Text,
   worker: Text,
@@ -86,6 +98,8 @@ pub type State {
   // By application and id.
   pub requests: store.Table<(Text, Text), RebuildRequest, store.OnDisk> = store.Table(),
   pub waiting: store.Table<SitePath, WaitingJob, store.InMemory, WaitingIndexes> = store.Table(),
+  // By a section that covers the requests.
+  pub shares: store.Table<SitePath, Share, store.InMemory, ShareIndexes> = store.Table(),
   pub running: store.Table<SitePath, RunningJob, store.InMemory, RunningIndexes> = store.Table(),
   // By path and the tick at which the job started.
   pub rebuilds: store.Table<(SitePath, Tick), Rebuild, store.OnDisk> = store.Table(),
@@ -121,6 +135,15 @@ pub fn State.waiting_job_for(self, path: SitePath) -> (SitePath, WaitingJob)? {
   }
 
   none
+}
+
+// Returns how many requests are waiting for the job at this path.
+pub fn State.requests_in(self, path: SitePath, job: WaitingJob) -> Int {
+  job.work.requests + @shares.sum_by(it => it.host, path)
+}
+
+pub fn State.has_waiting_inside(self, section: SitePath) -> Bool {
+  not @waiting.all().with_prefix(section).after(section).limit(1).keys().is_empty()
 }
 
 // Returns the running job that covers this path.
@@ -210,7 +233,7 @@ pub State is saved_state.Stored {
   // If a rule is broken, nothing is saved. state.tests breaks each one on purpose.
   fn rules(before: State, after: State, edit tx: Tx) {
     // A new table won't compile until it's listed here.
-    State { totals, last_tick, requests, waiting, running, rebuilds, costs } = after
+    State { totals, last_tick, requests, waiting, shares, running, rebuilds, costs } = after
 
     kept_ticks = tx.keeps_rule("ticks never go back", before.last_tick <= last_tick)
     proved require kept_ticks
@@ -315,6 +338,7 @@ pub State is saved_state.Stored {
     tx.guard_rule("a waiting job has its path's cost", costs_agree)
 
     more_in_jobs = waiting.total_change(before.waiting, job => job.work.requests)
+      + shares.total_change(before.shares, share => share.requests)
       + running.total_change(before.running, job => job.work.requests)
     received = i128(totals.requests_received) - i128(before.totals.requests_received)
     satisfied = i128(totals.requests_satisfied) - i128(before.totals.requests_satisfied)

@@ -184,6 +184,8 @@ test "each request is counted in one job, or as satisfied" {
   rule = "each request is counted in one job, or as satisfied"
   expect broken_by(state => state.totals.requests_received += 1) == rule
   expect broken_by(state => state.totals.requests_satisfied += 1) == rule
+  share = Share { host: "/docs/a/", requests: 1, unmerged_cost: 1 }
+  expect broken_by(state => state.shares.put("/docs/a/b/", share)) == rule
   expect broken_by(state => _ = state.waiting.update("/docs/a/", job => { job.work.requests += 1 }))
     == rule
 }

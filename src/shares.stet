@@ -1,0 +1,47 @@
+// Keeps the counts right when a job runs inside a section that's waiting.
+//
+// A request that joins such a section may be satisfied first by a job inside it, if that job grows
+// to cover the request, by a promotion or by merging with a failed job. So the request is counted
+// in a share of the section, which goes to whichever job covers it first.
+import ./paths { SitePath }
+import ./state { Share, State, Work }
+
+// Counts work for `path` that's joining the waiting job at `host`. Returns what is left for the job
+// itself to count.
+pub fn set_aside(edit state: State, host: SitePath, path: SitePath, work: Work) -> Work {
+  section = smallest_future_job(state, host, path) else return work
+  var share = state.shares.get(section) else Share { host, requests: 0, unmerged_cost: 0 }
+  share.requests += work.requests
+  share.unmerged_cost += work.unmerged_cost
+  state.shares.put(section, share)
+  Work { ..work, requests: 0, unmerged_cost: 0 }
+}
+
+// Removes the shares that a section covers, and returns this work with them added to it.
+pub fn collect(edit state: State, section: SitePath, take work: Work) -> Work {
+  for (_, share) in state.shares.remove_range(:prefix(section)) {
+    work.requests += share.requests
+    work.unmerged_cost += share.unmerged_cost
+  }
+
+  work
+}
+
+// Returns the smallest section inside `host` that covers `path` and may yet become a job. New
+// requests make no jobs there, so it's running and may fail, or else it may be promoted to. That
+// keeps the shares to about twice the jobs, however many paths are asked for.
+fn smallest_future_job(state: State, host: SitePath, path: SitePath) -> SitePath? {
+  for section in paths.lineage(path) {
+    if section == host { break }
+    if state.running.has(section) or has_several_branches(state, section) { return section }
+  }
+
+  none
+}
+
+// Whether jobs are waiting under two or more of this section's children.
+fn has_several_branches(state: State, section: SitePath) -> Bool {
+  [first] = state.waiting.all().with_prefix(section).limit(1).keys() else return false
+  [last] = state.waiting.all().with_prefix(section).reversed().limit(1).keys() else return false
+  paths.lineage(first).first_where(common => paths.covers(common, last)) == section
+}
