@@ -16,7 +16,8 @@
 1. My request is satisfied only by a rebuild of my path, or of a section above it, that started after
    my request arrived and then succeeded.
 2. A path and its ancestor are never being rebuilt at the same time, and nor is one path twice.
-3. Constant edits can't keep my job unavailable beyond the maximum wait.
+3. Constant edits can't keep my job unavailable beyond the maximum wait. Only an overlapping rebuild
+   can, and no more of those start ahead of it than there were jobs waiting inside it when it was queued.
 4. An accepted request is never lost, whether jobs merge, a worker fails or the server crashes.
 5. Siblings are promoted to their section only when that costs less than rebuilding each of them.
 6. Only I can see my request, only workers can claim and report jobs, and only administrators can

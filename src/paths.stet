@@ -39,6 +39,7 @@ pub fn covers(section: SitePath, path: SitePath) -> Bool { path.starts_with(sect
 
 // Returns the paths that cover this one, from itself up to the root.
 pub fn lineage(path: SitePath) -> List<SitePath> {
+  claim result.first() == path
   claim every section in result { covers(section, path) }
   claim every section: SitePath {
     if covers(section, path) { result.has(section) }
@@ -46,6 +47,7 @@ pub fn lineage(path: SitePath) -> List<SitePath> {
 
   var found = List<SitePath>()
   for at in reverse 0..path.size {
+    invariant if at == path.size { found.is_empty() } else { found.first() == path }
     invariant every section: SitePath {
       if covers(section, path) and section.size > at { found.has(section) }
     }
@@ -58,6 +60,8 @@ pub fn lineage(path: SitePath) -> List<SitePath> {
 
 // Returns the section that this path is directly inside, or none for the root.
 pub fn parent(path: SitePath) -> SitePath? {
+  claim if result is some(section) { section != path and covers(section, path) }
+
   last_slash = try path[..path.size - 1].find_last('/')
   path[..last_slash + 1]
 }

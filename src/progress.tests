@@ -3,7 +3,7 @@
 // rules, on when jobs merge and which goes first, are compared with a plain version.
 import random
 import server/saved_state
-import ./plain_queue { PlainQueue, contains, max_wait, overlap }
+import ./plain_queue { PlainQueue, contains, is_inside, max_wait, overlap }
 import ./queue
 import ./state { Cost, Totals }
 import ./timing { Timing }
@@ -16,8 +16,9 @@ const slow_page: SitePath = "/slow/"
 const lease = 60s
 const workers: List<Text> = ["builder", "helper"]
 
-// `queued_in` is the job that it was shown when it arrived, or when its rebuild last failed.
-data Asked { path: SitePath, cost: Int, queued_in: SitePath, queued_at: Moment }
+// `queued_in` is the job that it was shown when it arrived, or when its rebuild last failed. Only
+// the jobs that were waiting inside that one then may go ahead of it, and `ahead` counts them down.
+data Asked { path: SitePath, cost: Int, queued_in: SitePath, queued_at: Moment, ahead: Int = 0 }
 type Outcome = running | succeeded | failed
 
 // `heard` is how many requests had arrived when it started. Its id is its place in the diary.
@@ -62,7 +63,8 @@ fn Day.first_run_for(self, number: Int) -> Run? {
 
 fn Day.note_queued(edit self, number: Int) {
   :waiting(path, _) = @shown(number) else panic("the request should be waiting")
-  @asked[number] = Asked { ..@asked[number], queued_in: path, queued_at: @now }
+  ahead = @state.waiting.all().keys().count(other => is_inside(path, other))
+  @asked[number] = Asked { ..@asked[number], queued_in: path, queued_at: @now, ahead }
 }
 
 fn Day.ask(edit self, path: SitePath) {
@@ -118,7 +120,19 @@ fn Day.claim_job(edit self, worker: Str) -> Bool {
   @plain.start(path)
   expect @state.running.get(path)?.work.requests == served
   @runs.push(Run { path, heard: @asked.size, worker, lease_end: now + lease })
+  @note_overtaken(path)
   true
+}
+
+// A rebuild in its way excuses a request's wait, so edits mustn't be able to start ever more of
+// them.
+fn Day.note_overtaken(edit self, path: SitePath) {
+  for number in 0..@asked.size {
+    if @first_run_for(number) is none and overlap(path, @asked[number].queued_in) {
+      @asked[number].ahead -= 1
+      expect @asked[number].ahead >= 0
+    }
+  }
 }
 
 type Report = success | failure | renewal

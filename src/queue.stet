@@ -40,6 +40,15 @@ spec fn keeps_all(before: State, after: State) -> Bool {
   }
 }
 
+// Whether each new waiting job has taken the place of some that were waiting inside it.
+spec fn only_merges(before: State, after: State) -> Bool {
+  every path: SitePath {
+    if after.waiting.row(path) is not none and before.waiting.row(path) is none {
+      before.is_waiting_inside(path) and not after.is_waiting_inside(path)
+    }
+  }
+}
+
 // Adds work to the nearest waiting job that covers it, or else makes it a job of its own.
 fn enqueue(edit state: State, path: SitePath, job: WaitingJob) {
   claim keeps_all(old state, state)
@@ -61,8 +70,22 @@ fn enqueue(edit state: State, path: SitePath, job: WaitingJob) {
 // into it would wait too, perhaps past their deadlines, so its merge is left until then.
 fn merge_upward(edit state: State, path: SitePath) {
   claim keeps_all(old state, state)
+  claim only_merges(old state, state)
+  claim if (old state).waiting.row(path) is not none and not state.is_busy_inside(path) {
+    not state.is_waiting_inside(path)
+  }
 
-  for section in paths.lineage(path) {
+  for done, section in paths.lineage(path) {
+    invariant keeps_all(old state, state)
+    invariant only_merges(old state, state)
+    invariant if (old state).waiting.row(path) is not none {
+      if done == 0 {
+        state.waiting.row(path) is not none
+      } else {
+        not state.is_waiting_inside(path)
+      }
+    }
+
     if state.has_running_inside(section) { return }
     if should_absorb(state, section) {
       merged = take_waiting(edit state, section)
@@ -73,6 +96,12 @@ fn merge_upward(edit state: State, path: SitePath) {
 
 // Whether the jobs that are waiting inside this section should become one job for all of it.
 fn should_absorb(state: State, section: SitePath) -> Bool {
+  claim if result {
+    state.waiting.row(section) is not none or state.is_waiting_inside(section)
+  }
+
+  claim if state.waiting.row(section) is not none { result }
+
   state.waiting.has(section) or is_worth_promoting(state, section)
 }
 
@@ -207,6 +236,8 @@ pub fn succeed(edit state: State, path: SitePath, now: Moment) {
 
 // Ends a running job that didn't succeed, and queues its work again.
 pub fn retry(edit state: State, path: SitePath, reason: Reason, timing: Timing, now: Moment) {
+  require not state.has_running_inside(path)
+
   job = take_running(edit state, path)
   state.totals.jobs_failed += 1
   work = Work { ..job.work, failures: job.work.failures + 1, last_error: reason }

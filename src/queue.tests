@@ -153,6 +153,25 @@ test "later edits inside a waiting section can't keep it busy" {
   expect state.claim_at(200) == "/docs/"
 }
 
+test "nor can jobs inside it that keep failing, with edits between" {
+  var state = State {}
+  for path in ["/docs/a/", "/docs/b/"] { state.ask(path, 0) }
+  expect state.claim_at(5) == "/docs/a/" and state.claim_at(5) == "/docs/b/"
+  for path in ["/docs/a/1/", "/docs/b/1/", "/docs/"] { state.ask(path, 6) }
+
+  // Each runs once more, for the page that was waiting inside it.
+  for path in ["/docs/a/", "/docs/b/"] {
+    state.fail_at(path, 10)
+    expect state.claim_at(11) == path
+    state.ask("{path}1/", 11)
+  }
+
+  state.fail_at("/docs/a/", 12)
+  expect state.claim_at(60) is none
+  state.fail_at("/docs/b/", 60)
+  expect state.claim_at(60) == "/docs/"
+}
+
 test "siblings are promoted once they cost more than their section, and not at a tie" {
   var state = State {}
   set_cost(edit state, "/docs/", 3)

@@ -143,7 +143,20 @@ pub fn State.requests_in(self, path: SitePath, job: WaitingJob) -> Int {
 }
 
 pub fn State.has_waiting_inside(self, section: SitePath) -> Bool {
-  not @waiting.all().with_prefix(section).after(section).limit(1).keys().is_empty()
+  claim result == @is_waiting_inside(section)
+
+  inside = @waiting.all().with_prefix(section).after(section).limit(1).keys()
+  prove if inside.first() is some(path) {
+    path != section and paths.covers(section, path) and @waiting.row(path) is not none
+  }
+
+  not inside.is_empty()
+}
+
+pub spec fn State.is_waiting_inside(self, section: SitePath) -> Bool {
+  any path: SitePath {
+    path != section and paths.covers(section, path) and @waiting.row(path) is not none
+  }
 }
 
 // Returns the running job that covers this path.
@@ -331,6 +344,25 @@ pub State is saved_state.Stored {
       leases_stand,
     )
     proved require kept_leases
+
+    // By this rule and the next, the jobs that are waiting inside a waiting section never grow in
+    // number, and each rebuild that starts there uses one up. So edits can't keep the section busy.
+    none_added = waiting.all_changes(before.waiting, (path, was, now) => {
+      if was is not none or now is none or before.waiting_job_for(path) is none { return true }
+      before.has_waiting_inside(path) and not after.has_waiting_inside(path)
+    })
+
+    kept_sections = tx.keeps_rule("a waiting section gets no more jobs inside it", none_added)
+    proved require kept_sections
+
+    use_up_work = running.all_changes(before.running, (path, was, now) => {
+      if was is not none or now is none { return true }
+      before.waiting.has(path) and not waiting.has(path) and not after.has_waiting_inside(path)
+    })
+
+    kept_used_up =
+      tx.keeps_rule("a job that starts was waiting, and takes all it covers", use_up_work)
+    proved require kept_used_up
 
     costs_agree = waiting.all_changes(before.waiting, (path, _, _) => after.has_current_cost(path))
       and costs.all_changes(before.costs, (path, _, _) => after.has_current_cost(path))

@@ -43,7 +43,17 @@ fn sample() -> State {
 fn broken_by(make_edit: fn(edit State)) -> Text { broken_as("builder", noon, make_edit) }
 
 fn broken_as(user: Str, now: Moment, make_edit: fn(edit State)) -> Text {
-  before = sample()
+  broken_from(sample(), user, now, make_edit)
+}
+
+// Like `broken_by`, where jobs were also waiting at these paths.
+fn broken_with(also_waiting: [SitePath], make_edit: fn(edit State)) -> Text {
+  var before = sample()
+  for path in also_waiting { add_waiting(edit before, path, noon) }
+  broken_from(before, "builder", noon, make_edit)
+}
+
+fn broken_from(before: State, user: Str, now: Moment, make_edit: fn(edit State)) -> Text {
   var after = copy before, tx = saved_state.fake_tx(user, now)
   make_edit(edit after)
   saved_state.run_rules(before, after, edit tx)
@@ -83,8 +93,13 @@ test "waiting work is never dropped or delayed" {
   expect broken_by(state => move_waiting(edit state, "/", noon)) == rule
 }
 
+fn start_waiting(edit state: State, path: SitePath) {
+  state.waiting.remove(path)
+  add_running(edit state, path, state.next_tick())
+}
+
 test "a path and its ancestor never run together" {
-  expect broken_by(state => add_running(edit state, "/blog/2026/", state.next_tick())) == ""
+  expect broken_with(["/blog/2026/"], state => start_waiting(edit state, "/blog/2026/")) == ""
   path = each("/", "/blog/", "/blog/2027/jan/")
   expect broken_by(state => add_running(edit state, path, state.next_tick()))
     == "a path and its ancestor never run together"
@@ -171,6 +186,21 @@ test "a claim can't end a job to make room for another" {
     queue_again(edit state)
     add_running(edit state, each("/blog/", "/blog/2027/jan/"), state.next_tick())
   }) == "a path and its ancestor never run together"
+}
+
+test "a waiting section gets no more jobs inside it" {
+  rule = "a waiting section gets no more jobs inside it"
+  expect broken_with(["/"], state => move_waiting(edit state, "/docs/", noon)) == ""
+  expect broken_with(["/"], state => add_waiting(edit state, each("/shop/", "/docs/"), noon))
+    == rule
+  expect broken_with(["/"], queue_again) == rule
+}
+
+test "a job that starts was waiting, and takes all it covers" {
+  rule = "a job that starts was waiting, and takes all it covers"
+  expect broken_by(state => add_running(edit state, each("/shop/", "/docs/a/"), state.next_tick()))
+    == rule
+  expect broken_with(["/docs/"], state => start_waiting(edit state, "/docs/")) == rule
 }
 
 test "a waiting job has its path's cost" {
