@@ -61,6 +61,9 @@ pub fn lineage(path: SitePath) -> List<SitePath> {
 // Returns the section that this path is directly inside, or none for the root.
 pub fn parent(path: SitePath) -> SitePath? {
   claim if result is some(section) { section != path and covers(section, path) }
+  claim every above: SitePath {
+    if above != path and covers(above, path) { result is some(section) and covers(above, section) }
+  }
 
   last_slash = try path[..path.size - 1].find_last('/')
   path[..last_slash + 1]

@@ -40,12 +40,32 @@ spec fn keeps_all(before: State, after: State) -> Bool {
   }
 }
 
-// Whether each new waiting job has taken the place of some that were waiting inside it.
+// Whether each new waiting job has a known cost, and replaces those that were waiting inside it.
 spec fn only_merges(before: State, after: State) -> Bool {
   every path: SitePath {
     if after.waiting.row(path) is not none and before.waiting.row(path) is none {
-      before.is_waiting_inside(path) and not after.is_waiting_inside(path)
+      before.is_waiting_inside(path)
+        and not after.is_waiting_inside(path)
+        and before.costs.row(path) is not none
     }
+  }
+}
+
+// What it would cost to rebuild all that's waiting.
+spec fn queued_cost(state: State) -> Int { state.waiting.sum(job => job.cost) }
+
+spec fn cost_at(state: State, path: SitePath) -> Int { state.waiting.row(path)?.cost else 0 }
+
+// Whether the queue costs no more than it did, and strictly less if any job in it is new.
+spec fn saves_work(before: State, after: State) -> Bool {
+  if before.has_current_costs() {
+    after.has_current_costs()
+      and queued_cost(after) <= queued_cost(before)
+      and every path: SitePath {
+        if after.waiting.row(path) is not none and before.waiting.row(path) is none {
+          queued_cost(after) < queued_cost(before)
+        }
+      }
   }
 }
 
@@ -71,6 +91,7 @@ fn enqueue(edit state: State, path: SitePath, job: WaitingJob) {
 fn merge_upward(edit state: State, path: SitePath) {
   claim keeps_all(old state, state)
   claim only_merges(old state, state)
+  claim saves_work(old state, state)
   claim if (old state).waiting.row(path) is not none and not state.is_busy_inside(path) {
     not state.is_waiting_inside(path)
   }
@@ -78,6 +99,7 @@ fn merge_upward(edit state: State, path: SitePath) {
   for done, section in paths.lineage(path) {
     invariant keeps_all(old state, state)
     invariant only_merges(old state, state)
+    invariant saves_work(old state, state)
     invariant if (old state).waiting.row(path) is not none {
       if done == 0 {
         state.waiting.row(path) is not none
@@ -87,11 +109,33 @@ fn merge_upward(edit state: State, path: SitePath) {
     }
 
     if state.has_running_inside(section) { return }
-    if should_absorb(state, section) {
-      merged = take_waiting(edit state, section)
-      state.waiting.insert(section, WaitingJob { ..merged, cost: state.cost_of(section) })
-    }
+    if should_absorb(state, section) { absorb(edit state, section) }
   }
+}
+
+// Makes one job of those that a section covers, if it's waiting too or costs less than its
+// children.
+fn absorb(edit state: State, section: SitePath) {
+  claim (state.waiting.row(section) is not none)
+    == ((old state).waiting.row(section) is not none or is_cheaper(old state, section))
+  claim saves_work(old state, state)
+
+  // No proof can see the index's totals, so a promotion that they call for is added up again.
+  if not state.waiting.has(section) and not is_cheaper(state, section) { return }
+  merged = take_waiting(edit state, section)
+  state.waiting.insert(section, WaitingJob { ..merged, cost: state.cost_of(section) })
+}
+
+// Whether two or more jobs are waiting directly inside this section, and cost more than it does.
+fn is_cheaper(state: State, section: SitePath) -> Bool {
+  claim if result and state.has_current_costs() {
+    state.cost_of(section)
+      < state.waiting.keys_in(:prefix(section)).sum(path => cost_at(state, path))
+  }
+
+  cost = state.costs.get(section) else return false
+  children = state.waiting.keys_in(:prefix(section)).filter(path => paths.parent(path) == section)
+  children.size >= 2 and cost < children.sum(path => state.cost_of(path))
 }
 
 // Whether the jobs that are waiting inside this section should become one job for all of it.
@@ -281,6 +325,12 @@ fn take_waiting(edit state: State, section: SitePath) -> WaitingJob {
     }
   }
 
+  claim queued_cost(state)
+    == queued_cost(old state)
+      - (old state).waiting.keys_in(:prefix(section)).sum(path => cost_at(old state, path))
+
+  claim queued_cost(state) <= queued_cost(old state) - cost_at(old state, section)
+
   var merged: WaitingJob? = none
   covered = state.waiting.keys_in(:prefix(section))
   for done, path in covered {
@@ -289,6 +339,8 @@ fn take_waiting(edit state: State, section: SitePath) -> WaitingJob {
         == if covered[..done].has(other) { none } else { (old state).waiting.row(other) }
     }
 
+    invariant queued_cost(state)
+      == queued_cost(old state) - covered[..done].sum(taken => cost_at(old state, taken))
     invariant every taken in covered[..done] {
       (old state).waiting.row(taken) is some(job)
         and merged is some(all)

@@ -237,6 +237,14 @@ fn State.has_started_since(self, path: SitePath, tick: Tick) -> Bool {
   paths.lineage(path).any(section => @running.get(section) is some(job) and job.started > tick)
 }
 
+pub spec fn State.has_current_costs(self) -> Bool {
+  every path: SitePath {
+    if @waiting.row(path) is some(job) { job.cost == @cost_of(path) }
+  }
+}
+
+pub proof fn new_state_has_current_costs() { claim State {}.has_current_costs() }
+
 fn State.has_current_cost(self, path: SitePath) -> Bool {
   job = @waiting.get(path) else return true
   job.cost == @cost_of(path)
@@ -364,10 +372,24 @@ pub State is saved_state.Stored {
       tx.keeps_rule("a job that starts was waiting, and takes all it covers", use_up_work)
     proved require kept_used_up
 
+    have_reasons = waiting.all_changes(before.waiting, (path, was, now) => {
+      if was is not none or now is none { return true }
+      was_asked = not requests.all_changes(before.requests, (_, _, new) => new?.path != path)
+      has_ended = before.running.has(path) and not running.has(path)
+      was_asked or has_ended or costs.has(path)
+    })
+
+    kept_reasons =
+      tx.keeps_rule("a job is asked for, retried, or promoted at a known cost", have_reasons)
+    proved require kept_reasons
+
     costs_agree = waiting.all_changes(before.waiting, (path, _, _) => after.has_current_cost(path))
       and costs.all_changes(before.costs, (path, _, _) => after.has_current_cost(path))
 
     tx.guard_rule("a waiting job has its path's cost", costs_agree)
+    if not tx.skips_proof {
+      proved require if before.has_current_costs() { after.has_current_costs() }
+    }
 
     more_in_jobs = waiting.total_change(before.waiting, job => job.work.requests)
       + shares.total_change(before.shares, share => share.requests)

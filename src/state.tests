@@ -29,12 +29,13 @@ fn add_running(edit state: State, path: SitePath, started: Tick) {
   })
 }
 
-// "/docs/a/" is waiting, and "/blog/2027/" is running.
+// "/docs/a/" is waiting, "/blog/2027/" is running, and "/docs/" has a cost.
 fn sample() -> State {
   var state = State {}
   add_rebuild(edit state, "/", 0)
   add_request(edit state, "first", "/docs/a/", state.next_tick())
   add_waiting(edit state, "/docs/a/", noon)
+  state.costs.put("/docs/", 1)
   add_running(edit state, "/blog/2027/", state.next_tick())
   state
 }
@@ -131,10 +132,7 @@ test "a rebuild is recorded as its job ends, and then never changes" {
 
 test "running work is never dropped" {
   expect broken_by(state => state.running.remove("/blog/2027/")) == "running work is never dropped"
-  expect broken_by(state => {
-    state.running.remove("/blog/2027/")
-    add_waiting(edit state, "/blog/", noon)
-  }) == ""
+  expect broken_with(["/blog/"], state => state.running.remove("/blog/2027/")) == ""
 }
 
 fn queue_again(edit state: State) {
@@ -201,6 +199,22 @@ test "a job that starts was waiting, and takes all it covers" {
   expect broken_by(state => add_running(edit state, each("/shop/", "/docs/a/"), state.next_tick()))
     == rule
   expect broken_with(["/docs/"], state => start_waiting(edit state, "/docs/")) == rule
+}
+
+test "a job is asked for, retried, or promoted at a known cost" {
+  rule = "a job is asked for, retried, or promoted at a known cost"
+  expect broken_by(state => add_waiting(edit state, each("/shop/", "/blog/2027/"), noon)) == rule
+  for (queued, broken) in [("/shop/a/", ""), ("/shop/", rule)] {
+    expect broken_by(state => {
+      add_request(edit state, "new", "/shop/a/", state.next_tick())
+      add_waiting(edit state, queued, noon)
+    }) == broken
+  }
+
+  expect broken_by(state => {
+    state.costs.remove("/docs/")
+    move_waiting(edit state, "/docs/", noon)
+  }) == rule
 }
 
 test "a waiting job has its path's cost" {
