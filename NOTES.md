@@ -11,6 +11,9 @@
   unsatisfied. Nothing cancels a request.
 - **How long are requests kept?** For ever, on disk, with a record of each job that succeeded. No
   application has a quota, since the operator issues every token.
+- **May one application learn that another has asked for a path?** It can, by asking for that path
+  or one inside it, since the job that they then share shows its path and an earlier deadline. It
+  doesn't learn who asked, and can't read the request.
 
 ## Rules that must always hold
 1. My request is satisfied only by a rebuild of my path, or of a section above it, that started after

@@ -6,8 +6,8 @@ import server/config
 import server/http { SignedIn }
 import server/verbs
 
-const application_role = 1
-const worker_role = 2
+pub const application_role = 1
+pub const worker_role = 2
 pub const admin_role = 3
 
 pub type Credentials { applications: config.Tokens, workers: config.Tokens, admins: config.Tokens }

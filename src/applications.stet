@@ -8,7 +8,7 @@ import ./access { Application }
 import ./paths
 import ./progress
 import ./queue
-import ./state { database, State }
+import ./state { database, RebuildRequest, State }
 import ./timing { Timing }
 
 pub fn add_routes(edit router: http.Router<Text>) {
@@ -52,8 +52,44 @@ fn show(application: Application, request: Request, id: Str) -> RequestView {
   database.read(request, state => view(state, application.caller.id, id))
 }
 
+// Returns how a look-up is refused, or none if it isn't.
+fn refusal_of(state: State, viewer: Str, id: Str) -> error.Error? {
+  _ = view(state, viewer, id) catch refusal { return refusal }
+  none
+}
+
+// No refusal depends on another application's request, or on whether it exists. Nothing calls this,
+// since it's only here to be proved.
+pub fn refusals_tell_nothing(
+  edit state: State,
+  viewer: Str,
+  id: Str,
+  key: (Text, Text),
+  replacement: RebuildRequest?,
+) -> ProofOnly<Bool> fails nothing {
+  claim result
+
+  if key.0 == viewer { return proof_only(true) }
+  before = refusal_of(state, viewer, id)
+  if replacement is some(request) {
+    state.requests.put(key, request)
+  } else {
+    state.requests.remove(key)
+  }
+
+  after = refusal_of(state, viewer, id)
+  proof_only(identical(before, after))
+}
+
 // Another application's request gets 404, as if it didn't exist.
 fn view(state: State, owner: Str, id: Str) -> RequestView {
+  claim succeeds == (state.requests.row((owner, id)) is not none)
+  claim if succeeds and state.requests.row((owner, id)) is some(own) {
+    result.path == paths.show(own.path)
+      and result.arrived_at == own.arrived_at
+      and (result.status is :satisfied) == progress.is_satisfied(state, own)
+  }
+
   asked = error.found(state.requests.get((owner, id)))
   (status, job) = match progress.of(state, asked) {
     :waiting(path, job) => (

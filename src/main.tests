@@ -3,6 +3,7 @@ import json
 import tasks
 import server/access_test { Customer }
 import server/request_search
+import server/two_worlds
 import server/scenarios {
   Reply, TestClient, anonymous, as_user, checkpoint, kill, move_clock, start, wait,
 }
@@ -413,6 +414,26 @@ test "each route keeps applications apart" {
 
   // Applications share one site, so their requests merge into the same jobs.
   access_test.run(with_server, set_up_customer, [:shared_table("waiting")])
+}
+
+// Asking for the same path does tell, since the two requests then share a job. NOTES.md says so.
+test "an application can't read what another has asked for" {
+  two_worlds.run(with_server, except: ["POST /requests"], scene: worlds => {
+    (cms, shop) = (client("cms"), client("shop"))
+    _ = post_path(shop, "/shop/a")
+    secret = worlds.secretly_either(
+      owner: cms,
+      outsiders: [shop, anonymous()],
+      () => post_path(cms, "/news/merger"),
+      () => post_path(cms, "/news/layoffs"),
+    )
+
+    for outsider in [shop, anonymous()] {
+      for report in ["renew", "success", "failure"] {
+        _ = outsider.post("/jobs/{secret.text_at("id")}/{report}", `{"error":"no"}`)
+      }
+    }
+  })
 }
 
 test "no sequence of requests breaks a rule" (seed: request_search.Seed) {

@@ -16,6 +16,10 @@ spec fn satisfies(state: State, path: SitePath, started: Tick, request: RebuildR
     and state.rebuilds.row((path, started)) is not none
 }
 
+pub spec fn is_satisfied(state: State, request: RebuildRequest) -> Bool {
+  any path: SitePath, started: Tick { satisfies(state, path, started, request) }
+}
+
 pub fn of(state: State, request: RebuildRequest) -> Progress {
   // A request is satisfied only by a covering rebuild that started after it arrived.
   claim if result is :satisfied(path, _) {

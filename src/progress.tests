@@ -3,6 +3,7 @@
 // rules, on when jobs merge and which goes first, are compared with a plain version.
 import random
 import server/saved_state
+import ./callers { role_of }
 import ./plain_queue { PlainQueue, contains, is_inside, max_wait, overlap }
 import ./queue
 import ./state { Cost, Totals }
@@ -48,7 +49,7 @@ type Day {
 fn Day.change(edit self, user: Str, make_edit: fn(edit State)) {
   before = copy @state
   make_edit(edit @state)
-  var tx = saved_state.fake_tx(user, @now)
+  var tx = saved_state.fake_tx(user, @now, role_of(user))
   saved_state.run_rules(before, @state, edit tx)
   expect tx.broken_rule is none
 }

@@ -1,6 +1,7 @@
 // The stored data, and the rules that every change to it has to pass.
 import server/saved_state { Tx }
 import server/store
+import ./access
 import ./paths { SitePath }
 import ./timing { Schedule }
 
@@ -382,6 +383,18 @@ pub State is saved_state.Stored {
     kept_reasons =
       tx.keeps_rule("a job is asked for, retried, or promoted at a known cost", have_reasons)
     proved require kept_reasons
+
+    are_own = requests.all_changes(before.requests, ((owner, _), _, _) => owner == tx.user_id)
+    kept_owners = tx.keeps_rule("a request is saved under its sender's name", are_own)
+    proved require kept_owners
+
+    by_role = requests.all_changes(before.requests, (_, _, _) => tx.role == access.application_role)
+      and running.all_changes(before.running, (_, _, now) => {
+        tx.role == access.worker_role or (tx.user_id == "" and now is none)
+      })
+      and costs.all_changes(before.costs, (_, _, _) => tx.role == access.admin_role)
+
+    tx.guard_rule("requests, claims and costs each need their own role", by_role)
 
     costs_agree = waiting.all_changes(before.waiting, (path, _, _) => after.has_current_cost(path))
       and costs.all_changes(before.costs, (path, _, _) => after.has_current_cost(path))

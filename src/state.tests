@@ -1,6 +1,7 @@
 // These tests break each rule in `State.rules` on purpose. The routes never do, so nothing else
 // would notice if a rule were weakened or removed.
 
+import ./callers { role_of }
 import ./timing { Schedule }
 
 const noon = Moment.epoch() + 12h
@@ -55,7 +56,7 @@ fn broken_with(also_waiting: [SitePath], make_edit: fn(edit State)) -> Text {
 }
 
 fn broken_from(before: State, user: Str, now: Moment, make_edit: fn(edit State)) -> Text {
-  var after = copy before, tx = saved_state.fake_tx(user, now)
+  var after = copy before, tx = saved_state.fake_tx(user, now, role_of(user))
   make_edit(edit after)
   saved_state.run_rules(before, after, edit tx)
   tx.broken_rule.map(rule => "{rule.text()}") else ""
@@ -65,9 +66,13 @@ test "ticks never go back" {
   expect broken_by(state => state.last_tick -= 1) == "ticks never go back"
 }
 
+fn ask_again(edit state: State) {
+  add_request(edit state, "new", "/docs/a/", state.next_tick())
+}
+
 test "a request gets a new tick, and then never changes" {
   rule = "a request gets a new tick, and then never changes"
-  expect broken_by(state => add_request(edit state, "new", "/docs/a/", state.next_tick())) == ""
+  expect broken_as("cms", noon, ask_again) == ""
   expect broken_by(state => add_request(edit state, "new", "/docs/a/", state.last_tick)) == rule
   expect broken_by(state => add_request(edit state, "first", "/docs/a/", state.next_tick())) == rule
   expect broken_by(state => state.requests.remove(("cms", "first"))) == rule
@@ -205,7 +210,7 @@ test "a job is asked for, retried, or promoted at a known cost" {
   rule = "a job is asked for, retried, or promoted at a known cost"
   expect broken_by(state => add_waiting(edit state, each("/shop/", "/blog/2027/"), noon)) == rule
   for (queued, broken) in [("/shop/a/", ""), ("/shop/", rule)] {
-    expect broken_by(state => {
+    expect broken_as("cms", noon, state => {
       add_request(edit state, "new", "/shop/a/", state.next_tick())
       add_waiting(edit state, queued, noon)
     }) == broken
@@ -217,10 +222,34 @@ test "a job is asked for, retried, or promoted at a known cost" {
   }) == rule
 }
 
+test "a request is saved under its sender's name" {
+  expect broken_as(each("shop", ""), noon, ask_again)
+    == "a request is saved under its sender's name"
+}
+
+test "requests, claims and costs each need their own role" {
+  rule = "requests, claims and costs each need their own role"
+  request = RebuildRequest { path: "/docs/a/", arrived: 3, arrived_at: noon }
+  for user in ["cms", "builder", "root", ""] {
+    expect broken_as(user, noon, state => {
+      _ = state.next_tick()
+      state.requests.put((user, "new"), request)
+    }) == if user == "cms" { "" } else { rule }
+
+    expect broken_as(user, noon, state => {
+      start_waiting(edit state, "/docs/a/")
+      _ = state.running.update("/docs/a/", job => { job.worker = user })
+    }) == if user == "builder" { "" } else { rule }
+
+    expect broken_as(user, noon, state => state.costs.remove("/docs/"))
+      == if user == "root" { "" } else { rule }
+  }
+}
+
 test "a waiting job has its path's cost" {
   rule = "a waiting job has its path's cost"
-  expect broken_by(state => state.costs.put("/docs/", 9)) == ""
-  expect broken_by(state => state.costs.put("/docs/a/", 9)) == rule
+  expect broken_as("root", noon, state => state.costs.put("/docs/", 9)) == ""
+  expect broken_as("root", noon, state => state.costs.put("/docs/a/", 9)) == rule
   expect broken_by(state => _ = state.waiting.update("/docs/a/", job => { job.cost = 9 })) == rule
 }
 
