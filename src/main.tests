@@ -1,12 +1,15 @@
 // These tests run the real server on a simulated network, disk and clock.
 import json
+import random
 import tasks
+import time
 import server/access_test { Customer }
 import server/request_search
 import server/two_worlds
 import server/scenarios {
   Reply, TestClient, anonymous, as_user, checkpoint, kill, move_clock, start, wait,
 }
+import ./plain_queue { contains, overlap }
 
 with scenarios
 
@@ -334,6 +337,97 @@ test "a request that races with a claim is satisfied only if that job has it" {
       simulate(only: [], () => tasks.all(() => submit("/docs/a"), () => claim_as("builder")))
     expect report_success("builder", job.text_at("id")) == 204
     expect status_of(id) == if job.int_at("requests") == 2 { "satisfied" } else { "waiting" }
+  })
+}
+
+// A stretch of time in which a worker had been told that a job was its own.
+data Shift { path: Text, from: Moment, until: Moment, has_succeeded: Bool = false }
+
+fn time_in(reply: Reply, field: Str) -> Moment {
+  time.parse(reply.text_at(field)) else panic("it's a time")
+}
+
+// Works on a job for a while, perhaps past its lease, and then reports or falls silent.
+fn work_on(job: Reply, worker: Str, edit rng: random.Rng) -> Shift {
+  (id, from) = (job.text_at("id"), Clock.now())
+  var lease_end = time_in(job, "lease_ends_at")
+  for _ in 0..rng.below(3) {
+    wait([3s, 41s, 67s][rng.below(3)])
+    is_in_time = Clock.now() < lease_end
+    renewal = client(worker).post("/jobs/{id}/renew", "")
+    expect renewal.status() == if is_in_time { 200 } else { 404 }
+    if is_in_time { lease_end = time_in(renewal, "lease_ends_at") }
+  }
+
+  wait([3s, 67s][rng.below(2)])
+  shift = Shift { path: job.text_at("path"), from, until: min(Clock.now(), lease_end) }
+  is_held = Clock.now() < lease_end
+  if rng.below(4) == 0 { return Shift { ..shift, until: lease_end } }
+
+  has_succeeded = rng.below(3) > 0
+  status = if has_succeeded { report_success(worker, id) } else { report_failure(worker, id) }
+  expect status == if is_held { 204 } else { 404 }
+  Shift { ..shift, has_succeeded: has_succeeded and is_held }
+}
+
+fn work(worker: Str, seed: u64) -> List<Shift> {
+  var rng = random.new(seed), shifts = List<Shift>()
+  for _ in 0..6 {
+    wait(7s)
+    job = claim_as(worker)
+    if job.status() == 200 { shifts.push(work_on(job, worker, edit rng)) }
+  }
+
+  shifts
+}
+
+// Returns the requests' ids.
+fn edit_site(seed: u64) -> List<Text> {
+  var rng = random.new(seed), ids = List<Text>()
+  for _ in 0..12 {
+    ids.push(submit(["/a", "/a/x", "/a/x/1", "/a/y", "/b", "/b/x"][rng.below(6)]))
+    wait([1s, 20s][rng.below(2)])
+  }
+
+  ids
+}
+
+// This judges by what the callers are told, and not by what the server saves. Two of the workers
+// share a token, as two processes on one machine would.
+test "workers who act at once never hold overlapping jobs, and only their successes count" (
+  seed: u64,
+) {
+  set_time_limit(120s)
+  with_server(() => {
+    names = ["builder", "builder", "helper"]
+    (ids, by_worker) = tasks.all(
+      () => edit_site(seed),
+      () => tasks.map_index(3, i => work(names[i], seed +% u64(i + 1))),
+    )
+
+    shifts = by_worker.flat_map(own => own)
+    expect not shifts.is_empty()
+    for at, one in shifts {
+      for other in shifts[..at] {
+        expect not overlap(one.path, other.path)
+          or one.until <= other.from
+          or other.until <= one.from
+      }
+    }
+
+    successes = shifts.filter(shift => shift.has_succeeded)
+    requests = ids.map(id => look_up(id))
+    satisfied = requests.filter(request => request.text_at("status") == "satisfied")
+    for request in satisfied {
+      expect successes.any(shift => {
+        contains(shift.path, request.text_at("path"))
+          and time_in(request, "arrived_at") <= shift.from
+      })
+    }
+
+    stats = client("root").get("/stats")
+    expect stats.int_at("requests_satisfied") == satisfied.size
+    expect stats.int_at("jobs_succeeded") == successes.size
   })
 }
 
