@@ -280,8 +280,7 @@ pub fn succeed(edit state: State, path: SitePath, now: Moment) {
 
 // Ends a running job that didn't succeed, and queues its work again.
 pub fn retry(edit state: State, path: SitePath, reason: Reason, timing: Timing, now: Moment) {
-  require not state.has_running_inside(path)
-
+  if state.has_running_inside(path) { panic("nothing runs inside a running job") }
   job = take_running(edit state, path)
   state.totals.jobs_failed += 1
   work = Work { ..job.work, failures: job.work.failures + 1, last_error: reason }
@@ -298,8 +297,7 @@ pub fn retry(edit state: State, path: SitePath, reason: Reason, timing: Timing, 
   }
 }
 
-// Queues a job again if its lease has ended. That's tested here, and not left to whoever calls
-// this.
+// Queues a job again, but only if its lease has ended.
 pub fn end_lease(edit state: State, path: SitePath, timing: Timing, now: Moment) {
   if state.running.get(path) is some(job) and job.lease_ends_at <= now {
     retry(edit state, path, "the worker's lease ended", timing, now)
