@@ -99,7 +99,7 @@ fn merge_upward(edit state: State, path: SitePath) {
   for done, section in paths.lineage(path) {
     invariant keeps_all(old state, state)
     invariant only_merges(old state, state)
-    invariant saves_work(old state, state)
+    invariant saves_work(old state, state)  // Each step saves work, and so does a chain of them.
     invariant if (old state).waiting.row(path) is not none {
       if done == 0 {
         state.waiting.row(path) is not none
