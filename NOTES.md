@@ -18,13 +18,15 @@
 ## Rules that must always hold
 1. My request is satisfied only by a rebuild of my path, or of a section above it, that started after
    my request arrived and then succeeded.
-2. A path and its ancestor are never being rebuilt at the same time, and nor is one path twice.
+2. A path and its ancestor are never being rebuilt at the same time, and nor is one path twice. So a
+   job is taken from its worker only by that worker's report, or by the end of its lease.
 3. Constant edits can't keep my job unavailable beyond the maximum wait. Only an overlapping rebuild
-   can, and no more of those start ahead of it than there were jobs waiting inside it when it was queued.
+   can, and no more of those start ahead of my job than were waiting inside it when I joined it.
 4. An accepted request is never lost, whether jobs merge, a worker fails or the server crashes.
 5. Siblings are promoted to their section only when that costs less than rebuilding each of them.
 6. Only I can see my request, only workers can claim and report jobs, and only administrators can
    see the savings or set costs.
+7. The administrator's counts of requests always agree with what the requests themselves show.
 
 ## Other rules
 - A path starts with a slash, and a last slash makes no difference. It has at most 1,024 bytes and 32
@@ -47,7 +49,6 @@
   lease.
 - There are at most 10,000 jobs, waiting and running. A request that would make one more gets 429
   `queue_full`, and one that joins or merges jobs is still accepted.
-- The administrator's counts of requests are always what the requests themselves show.
 - The savings count only jobs that succeeded. `jobs_saved` is their requests less their number.
   `cost_saved` is each request's cost when it arrived, less each job's cost when it ended.
 - Waits and leases go by the machine's clock, and run on while the server is down. Setting it back

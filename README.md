@@ -66,19 +66,39 @@ A list takes `limit`, up to 200, and `from`, which is the previous page's `next`
 Proved, taking the store library's word for how its tables work:
 - A request shows as satisfied exactly when a covering job that started after it arrived has been
   recorded as a success. Only a running job can be recorded so, and the record never changes.
-- No route starts a job while its path, an ancestor or a descendant is running. That's about the jobs
-  that the queue has handed out: it can't stop a worker who goes on past the lease.
+- No route starts a job while its path, an ancestor or a descendant is running, or ends such a job
+  to make room. That's about the jobs that the queue has handed out: it can't stop a worker who goes
+  on past the lease.
+- While a lease lasts, only the worker that claimed the job can change or end it, and the lease is
+  never shortened. After that, no report or renewal takes effect: the job can only be queued again,
+  by the server. Workers that share a name are told apart by the job's id. The look-up of that id is
+  proved, but that each route uses it is only tested.
 - A new request is put in a covering job whose deadline is at most the maximum wait away. No edit or
   merge drops a waiting job's work, gives it a later deadline, or moves it into a section that has a
   rebuild running inside.
 - The search for a job to hand out never comes up empty while one is past its deadline, unless that
   job overlaps a running one.
+- Edits can't keep a waiting section busy. A job appears inside it only in place of others that were
+  waiting there, and each rebuild that starts inside it uses one up. Nothing limits how long each of
+  those rebuilds takes, since its worker may renew for ever.
 - A job that ends without success leaves a waiting job that covers its path.
+- No route queues a path that wasn't asked for or just running, unless its cost has been set. The
+  function that merges jobs never raises what they cost in all, and promotes only if that lowers it.
+  That rests on each waiting job having its path's current cost, which no route can break. That a
+  merge or a promotion is made whenever it's due is only tested.
+- A request is saved under its sender's name. A look-up finds just the requests under the name that
+  it's given, and no refusal depends on anyone else's. That the route passes it the caller's name is
+  only tested. Jobs are shared, so their paths and times aren't private (see NOTES.md).
 
-Checked at run time, on every change: each request is counted in one job or as satisfied, and a
-waiting job has its path's current cost. The proved rules about saved rows are checked then too.
+Checked at run time, on every change: each request is counted once, in a job or as satisfied; only
+applications add requests, only workers claim and report, and only administrators set costs. The
+proved rules about saved rows are checked then too.
 
-Only tested: reading a path, the quiet spell, promoting just when it's cheaper, that later edits can't
-starve a waiting section, retries and leases, the savings, who may call what, the routes' JSON, and
-surviving races, crashes and disk faults. A script runs a full queue of the longest paths through the
-built server.
+Only tested:
+- Generated days of edits, changing costs, failures and lapsed leases are compared, after each step,
+  with a diary and a plain version of the queue. That covers the quiet spell, when merges are made,
+  the order in which jobs go out, the waits before retries, and that the administrator's counts and
+  savings agree with what the requests show.
+- Through the whole server: reading a path, who may read what, the routes' JSON, that a lapsed lease
+  is noticed, several workers at once, and surviving crashes and disk faults.
+- A script runs a full queue of the longest paths through the built server.
