@@ -1,76 +1,17 @@
 // Fills the built server's queue with the longest and deepest paths, and then uses each route.
 import exec
 import json
-import settings
 import tasks
 import web
-
-const max_jobs = 10_000
-
-fn check_that(holds: Bool, problem: Literal) {
-  if not holds { panic(problem) }
-}
-
-// Starts the server, and waits until it says that it's ready.
-fn start() -> exec.Child {
-  program = settings.program("PROGRAM") else panic("PROGRAM isn't set")
-  options = exec.Start {
-    output: :pipe,
-    overrides: exec.any_environment(),
-    settings: [
-      exec.EnvVar { name: "APP_TOKENS", value: "cms:cms-0123456789abcdef" },
-      exec.EnvVar { name: "WORKER_TOKENS", value: "builder:builder-0123456789abcdef" },
-      exec.EnvVar { name: "ADMIN_TOKENS", value: "root:root-0123456789abcdef" },
-      exec.EnvVar { name: "QUIET", value: "0s" },
-      exec.EnvVar { name: "MAX_WAIT", value: "1h" },
-      exec.EnvVar { name: "LEASE", value: "1h" },
-    ],
-  }
-
-  :started(server) = exec.start(program, options) else panic("the server didn't start")
-  if Exec.stream(server, :output)?.next() is none { panic("the server didn't start") }
-  server
-}
-
-fn client(name: Str) -> web.Client {
-  url = settings.url("URL") else panic("URL isn't set")
-  web.Client { site: web.site(url), auth: web.bearer_from_secret("{name}-0123456789abcdef", url) }
+import ./built_server {
+  check_that, claim_job, client, max_jobs, post_path, start, status_of, submit, timed,
 }
 
 // 32 segments and 1,024 bytes. Pages differ only at the end, so they're the slowest to compare.
 fn page(number: Int) -> Text { "/{"s".repeat(31)}".repeat(31) + "/{number.zero_pad(31)}" }
 
-fn post_path(cms: web.Client, path: Str) -> web.SendResult {
-  cms.send("/requests", web.Request {
-    method: "POST",
-    body: :json(json.object().put("path", path).finish()),
-  })
-}
-
-fn submit(cms: web.Client, path: Str) -> Text {
-  :response(response) = post_path(cms, path) else panic("the server didn't respond")
-  response.json().at("id").text()
-}
-
-fn status_of(cms: web.Client, id: Str) -> Text {
-  cms.get("/requests/{id}").json().at("status").text()
-}
-
-// Returns the job's id, or none if no job is available.
-fn claim_job(builder: web.Client) -> Text? {
-  response = builder.post("/jobs/claim", :empty)
-  if response.status == 204 { none } else { response.json().at("id").text() }
-}
-
-fn timed<T: Owned, E>(step: Literal, run: fn() -> T fails E) -> T fails E {
-  began = Clock.monotonic()
-  answer = run()
-  Console.print("{step}: {(Clock.monotonic() - began).ms()} ms")
-  answer
-}
-
 fn main() {
-  var server = start()
+  var server = start(max_wait: "1h")
   (cms, builder, root) = (client("cms"), client("builder"), client("root"))
 
   // While the whole site is being rebuilt, every other job is ready but blocked.
@@ -92,7 +33,7 @@ fn main() {
   )
 
   _ = exec.stop(server, :kill, 0s)
-  server = timed("restarting", () => start())
+  server = timed("restarting", () => start(max_wait: "1h"))
   _ = builder.post("/jobs/{whole_site}/renew", :empty)
   _ = builder.post("/jobs/{whole_site}/success", :empty)
   check_that(status_of(cms, ids[0]) == "waiting", "a job satisfied a later request")

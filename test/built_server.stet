@@ -1,0 +1,66 @@
+// What the scripts share, to start the built server and call it.
+import exec
+import json
+import settings
+import web
+
+pub const max_jobs = 10_000
+
+pub fn check_that(holds: Bool, problem: Literal) {
+  if not holds { panic(problem) }
+}
+
+// Starts the server with no quiet spell, and waits until it says that it's ready.
+pub fn start(max_wait: Setting) -> exec.Child {
+  program = settings.program("PROGRAM") else panic("PROGRAM isn't set")
+  options = exec.Start {
+    output: :pipe,
+    overrides: exec.any_environment(),
+    settings: [
+      exec.EnvVar { name: "APP_TOKENS", value: "cms:cms-0123456789abcdef" },
+      exec.EnvVar { name: "WORKER_TOKENS", value: "builder:builder-0123456789abcdef" },
+      exec.EnvVar { name: "ADMIN_TOKENS", value: "root:root-0123456789abcdef" },
+      exec.EnvVar { name: "QUIET", value: "0s" },
+      exec.EnvVar { name: "MAX_WAIT", value: max_wait },
+      exec.EnvVar { name: "LEASE", value: "1h" },
+    ],
+  }
+
+  :started(server) = exec.start(program, options) else panic("the server didn't start")
+  if Exec.stream(server, :output)?.next() is none { panic("the server didn't start") }
+  server
+}
+
+pub fn client(name: Str) -> web.Client {
+  url = settings.url("URL") else panic("URL isn't set")
+  web.Client { site: web.site(url), auth: web.bearer_from_secret("{name}-0123456789abcdef", url) }
+}
+
+pub fn post_path(cms: web.Client, path: Str) -> web.SendResult {
+  cms.send("/requests", web.Request {
+    method: "POST",
+    body: :json(json.object().put("path", path).finish()),
+  })
+}
+
+pub fn submit(cms: web.Client, path: Str) -> Text {
+  :response(response) = post_path(cms, path) else panic("the server didn't respond")
+  response.json().at("id").text()
+}
+
+pub fn status_of(cms: web.Client, id: Str) -> Text {
+  cms.get("/requests/{id}").json().at("status").text()
+}
+
+// Returns the job's id, or none if no job is available.
+pub fn claim_job(builder: web.Client) -> Text? {
+  response = builder.post("/jobs/claim", :empty)
+  if response.status == 204 { none } else { response.json().at("id").text() }
+}
+
+pub fn timed<T: Owned, E>(step: Literal, run: fn() -> T fails E) -> T fails E {
+  began = Clock.monotonic()
+  answer = run()
+  Console.print("{step}: {(Clock.monotonic() - began).ms()} ms")
+  answer
+}
