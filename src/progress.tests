@@ -238,6 +238,17 @@ fn Day.check_counts(self) {
   }
 }
 
+// A job's end may have to merge a whole section in one change, which the store would refuse if it
+// were too large. Only jobs are limited, so nothing else that a merge takes may outnumber them.
+fn Day.check_merge_sizes(self) {
+  jobs = @state.waiting.all().keys() + @state.running.all().keys()
+  shares = @state.shares.all().keys()
+  for section in site {
+    expect shares.count(path => contains(section, path))
+      <= jobs.count(path => contains(section, path))
+  }
+}
+
 // Once the edits stop and the workers succeed, every request is satisfied.
 fn Day.finish(edit self) {
   @now += lease
@@ -269,6 +280,7 @@ fn Day.check(self) {
   @check_leases()
   @check_waiting()
   @check_counts()
+  @check_merge_sizes()
 }
 
 // Meanwhile the worker that has the slow page keeps renewing its lease.
