@@ -98,7 +98,11 @@ Only tested:
 - Generated days of edits, changing costs, failures and lapsed leases are compared, after each step,
   with a diary and a plain version of the queue. That covers the quiet spell, when merges are made,
   the order in which jobs go out, the waits before retries, and that the administrator's counts and
-  savings agree with what the requests show.
+  savings agree with what the requests show. It also checks that no merge outgrows the job limit.
 - Through the whole server: reading a path, who may read what, the routes' JSON, that a lapsed lease
   is noticed, several workers at once, and surviving crashes and disk faults.
 - A script runs a full queue of the longest paths through the built server.
+- slow/nested_sections.stet builds up the largest merge, and takes about 90 s. After `stet build`:
+
+      DATA=$(mktemp -d) PROGRAM=$PWD/tmp/main PORT=8120 URL=http://127.0.0.1:8120 \
+        stet run slow/nested_sections.stet

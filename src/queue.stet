@@ -233,6 +233,7 @@ pub fn start(
   }
 
   state.running.insert(path, job)
+  shares.pass_up(edit state, path)
   job
 }
 
@@ -276,6 +277,7 @@ pub fn succeed(edit state: State, path: SitePath, now: Moment) {
   state.totals.unmerged_cost += job.work.unmerged_cost
   state.totals.merged_cost += state.cost_of(path)
   merge_upward(edit state, path)
+  shares.pass_up(edit state, path)
 }
 
 // Ends a running job that didn't succeed, and queues its work again.
@@ -295,6 +297,8 @@ pub fn retry(edit state: State, path: SitePath, reason: Reason, timing: Timing, 
   } else {
     enqueue(edit state, path, failed)
   }
+
+  shares.pass_up(edit state, path)
 }
 
 // Queues a job again, but only if its lease has ended.

@@ -27,16 +27,47 @@ pub fn collect(edit state: State, section: SitePath, take work: Work) -> Work {
   work
 }
 
-// Returns the smallest section inside `host` that covers `path` and may yet become a job. New
-// requests make no jobs there, so it's running and may fail, or else it may be promoted to. That
-// keeps the shares to about twice the jobs, however many paths are asked for.
+// Call this when the job at `path` has started or ended, since the sections that cover it may no
+// longer be able to become jobs. Their shares are passed up to one that can, or to the host. So
+// there are never more shares than jobs, and the limit on jobs keeps every merge small.
+pub fn pass_up(edit state: State, path: SitePath) {
+  claim has_same_jobs(old state, state)
+
+  for section in paths.lineage(path) {
+    invariant has_same_jobs(old state, state)
+
+    share = state.shares.get(section) else continue
+    if may_become_job(state, section) { continue }
+    state.shares.remove(section)
+    work = Work { requests: share.requests, unmerged_cost: share.unmerged_cost }
+    left = set_aside(edit state, share.host, section, work)
+    is_waiting = state.waiting.update(share.host, job => { job.work = job.work.merged_with(left) })
+    if not is_waiting { panic("a share's host is waiting") }
+  }
+}
+
+// Whether the same jobs are waiting, with the same schedules and costs.
+spec fn has_same_jobs(before: State, after: State) -> Bool {
+  every path: SitePath {
+    after.waiting.row(path)?.schedule == before.waiting.row(path)?.schedule
+      and after.waiting.row(path)?.cost == before.waiting.row(path)?.cost
+  }
+}
+
+// Returns the smallest section inside `host` that covers `path` and may yet become a job.
 fn smallest_future_job(state: State, host: SitePath, path: SitePath) -> SitePath? {
   for section in paths.lineage(path) {
     if section == host { break }
-    if state.running.has(section) or has_several_branches(state, section) { return section }
+    if may_become_job(state, section) { return section }
   }
 
   none
+}
+
+// New requests make no jobs inside a waiting one. So a section there can become a job only if it's
+// running and may fail, or if it may be promoted to.
+fn may_become_job(state: State, section: SitePath) -> Bool {
+  state.running.has(section) or has_several_branches(state, section)
 }
 
 // Whether jobs are waiting under two or more of this section's children.

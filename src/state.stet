@@ -20,7 +20,7 @@ pub type Reason = Text where 1 <= it.size <= 1_000
 // its requests would have cost, if each had been rebuilt by itself.
 pub data Work { requests: Int, unmerged_cost: Int, failures: Int = 0, last_error: Reason? = none }
 
-fn Work.merged_with(self, other: Work) -> Work {
+pub fn Work.merged_with(self, other: Work) -> Work {
   worse = if @failures >= other.failures { self } else { other }
   Work {
     ..worse,
