@@ -42,7 +42,7 @@ In another terminal, say that /docs costs as much as two pages, edit three, and 
 
 | Who | Route | What it does |
 |-|-|-|
-| Application | `POST /requests` `{"path"}` | 201 with the request. Send an `Idempotency-Key` to retry safely |
+| Application | `POST /requests` `{"path"}` | 201 with the request. Send an `Idempotency-Key` to retry safely for a day |
 | Application | `GET /requests/:id` | Its `status`, which is `waiting`, `running` or `satisfied`, and the `job` that covers it |
 | Worker | `POST /jobs/claim` | 200 with a job's `id`, `path`, `requests` and `lease_ends_at`, or 204 if none is available |
 | Worker | `POST /jobs/:id/renew` | The same job, with its lease extended |
@@ -101,7 +101,8 @@ Only tested:
   savings agree with what the requests show. It also checks that no merge outgrows the job limit.
 - Through the whole server: reading a path, who may read what, the routes' JSON, that a lapsed lease
   is noticed, several workers at once, and surviving crashes and disk faults.
-- A script runs a full queue of the longest paths through the built server.
+- Scripts run a full queue of the longest paths through the built server, and a day of 101,000 edits
+  with idempotency keys.
 - slow/nested_sections.stet builds up the largest merge, and takes about 90 s. After `stet build`:
 
       DATA=$(mktemp -d) PROGRAM=$PWD/tmp/main PORT=8120 URL=http://127.0.0.1:8120 \

@@ -38,9 +38,13 @@ fn main() {
     logged_params: ["id"],
   }
 
+  // No caller has a quota. The keys are kept on disk, and expire after a day.
+  options = saved_state.Options { max_idempotency_keys_per_caller: system.no_limit }
+
   // Check the settings first, since opening the data may upgrade it, and that can't be undone.
   http_config.validate(host)
-  with saved_state.Store = saved_state_disk.open(database), settings.Given = settings.give(timing) {
+  with saved_state.Store = saved_state_disk.open(database, options),
+      settings.Given = settings.give(timing) {
     cores.each(config.core_count(port), _ => {
       http.serve(
         host,
