@@ -467,20 +467,42 @@ test "whatever fails, a job that was handed out isn't handed out again while its
   })
 }
 
+// Checks a job for "/docs" whose report of success met with faults.
+fn expect_satisfied_once(id: Str, report: Reply) {
+  if report.end is :status(204) { expect status_of(id) == "satisfied" }
+
+  // A report that was cut off may still be on its way to the disk, so this waits before it looks.
+  move_clock(60s)
+  wait(5s)
+  if status_of(id) != "satisfied" {
+    retried = claim_as("builder")
+    expect retried.text_at("path") == "/docs"
+    expect report_success("builder", retried.text_at("id")) == 204
+  }
+
+  expect status_of(id) == "satisfied"
+  expect client("root").get("/stats").int_at("jobs_succeeded") == 1
+}
+
 test "whatever fails, a reported job either satisfies its request or is tried again" {
   set_time_limit(120s)
   with_server(() => {
     id = submit("/docs")
     job = claim_when_quiet("/docs")
-    report = simulate(() => client("builder").post("/jobs/{job}/success", ""))
-    if report.end is :status(204) { expect status_of(id) == "satisfied" }
-    if status_of(id) != "satisfied" {
-      move_clock(60s)
-      expect report_success("builder", claim_when_quiet("/docs")) == 204
-    }
+    expect_satisfied_once(id, simulate(() => client("builder").post("/jobs/{job}/success", "")))
+  })
+}
 
-    expect status_of(id) == "satisfied"
-    expect client("root").get("/stats").int_at("jobs_succeeded") == 1
+test "a report counts once if its connection is reset while it's being saved" {
+  with_server(() => {
+    id = submit("/docs")
+    job = claim_when_quiet("/docs")
+    report = simulate(
+      replay: "random_fault(step, 1), random_fault(step, 2), random_fault(step, 5), order(3246663616), dice(454781745302)",
+      () => client("builder").post("/jobs/{job}/success", ""),
+    )
+
+    expect_satisfied_once(id, report)
   })
 }
 
