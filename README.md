@@ -21,6 +21,9 @@ Applications can check each request, and administrators see the work saved.
 | `LEASE` | `60s` | How long a worker holds a job after claiming or renewing it. At least `1s` |
 | `HOST`, `PORT`, `DATA` | `127.0.0.1`, `8080`, `data` | Where it listens, and the folder for its data |
 
+Give it 512 MB of memory or more. With less, merging a full queue of the longest paths may be
+refused, and the job that the merge was waiting for then can't end.
+
 In another terminal, say that /docs costs as much as two pages, edit three, and rebuild them as one:
 
     app='Authorization: Bearer [REDACTED]'
@@ -63,7 +66,8 @@ A list takes `limit`, up to 200, and `from`, which is the previous page's `next`
 
 ## What's proved, and what's only tested
 
-Proved, taking the store library's word for how its tables work:
+Proved, taking the store library's word for how its tables work. Reading a path, and telling which
+paths are inside which, are only tested.
 - A request shows as satisfied exactly when a covering job that started after it arrived has been
   recorded as a success. Only a running job can be recorded so, and the record never changes.
 - No route starts a job while its path, an ancestor or a descendant is running, or ends such a job
@@ -75,9 +79,10 @@ Proved, taking the store library's word for how its tables work:
   proved, but that each route uses it is only tested.
 - A new request is put in a covering job whose deadline is at most the maximum wait away. No edit or
   merge drops a waiting job's work, gives it a later deadline, or moves it into a section that has a
-  rebuild running inside.
+  rebuild running inside. But a new request or a failed job can join such a section, and then waits
+  with it, even past its own deadline.
 - The search for a job to hand out never comes up empty while one is past its deadline, unless that
-  job overlaps a running one.
+  job overlaps a running one. That the route hands out what the search finds is only tested.
 - Edits can't keep a waiting section busy. A job appears inside it only in place of others that were
   waiting there, and each rebuild that starts inside it uses one up. Nothing limits how long each of
   those rebuilds takes, since its worker may renew for ever.
@@ -87,12 +92,13 @@ Proved, taking the store library's word for how its tables work:
   That rests on each waiting job having its path's current cost, which no route can break. That a
   merge or a promotion is made whenever it's due is only tested.
 - A request is saved under its sender's name. A look-up finds just the requests under the name that
-  it's given, and no refusal depends on anyone else's. That the route passes it the caller's name is
-  only tested. Jobs are shared, so their paths and times aren't private (see NOTES.md).
+  it's given, and its refusal says nothing of anyone else's. That the route passes it the caller's
+  name is only tested. Jobs are shared, so their paths and times aren't private (see NOTES.md), and
+  one application can fill the queue for all.
 
-Checked at run time, on every change: each request is counted once, in a job or as satisfied; only
-applications add requests, only workers claim and report, and only administrators set costs. The
-proved rules about saved rows are checked then too.
+Checked at run time, on every change: the count of requests received is the sum of those in jobs and
+those satisfied; only applications add requests, only workers claim and report, and only
+administrators set costs. The proved rules about saved rows are checked then too.
 
 Only tested:
 - Generated days of edits, changing costs, failures and lapsed leases are compared, after each step,

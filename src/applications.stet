@@ -58,8 +58,8 @@ fn refusal_of(state: State, viewer: Str, id: Str) -> error.Error? {
   none
 }
 
-// No refusal depends on another application's request, or on whether it exists. Nothing calls this,
-// since it's only here to be proved.
+// No look-up's refusal depends on another application's request, or on whether it exists. Nothing
+// calls this, since it's only here to be proved.
 pub fn refusals_tell_nothing(
   edit state: State,
   viewer: Str,
