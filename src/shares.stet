@@ -34,8 +34,6 @@ pub fn pass_up(edit state: State, path: SitePath) {
   claim has_same_jobs(old state, state)
 
   for section in paths.lineage(path) {
-    invariant has_same_jobs(old state, state)
-
     share = state.shares.get(section) else continue
     if may_become_job(state, section) { continue }
     state.shares.remove(section)
