@@ -218,6 +218,52 @@ test "a worker keeps its job for as long as it renews the lease" {
   })
 }
 
+fn renew_as(worker: Str, job: Str) -> Reply { client(worker).post("/jobs/{job}/renew", "") }
+
+// The tests of the time limit count whole seconds from their first claim.
+data Stopwatch { began: Moment }
+
+// Asks for this path and claims it. Returns the job's id, and a stopwatch that began with the job.
+fn begin_rebuild(path: Str) -> (Text, Stopwatch) {
+  _ = submit(path)
+  job = claim_as("builder").text_at("id")
+  (job, Stopwatch { began: time_in(client("root").get("/jobs/running"), "jobs.0.started_at") })
+}
+
+// `wait` drops any part of a millisecond, so this adds one.
+fn Stopwatch.wait_until(self, seconds: Int) { wait(@began + 1s * seconds + 1ms - Clock.now()) }
+
+fn Stopwatch.lease_end(self, reply: Reply) -> Int {
+  expect reply.status() == 200
+  (time_in(reply, "lease_ends_at") - @began).seconds()
+}
+
+test "a hung page holds up the site only until its time limit, though its worker renews" {
+  with_server(() => {
+    start(["QUIET=0s", "LEASE=10s", "MAX_RUN=25s"])
+    (hung, watch) = begin_rebuild("/docs/hung")
+    watch.wait_until(1)
+    for path in ["/", "/shop/a"] { _ = submit(path) }
+    for (second, lease_end) in [(8, 18), (16, 25), (24, 25)] {
+      watch.wait_until(second)
+      expect watch.lease_end(renew_as("builder", hung)) == lease_end
+    }
+
+    expect claim_as("helper").status() == 204
+
+    watch.wait_until(26)
+    expect report_success("builder", hung) == 404
+    expect client("root").get("/stats").int_at("jobs_failed") == 1
+    waiting = client("root").get("/jobs/waiting")
+    expect waiting.int_at("jobs.size") == 1 and waiting.text_at("jobs.0.path") == "/"
+    expect waiting.int_at("jobs.0.requests") == 3 and waiting.int_at("jobs.0.failures") == 1
+    expect waiting.text_at("jobs.0.last_error") == "the rebuild reached its time limit"
+
+    watch.wait_until(27)
+    expect claim_as("helper").text_at("path") == "/"
+  })
+}
+
 test "an administrator's costs decide when siblings are promoted" {
   with_server(() => {
     expect set_cost("/docs", 0) == 400 and set_cost("docs", 2) == 400
