@@ -445,6 +445,8 @@ test "workers who act at once never hold overlapping jobs, and only their succes
 ) {
   set_time_limit(120s)
   with_server(() => {
+    max_run = each(1h, 65s)
+    start(["MAX_RUN={max_run}"])
     names = ["builder", "builder", "helper"]
     (ids, by_worker) = tasks.all(
       () => edit_site(seed),
@@ -454,6 +456,7 @@ test "workers who act at once never hold overlapping jobs, and only their succes
     shifts = by_worker.flat_map(own => own)
     expect not shifts.is_empty()
     for at, one in shifts {
+      expect one.until - one.from <= max_run
       for other in shifts[..at] {
         expect not overlap(one.path, other.path)
           or one.until <= other.from
@@ -626,12 +629,18 @@ test "a job is still offered after the clock is set back, by a little or a lot" 
   })
 }
 
-test "the server won't start with a name or a token in two roles, or a lease that's too short" {
+test "the server won't start with a name or a token in two roles, or a time that's too short" {
   with_server(() => {
     kill()
     since = checkpoint()
     start([
-      each("ADMIN_TOKENS=root:{token("cms")}", "WORKER_TOKENS=cms:{token("other")}", "LEASE=0s"),
+      each(
+        "ADMIN_TOKENS=root:{token("cms")}",
+        "WORKER_TOKENS=cms:{token("other")}",
+        "LEASE=0s",
+        "MAX_RUN=0s",
+        "MAX_RUN=999ms",
+      ),
     ])
     expect since.exit_codes().has(2)
   })

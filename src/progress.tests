@@ -2,6 +2,7 @@
 // a diary of requests and rebuilds, and has its own idea of which paths cover which. The finer
 // rules, on when jobs merge and which goes first, are compared with a plain version.
 import random
+import settings
 import server/saved_state
 import ./callers { role_of }
 import ./plain_queue { PlainQueue, contains, is_inside, max_wait, overlap }
@@ -27,6 +28,7 @@ data Run {
   path: SitePath,
   heard: Int,
   worker: Text,
+  claimed_at: Moment,
   lease_end: Moment,
   outcome: Outcome = :running,
 }
@@ -43,6 +45,15 @@ type Day {
   runs: List<Run> = [],
   merged_cost: Int = 0,
   has_fixed_costs: Bool = true,
+  max_run: Duration = 1h,
+}
+
+fn Day.timing(self) -> Timing { Timing { max_run: @max_run } }
+
+// Returns the end of a lease that's asked for now, on a job that was claimed at this time.
+fn Day.lease_end(self, claimed_at: Moment) -> Moment {
+  is_too_long = @now + lease - claimed_at > @max_run
+  if is_too_long { claimed_at + @max_run } else { @now + lease }
 }
 
 // Makes a change as the store would, which includes passing its rules.
@@ -50,7 +61,7 @@ fn Day.change(edit self, user: Str, make_edit: fn(edit State)) {
   before = copy @state
   make_edit(edit @state)
   var tx = saved_state.fake_tx(user, @now, role_of(user))
-  saved_state.run_rules(before, @state, edit tx)
+  with settings.Given = settings.give(@timing()) { saved_state.run_rules(before, @state, edit tx) }
   expect tx.broken_rule is none
 }
 
@@ -69,8 +80,8 @@ fn Day.note_queued(edit self, number: Int) {
 }
 
 fn Day.ask(edit self, path: SitePath) {
-  (number, now) = (@asked.size, @now)
-  @change("cms", state => queue.submit(edit state, ("cms", "{number}"), path, Timing {}, now))
+  (number, timing, now) = (@asked.size, @timing(), @now)
+  @change("cms", state => queue.submit(edit state, ("cms", "{number}"), path, timing, now))
   @plain.ask(path, now)
   @asked.push(Asked { path, cost: @cost(path), queued_in: path, queued_at: now })
   @note_queued(number)
@@ -97,8 +108,8 @@ fn Day.set_cost(edit self, path: SitePath, cost: Cost?) {
 }
 
 fn Day.claim_job(edit self, worker: Str) -> Bool {
-  now = @now
-  path = queue.next_available(@state, Timing {}, now) else {
+  (timing, now) = (@timing(), @now)
+  path = queue.next_available(@state, timing, now) else {
     // Only a rebuild excuses a longer wait, and not a merge that came after the request.
     expect @unserved().all(asked => now < asked.queued_at + max_wait or @is_busy(asked.queued_in))
     expect @plain.next_choices(now).is_empty()
@@ -117,10 +128,10 @@ fn Day.claim_job(edit self, worker: Str) -> Bool {
   expect wanted.has(path) or is_cheaper or not @has_fixed_costs
 
   (id, served) = ("{@runs.size}", @unserved().count(asked => contains(path, asked.path)))
-  @change(worker, state => _ = queue.start(edit state, path, id, worker, Timing {}, now))
+  @change(worker, state => _ = queue.start(edit state, path, id, worker, timing, now))
   @plain.start(path)
   expect @state.running.get(path)?.work.requests == served
-  @runs.push(Run { path, heard: @asked.size, worker, lease_end: now + lease })
+  @runs.push(Run { path, heard: @asked.size, worker, claimed_at: now, lease_end: @lease_end(now) })
   @note_overtaken(path)
   true
 }
@@ -140,7 +151,7 @@ type Report = success | failure | renewal
 
 // Anyone may try to report on any run, however old. Only its worker is heard, and only in time.
 fn Day.report(edit self, at: Int, worker: Str, report: Report) {
-  (run, now) = (copy @runs[at], @now)
+  (run, timing, now) = (copy @runs[at], @timing(), @now)
   is_held = run.outcome is :running and run.worker == worker and now < run.lease_end
   expect queue.held_path(@state, "{at}", worker, now) == if is_held { some(run.path) } else { none }
   if not is_held { return }
@@ -153,22 +164,22 @@ fn Day.report(edit self, at: Int, worker: Str, report: Report) {
       @merged_cost += @cost(run.path)
     }
     :failure => {
-      @change(worker, state => queue.retry(edit state, run.path, "it broke", Timing {}, now))
+      @change(worker, state => queue.retry(edit state, run.path, "it broke", timing, now))
       @note_failed(at)
     }
     :renewal => {
-      @change(worker, state => _ = queue.renew(edit state, run.path, Timing {}, now))
-      @runs[at].lease_end = now + lease
+      @change(worker, state => _ = queue.renew(edit state, run.path, timing, now))
+      @runs[at].lease_end = max(run.lease_end, @lease_end(run.claimed_at))
     }
   }
 }
 
 // The server's timer may run early or late, so this isn't tied to the passing of time.
 fn Day.end_leases(edit self) {
-  now = @now
+  (timing, now) = (@timing(), @now)
   for at, run in copy @runs {
     if run.outcome is not :running { continue }
-    @change("", state => queue.end_lease(edit state, run.path, Timing {}, now))
+    @change("", state => queue.end_lease(edit state, run.path, timing, now))
     if run.lease_end <= now { @note_failed(at) }
   }
 }
@@ -336,5 +347,23 @@ test "so does a day on which the whole site waits for one slow page" (seed: u64)
   for _ in 0..6 { day.ask(pages[rng.below(pages.size)]) }
   day.ask("/")
   day.play(edit rng, 60)
+  day.finish()
+}
+
+// The slow page's worker renews whenever it can, and never reports. The limit changes through the
+// day, as it may at a restart.
+test "so does a day with a hung page, on which no rebuild outlasts the highest limit" (seed: u64) {
+  set_time_limit(120s)
+  var rng = random.new(seed), day = new_day(edit rng)
+  day.ask(slow_page)
+  for _ in 0..8 {
+    day.max_run = [1s, 59s, 60s, 61s, 90s][rng.below(5)]
+    day.pass(55s)
+    day.end_leases()
+    expect day.state.running.all().to_list().all(((_, job)) => day.now < job.started_at + 90s)
+    _ = day.claim_job("builder")
+    day.play(edit rng, 8)
+  }
+
   day.finish()
 }

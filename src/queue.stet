@@ -303,6 +303,8 @@ pub fn retry(edit state: State, path: SitePath, reason: Reason, timing: Timing, 
 
 // Queues a job again, but only if its lease has ended.
 pub fn end_lease(edit state: State, path: SitePath, timing: Timing, now: Moment) {
+  claim if state.running.row(path) is some(job) { now < job.lease_ends_at }
+
   if state.running.get(path) is some(job) and job.lease_ends_at <= now {
     retry(edit state, path, "the worker's lease ended", timing, now)
   }

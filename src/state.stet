@@ -1,9 +1,10 @@
 // The stored data, and the rules that every change to it has to pass.
+import settings
 import server/saved_state { Tx }
 import server/store
 import ./access
 import ./paths { SitePath }
-import ./timing { Schedule }
+import ./timing { Schedule, Timing }
 
 // The place of an event in the order of all arrivals and starts. "After" is judged by this and not
 // by the clock, which gives two events the same time, and can be set back.
@@ -353,6 +354,18 @@ pub State is saved_state.Stored {
       leases_stand,
     )
     proved require kept_leases
+
+    // A lease that was given under a higher limit stands, but can't grow.
+    max_run = settings.Given<Timing>.get().max_run
+    within_limit = running.all_changes(before.running, (_, was, now) => {
+      job = now else return true
+      earlier = was else return job.started_at == tx.now and job.lease_ends_at <= tx.now + max_run
+      job.started_at == earlier.started_at
+        and job.lease_ends_at <= max(earlier.lease_ends_at, earlier.started_at + max_run)
+    })
+
+    kept_limit = tx.keeps_rule("no lease is set to end past its job's time limit", within_limit)
+    proved require kept_limit
 
     // By this rule and the next, the jobs that are waiting inside a waiting section never grow in
     // number, and each rebuild that starts there uses one up. So edits can't keep the section busy.

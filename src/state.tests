@@ -2,7 +2,9 @@
 // would notice if a rule were weakened or removed.
 
 import ./callers { role_of }
-import ./timing { Schedule }
+import ./timing { Schedule, Timing }
+
+with settings.Given = settings.give(Timing {})
 
 const noon = Moment.epoch() + 12h
 
@@ -182,6 +184,24 @@ test "a lease stays with the worker that claimed it, and never shrinks" {
   expect broken_by(state => edit_running(edit state, job => job.id = "another")) == rule
   expect broken_as("helper", noon, state => add_running(edit state, "/shop/", state.next_tick()))
     == rule
+}
+
+test "no lease is set to end past its job's time limit" {
+  rule = "no lease is set to end past its job's time limit"
+  for (lease_ends_at, broken) in [(noon + 1h, ""), (noon + 1h + 1ms, rule)] {
+    expect broken_as("builder", noon + 30s, state => {
+      edit_running(edit state, job => job.lease_ends_at = lease_ends_at)
+    }) == broken
+
+    expect broken_by(state => {
+      start_waiting(edit state, "/docs/a/")
+      _ = state.running.update("/docs/a/", job => { job.lease_ends_at = lease_ends_at })
+    }) == broken
+  }
+
+  // Nor can a job gain time by a later start.
+  expect broken_by(state => edit_running(edit state, job => job.started_at += 1ms)) == rule
+  expect broken_as("builder", noon - 1ms, state => start_waiting(edit state, "/docs/a/")) == rule
 }
 
 test "a claim can't end a job to make room for another" {

@@ -1,16 +1,24 @@
 // How long jobs wait, and how long a worker may hold one.
 import settings
 
-pub data Timing { quiet: Duration = 5s, max_wait: Duration = 60s, lease: Duration = 60s }
+pub data Timing {
+  quiet: Duration = 5s,
+  max_wait: Duration = 60s,
+  lease: Duration = 60s,
+  max_run: Duration = 1h,
+}
 
 pub fn Timing.from_settings() -> Timing {
   usual = Timing {}
   lease = settings.duration("LEASE") else usual.lease
   if lease < 1s { fail settings.invalid("LEASE", "must be at least 1s") }
+  max_run = settings.duration("MAX_RUN") else usual.max_run
+  if max_run < 1s { fail settings.invalid("MAX_RUN", "must be at least 1s") }
   Timing {
     quiet: settings.duration("QUIET") else usual.quiet,
     max_wait: settings.duration("MAX_WAIT") else usual.max_wait,
     lease,
+    max_run,
   }
 }
 
