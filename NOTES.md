@@ -5,9 +5,6 @@
   does. A job that overlaps a running one stays unavailable until that one ends, however late. A new
   request that joins such a job waits with it, or else edits to its pages could starve a section.
   Merging gives way to both: waiting work is never moved to where a rebuild would newly block it.
-- **Should a rebuild have a time limit?** It has none, since its worker may renew for ever. So one
-  hung page and one request for `/` hold up every later request on the site. A limit would end that,
-  but would also fail any honest rebuild that takes longer.
 - **Where do costs come from?** The service can't see the site, so an administrator sets them. It
   never promotes to a section whose cost it wasn't told, since a guess could rebuild a whole site.
   Such a section counts as one page in the savings, so `cost_saved` is then too high.
@@ -40,6 +37,8 @@
 6. Only I can see my request, only workers can claim and report jobs, and only administrators can
    see the savings or set costs.
 7. The administrator's counts of requests always agree with what the requests themselves show.
+8. However often its worker renews, a rebuild can't hold up my request beyond its time limit, and
+   it's never taken from the worker before the lease end that the worker was told.
 
 ## Other rules
 - A path starts with a slash, and a last slash makes no difference. It has at most 1,024 bytes and 32
@@ -58,6 +57,11 @@
   another rebuild. A lease that ends counts as a failure.
 - Each claim has a new id. Only the worker that claimed it may renew it or report on it, and only
   before its lease ends. Anything else gets 404. A failure's `error` has 1 to 1,000 bytes.
+- No claim or renewal sets a lease to end more than `MAX_RUN` after that claim. A renewal in time gets
+  200 even if the lease's end can't move. A lease that was given under a higher `MAX_RUN`, or before
+  there was one, stands, and its job counts from its own start.
+- When a lease ends, `last_error` is "the rebuild reached its time limit" if that end is at or past
+  the limit then in force, and otherwise "the worker's lease ended".
 - Claims and renewals ignore `Idempotency-Key`. If a claim's response is lost, its job waits out the
   lease.
 - There are at most 10,000 jobs, waiting and running. A request that would make one more gets 429

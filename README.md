@@ -19,7 +19,11 @@ Applications can check each request, and administrators see the work saved.
 | `QUIET` | `5s` | How long a job has to go without an edit before it's ready |
 | `MAX_WAIT` | `60s` | How long edits can put a job off, counted from its oldest request |
 | `LEASE` | `60s` | How long a worker holds a job after claiming or renewing it. At least `1s` |
+| `MAX_RUN` | `1h` | How long after its claim a job's lease can last, however often it's renewed. At least `1s` |
 | `HOST`, `PORT`, `DATA` | `127.0.0.1`, `8080`, `data` | Where it listens, and the folder for its data |
+
+Set `MAX_RUN` above your longest honest rebuild. A job that reaches it fails and is queued again, with
+the whole time for each new claim, so one that always needs longer never succeeds.
 
 Give it 512 MB of memory or more. With less, merging a full queue of the longest paths may be
 refused, and the job that the merge was waiting for then can't end.
@@ -48,7 +52,7 @@ In another terminal, say that /docs costs as much as two pages, edit three, and 
 | Application | `POST /requests` `{"path"}` | 201 with the request. Send an `Idempotency-Key` to retry safely for a day |
 | Application | `GET /requests/:id` | Its `status`, which is `waiting`, `running` or `satisfied`, and the `job` that covers it |
 | Worker | `POST /jobs/claim` | 200 with a job's `id`, `path`, `requests` and `lease_ends_at`, or 204 if none is available |
-| Worker | `POST /jobs/:id/renew` | The same job, with its lease extended |
+| Worker | `POST /jobs/:id/renew` | The same job, with its lease extended as far as `MAX_RUN` allows |
 | Worker | `POST /jobs/:id/success` | 204. The job's requests are satisfied |
 | Worker | `POST /jobs/:id/failure` `{"error"}` | 204. The job is queued again |
 | Admin | `GET /stats` | Counts of requests and jobs, with `jobs_saved` and `cost_saved` |
@@ -59,8 +63,9 @@ In another terminal, say that /docs costs as much as two pages, edit three, and 
 
 A list takes `limit`, up to 200, and `from`, which is the previous page's `next`.
 
-- **A worker rebuilds its path and everything inside it.** It has to stop by `lease_ends_at` unless it
-  has renewed, and at once if it gets a 404, since the job may then go to another worker.
+- **A worker rebuilds its path and everything inside it.** It has to stop by the last
+  `lease_ends_at` that it was given, which a renewal may not have moved, and at once if it gets a
+  404, since the job may then go to another worker.
 - **Siblings are promoted only to a section whose cost has been set.**
 - NOTES.md has the finer rules and the limits.
 
@@ -77,6 +82,9 @@ paths are inside which, are only tested.
   never shortened. After that, no report or renewal takes effect: the job can only be queued again,
   by the server. Workers that share a name are told apart by the job's id. The look-up of that id is
   proved, but that each route uses it is only tested.
+- No route sets a lease to end more than `MAX_RUN` after its claim, and the step that ends leases
+  leaves no job running once its lease is over. That the server takes that step on time, that a
+  renewal extends a lease as far as it may, and that the worker is told the saved end are only tested.
 - A new request is put in a covering job whose deadline is at most the maximum wait away. No edit or
   merge drops a waiting job's work, gives it a later deadline, or moves it into a section that has a
   rebuild running inside. But a new request or a failed job can join such a section, and then waits
@@ -84,8 +92,8 @@ paths are inside which, are only tested.
 - The search for a job to hand out never comes up empty while one is past its deadline, unless that
   job overlaps a running one. That the route hands out what the search finds is only tested.
 - Edits can't keep a waiting section busy. A job appears inside it only in place of others that were
-  waiting there, and each rebuild that starts inside it uses one up. Nothing limits how long each of
-  those rebuilds takes, since its worker may renew for ever.
+  waiting there, and each rebuild that starts inside it uses one up. Each of those may take up to
+  `MAX_RUN`.
 - A job that ends without success leaves a waiting job that covers its path.
 - No route queues a path that wasn't asked for or just running, unless its cost has been set. The
   function that merges jobs never raises what they cost in all, and promotes only if that lowers it.
@@ -101,10 +109,11 @@ those satisfied; only applications add requests, only workers claim and report, 
 administrators set costs. The proved rules about saved rows are checked then too.
 
 Only tested:
-- Generated days of edits, changing costs, failures and lapsed leases are compared, after each step,
-  with a diary and a plain version of the queue. That covers the quiet spell, when merges are made,
-  the order in which jobs go out, the waits before retries, and that the administrator's counts and
-  savings agree with what the requests show. It also checks that no merge outgrows the job limit.
+- Generated days of edits, changing costs and time limits, failures and lapsed leases are compared,
+  after each step, with a diary and a plain version of the queue. That covers the quiet spell, when
+  merges are made, the order in which jobs go out, the waits before retries, and that the
+  administrator's counts and savings agree with what the requests show. It also checks that no merge
+  outgrows the job limit.
 - Through the whole server: reading a path, who may read what, the routes' JSON, that a lapsed lease
   is noticed, several workers at once, and surviving crashes and disk faults.
 - Scripts run a full queue of the longest paths through the built server, and a day of 101,000 edits

@@ -202,7 +202,7 @@ test "a silent worker loses its job, even across a restart, and its late report 
   })
 }
 
-test "a worker keeps its job for as long as it renews the lease" {
+test "a worker keeps its job by renewing the lease" {
   with_server(() => {
     _ = submit("/docs")
     job = claim_when_quiet("/docs")
@@ -223,9 +223,8 @@ fn renew_as(worker: Str, job: Str) -> Reply { client(worker).post("/jobs/{job}/r
 // The tests of the time limit count whole seconds from their first claim.
 data Stopwatch { began: Moment }
 
-// Asks for this path and claims it. Returns the job's id, and a stopwatch that began with the job.
-fn begin_rebuild(path: Str) -> (Text, Stopwatch) {
-  _ = submit(path)
+// Claims the only job. Returns its id, and a stopwatch that began with it.
+fn begin_rebuild() -> (Text, Stopwatch) {
   job = claim_as("builder").text_at("id")
   (job, Stopwatch { began: time_in(client("root").get("/jobs/running"), "jobs.0.started_at") })
 }
@@ -241,7 +240,8 @@ fn Stopwatch.lease_end(self, reply: Reply) -> Int {
 test "a hung page holds up the site only until its time limit, though its worker renews" {
   with_server(() => {
     start(["QUIET=0s", "LEASE=10s", "MAX_RUN=25s"])
-    (hung, watch) = begin_rebuild("/docs/hung")
+    _ = submit("/docs/hung")
+    (hung, watch) = begin_rebuild()
     watch.wait_until(1)
     for path in ["/", "/shop/a"] { _ = submit(path) }
     for (second, lease_end) in [(8, 18), (16, 25), (24, 25)] {
@@ -261,6 +261,55 @@ test "a hung page holds up the site only until its time limit, though its worker
 
     watch.wait_until(27)
     expect claim_as("helper").text_at("path") == "/"
+  })
+}
+
+test "each claim has the whole time again" {
+  with_server(() => {
+    start(["QUIET=0s", "LEASE=10s", "MAX_RUN=25s"])
+    id = submit("/a")
+    (_, watch) = begin_rebuild()
+    watch.wait_until(11)
+    expect client("root").get("/jobs/waiting").text_at("jobs.0.last_error")
+      == "the worker's lease ended"
+
+    watch.wait_until(12)
+    job = claim_as("builder").text_at("id")
+    for (second, lease_end) in [(20, 30), (28, 37)] {
+      watch.wait_until(second)
+      expect watch.lease_end(renew_as("builder", job)) == lease_end
+    }
+
+    watch.wait_until(36)
+    expect report_success("builder", job) == 204 and status_of(id) == "satisfied"
+  })
+}
+
+test "a lower time limit shortens no lease that was given, and applies to the next claim" {
+  with_server(() => {
+    start(["QUIET=0s"])
+    _ = submit("/a")
+    (job, watch) = begin_rebuild()
+    watch.wait_until(5)
+    start(["MAX_RUN=10s"])
+    watch.wait_until(20)
+    expect watch.lease_end(renew_as("builder", job)) == 60
+    watch.wait_until(50)
+    expect report_success("builder", job) == 204
+
+    _ = submit("/b")
+    watch.wait_until(55)
+    expect watch.lease_end(claim_as("builder")) == 65
+  })
+}
+
+test "the time limit is an hour unless it's set, and may be as short as a second" {
+  with_server(() => {
+    start(["QUIET=0s", "LEASE=2h"])
+    for path in ["/a", "/b"] { _ = submit(path) }
+    expect claim_as("builder").is_time_near("lease_ends_at", 1h)
+    start(["MAX_RUN=1s"])
+    expect claim_as("builder").is_time_near("lease_ends_at", 1s)
   })
 }
 

@@ -229,7 +229,7 @@ pub fn start(
     work: take_waiting(edit state, path).work,
     started: state.next_tick(),
     started_at: now,
-    lease_ends_at: now + timing.lease,
+    lease_ends_at: timing.lease_end(started_at: now, now: now),
   }
 
   state.running.insert(path, job)
@@ -255,11 +255,11 @@ pub fn held_path(state: State, id: Str, worker: Str, now: Moment) -> SitePath? {
   if job.worker == worker and now < job.lease_ends_at { path } else { none }
 }
 
-// The worker relies on the end that it was last given, so this never shortens a lease, even if the
+// The worker relies on the end that it was last given, so this never shortens a lease, even if a
 // setting has been lowered since.
 pub fn renew(edit state: State, path: SitePath, timing: Timing, now: Moment) -> RunningJob {
   var job = state.running.get(path) else panic("the job is running")
-  job.lease_ends_at = max(job.lease_ends_at, now + timing.lease)
+  job.lease_ends_at = max(job.lease_ends_at, timing.lease_end(job.started_at, now))
   state.running.put(path, job)
   job
 }
@@ -306,7 +306,13 @@ pub fn end_lease(edit state: State, path: SitePath, timing: Timing, now: Moment)
   claim if state.running.row(path) is some(job) { now < job.lease_ends_at }
 
   if state.running.get(path) is some(job) and job.lease_ends_at <= now {
-    retry(edit state, path, "the worker's lease ended", timing, now)
+    reason: Reason = if job.lease_ends_at >= timing.time_limit(job.started_at) {
+      "the rebuild reached its time limit"
+    } else {
+      "the worker's lease ended"
+    }
+
+    retry(edit state, path, reason, timing, now)
   }
 }
 

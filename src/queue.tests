@@ -103,6 +103,22 @@ test "a worker holds a job until just before its lease ends, and renewing never 
   expect held_path(state, id: "/a/", worker: "builder", now: at(65)) is none
 }
 
+test "a lease that ends at or past the time limit says so, however late that's noticed" {
+  for (max_run, reason) in [
+    (59s, "the rebuild reached its time limit"),
+    (60s, "the rebuild reached its time limit"),
+    (61s, "the worker's lease ended"),
+  ] {
+    var state = State {}
+    state.ask("/a/", 0)
+    _ = state.claim_at(5)
+    end_lease(edit state, "/a/", Timing { max_run }, at(64))
+    expect state.running.has("/a/")
+    end_lease(edit state, "/a/", Timing { max_run }, at(each(65, 500)))
+    expect state.waiting.get("/a/")?.work.last_error == reason
+  }
+}
+
 test "a section absorbs the jobs that are waiting inside it, and keeps the earliest deadline" {
   var state = State {}
   for path in ["/docs/a/", "/docs/b/c/", "/docs2/"] { state.ask(path, 0) }

@@ -22,6 +22,14 @@ pub fn Timing.from_settings() -> Timing {
   }
 }
 
+// However often its worker renews, a rebuild that started then has to end by this time.
+pub fn Timing.time_limit(self, started_at: Moment) -> Moment { started_at + @max_run }
+
+// Returns the end of a lease that's given now, for a rebuild that started then.
+pub fn Timing.lease_end(self, started_at: Moment, now: Moment) -> Moment {
+  min(now + @lease, @time_limit(started_at))
+}
+
 // A job is ready at the end of its quiet spell, which edits can put off until its deadline.
 pub data Schedule { ready_at: Moment, deadline: Moment } where ready_at <= deadline
 

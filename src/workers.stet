@@ -47,7 +47,9 @@ fn claim_job(worker: Worker, request: Request) -> Response {
 
   database.write(request, rules.caller(worker.caller).ignore_idempotency_key(), (state, tx) => {
     path = queue.next_available(state, timing, tx.now) else return http.empty(204)
-    job = queue.start(edit state, path, tx.new_id(), tx.user_id, timing, tx.now)
+
+    // The proof of the time limit only knows of settings that are read inside the change.
+    job = queue.start(edit state, path, tx.new_id(), tx.user_id, given_timing(), tx.now)
     http.json_of(200, assignment(path, job))
   })
 }
