@@ -128,6 +128,21 @@ test "when two workers claim overlapping jobs at once, only one gets a job" {
   })
 }
 
+test "a page waits for its section's rebuild, though the two were spelled differently" {
+  with_server(() => {
+    start(["QUIET=0s"])
+    _ = submit("/café")
+    section = claim_as("builder").text_at("id")
+    page = post_path(client("cms"), "/caf%C3%A9/menu")
+    expect claim_as("helper").status() == 204
+    expect page.status() == 201 and page.text_at("path") == "/café/menu"
+
+    expect report_success("builder", section) == 204
+    expect status_of(page.text_at("id")) == "waiting"
+    expect claim_as("helper").text_at("path") == "/café/menu"
+  })
+}
+
 test "only a worker may claim" {
   with_server(() => {
     for name in ["cms", "root"] { expect claim_as(name).status() == 403 }
