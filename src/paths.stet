@@ -18,6 +18,13 @@ pub fn parse(text: Str) -> SitePath? {
   SitePath.of("{written}/")
 }
 
+// However two callers escape a page's name, they can't get two paths for it.
+pub proof fn escapes_make_no_second_path(one: Str, other: Str) {
+  require one.percent_decode() == other.percent_decode()
+
+  claim if parse(one) is some(first) and parse(other) is some(second) { first == second }
+}
+
 // Like `parse`, but fails with a 400 for the request's field "path".
 pub fn from_request(text: Str) -> SitePath {
   error.check_field("path", parse(text), "must be a path such as /docs/intro")

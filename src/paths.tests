@@ -1,3 +1,5 @@
+import random
+
 test "a path has one spelling" {
   expect parse(each("/docs/intro", "/docs/intro/")) == "/docs/intro/"
   expect parse("/") == "/"
@@ -20,6 +22,79 @@ test "a path may be as long and as deep as the limits" {
 test "a path is shown as it was written" {
   written = each("/", "/docs", "/docs/intro")
   expect parse(written) is some(path) and show(path) == written
+}
+
+// Names are made of these. Some look like escapes, and some look like each other.
+const pieces: List<Text> = [
+  "a",
+  "A",
+  "é",
+  "e\u{301}",
+  "日",
+  "🙂",
+  " ",
+  "+",
+  ".x",
+  "#",
+  "?",
+  "%",
+  "25",
+  "2F",
+  "3f",
+  "41",
+  "%2e",
+]
+
+// Returns the real names of a page and of the sections above it, from the top down.
+fn draw_names(edit rng: random.Rng) -> List<Text> {
+  List.filled_by(1 + rng.below(3), _ => {
+    List.filled_by(1 + rng.below(3), _ => pieces[rng.below(pieces.size)]).join("")
+  })
+}
+
+// Writes a path for these names. It escapes what it has to, and any character that it's told to.
+fn spell(names: [Text], should_escape: fn() -> Bool, in_capitals: fn() -> Bool) -> Text {
+  var written = ""
+  for name in names {
+    written.add("/")
+    for letter in name.chars {
+      if letter is not '#' | '%' | '?' and not should_escape() {
+        written.push_char(letter)
+        continue
+      }
+
+      for byte in "{letter}".bytes {
+        written.add("%")
+        for digit in byte.hex(2).chars {
+          written.add(if in_capitals() { "{digit}".upper_ascii() } else { "{digit}".lower_ascii() })
+        }
+      }
+    }
+  }
+
+  written
+}
+
+fn read_at_random(names: [Text], seed: u64) -> SitePath? {
+  var escapes = random.new(seed), capitals = random.new(seed +% 1)
+  parse(spell(names, () => escapes.below(2) == 0, () => capitals.below(2) == 0))
+}
+
+test "however a path is escaped, it's shown in one spelling, which names it again" (seed: u64) {
+  var rng = random.new(seed)
+  names = draw_names(edit rng)
+  path = read_at_random(names, seed) else panic("a good path was refused")
+  expect show(path) == spell(names, should_escape: () => false, in_capitals: () => true)
+  expect parse(show(path)) == path
+}
+
+test "however two paths are escaped, one covers the other just if its page does" (seed: u64) {
+  var rng = random.new(seed)
+  outer = draw_names(edit rng)
+  inner = (outer.first_items(rng.below(4)) + draw_names(edit rng)).first_items(1 + rng.below(6))
+  section = read_at_random(outer, seed) else panic("a good path was refused")
+  path = read_at_random(inner, seed +% 2) else panic("a good path was refused")
+  expect covers(section, path) == (inner.first_items(outer.size) == outer[..])
 }
 
 test "a section covers itself and what's inside it, and not a longer name" {
