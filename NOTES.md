@@ -17,10 +17,6 @@
 - **May one application learn that another has asked for a path?** It can, by asking for that path
   or one inside it, since the job that they then share shows its path and an earlier deadline. It
   doesn't learn who asked, and can't read the request.
-- **Is `/caf%C3%A9` the same page as `/café`?** Not here. Paths are compared byte for byte, so
-  applications have to agree on case and percent-encoding, or both spellings may run at once. A
-  worker mustn't decode a path, since `/docs/%2e%2e` is accepted. Refusing `%` would be safer, but
-  would shut out any page that has one in its name.
 - **How many jobs a second have to go out?** A claim looks at each ready job that's held up ahead of
   it. With 8,000 of those, about 35 go out a second in place of 1,600, or 8 with the longest paths.
   Keeping track of them would be faster, but a job's start or end might then rewrite every one.
@@ -39,9 +35,12 @@
 7. The administrator's counts of requests always agree with what the requests themselves show.
 8. However often its worker renews, a rebuild can't hold up my request beyond its time limit, and
    it's never taken from the worker before the lease end that the worker was told.
+9. However callers escape a path, it's one path, so it's never rebuilt at the same time as itself or
+   its ancestor. README.md gives the limits of that.
 
 ## Other rules
-- A path starts with a slash, and a last slash makes no difference. It has at most 1,024 bytes and 32
+- These rules apply to a path once it's decoded, so an escape that stays counts as three bytes. It
+  starts with a slash, and a last slash makes no difference. It has at most 1,024 bytes and 32
   segments. An empty segment, `.`, `..`, a backslash, `?`, `#` or an ASCII control character gets 400.
 - All applications share one tree, so their requests merge, and each can see the path of a job that
   covers its own request.

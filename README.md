@@ -69,10 +69,29 @@ A list takes `limit`, up to 200, and `from`, which is the previous page's `next`
 - **Siblings are promoted only to a section whose cost has been set.**
 - NOTES.md has the finer rules and the limits.
 
+## How a path is spelled
+
+In a request or a cost, each escape is decoded once, so `/caf%C3%A9` is `/café`. Only `%23`, `%25` and
+`%3F` stay, in capitals, and stand for a `#`, `%` or `?` in a page's name. A worker turns just those
+three back, once, to get the name. A `+` is just a `+`. A `%` that begins no escape, an escaped slash
+and a result that isn't UTF-8 get 400. Answers show the result, and sending it back names the same
+path.
+
+- **Letter case and Unicode's different forms of a letter make different paths.** If your site takes
+  `/Docs` for `/docs`, applications have to agree on one, or both may be rebuilt at once.
+- **Paths that an earlier version stored keep their spelling,** and their requests are still
+  satisfied. So an old job for `/caf%C3%A9` may run beside a new one for `/café`, unless you let the
+  queue empty before you upgrade. An old cost for `/caf%C3%A9` stays listed, but doesn't apply to
+  `/café` and can no longer be named. Delete such costs before you upgrade, and set them again after.
+- **A query has its own escapes, which come off first,** and there a `+` is a space. So encode the
+  path in `DELETE /costs?path=` like any query's value: `/a%2Bb` for `/a+b`, `/100%2525` for `/100%25`.
+
 ## What's proved, and what's only tested
 
-Proved, taking the store library's word for how its tables work. Reading a path, and telling which
-paths are inside which, are only tested.
+Proved, taking the store library's word for how its tables work. Telling which paths are inside
+which is only tested.
+- Two spellings that decode to the same text are never read as two different paths. Which spellings
+  are accepted, that different pages stay apart, and that each route reads its path so are only tested.
 - A request shows as satisfied exactly when a covering job that started after it arrived has been
   recorded as a success. Only a running job can be recorded so, and the record never changes.
 - No route starts a job while its path, an ancestor or a descendant is running, or ends such a job
@@ -114,6 +133,8 @@ Only tested:
   merges are made, the order in which jobs go out, the waits before retries, and that the
   administrator's counts and savings agree with what the requests show. It also checks that no merge
   outgrows the job limit.
+- Generated names, escaped at random, come back in one spelling that names them again, and cover each
+  other just as their pages do.
 - Through the whole server: reading a path, who may read what, the routes' JSON, that a lapsed lease
   is noticed, several workers at once, and surviving crashes and disk faults.
 - Scripts run a full queue of the longest paths through the built server, and a day of 101,000 edits

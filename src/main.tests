@@ -79,6 +79,42 @@ test "a bad path is refused" {
   })
 }
 
+test "a bad escape is refused, in a request and in a cost" {
+  with_server(() => {
+    for path in ["/docs/%2e%2e", "/docs%2Fa", "/a%5Cb", "/a%00", "/a%FF", "/100%", "/a%4"] {
+      expect post_path(client("cms"), path).status() == 400
+      expect set_cost(path, 2) == 400
+      expect client("root").delete("/costs?path={path.percent_encode()}").status() == 400
+    }
+
+    expect client("root").get("/stats").int_at("requests_received") == 0
+  })
+}
+
+test "a path is shown in its one spelling, and its other spellings join its job" {
+  with_server(() => {
+    for (given, shown) in [
+      ("/what%3f", "/what%3F"),
+      ("/100%25", "/100%25"),
+      ("/%2541", "/%2541"),
+      ("/a%20b", "/a b"),
+      ("/a b", "/a b"),
+      ("/a+b", "/a+b"),
+    ] {
+      expect post_path(client("cms"), given).text_at("path") == shown
+    }
+
+    waiting = client("root").get("/jobs/waiting")
+    jobs = List.filled_by(waiting.int_at("jobs.size"), at => {
+      "{waiting.text_at("jobs.{at}.path")}={waiting.int_at("jobs.{at}.requests")}"
+    })
+
+    expect jobs == ["/%2541=1", "/100%25=1", "/a b=2", "/a+b=1", "/what%3F=1"]
+    expect post_path(client("cms"), "/" + "%61".repeat(1_023)).status() == 201
+    expect post_path(client("cms"), "/" + "%61".repeat(1_024)).status() == 400
+  })
+}
+
 test "only an application may submit" {
   with_server(() => {
     for stranger in [anonymous(), client("nobody")] {
@@ -339,6 +375,31 @@ test "an administrator's costs decide when siblings are promoted" {
       expect look_up(submit("/docs/{page}")).text_at("job.path")
         == if page == "c" { "/docs" } else { "/docs/{page}" }
     }
+  })
+}
+
+test "a cost belongs to its section, however either is spelled" {
+  with_server(() => {
+    root = client("root")
+    expect set_cost("/caf%C3%A9", 2) == 204
+    expect root.get("/costs").json_at("costs") == `[{"path":"/café","cost":2}]`
+    for path in ["/café/a", "/caf%c3%a9/b", "/caf%C3%A9/%63"] { _ = submit(path) }
+    waiting = root.get("/jobs/waiting")
+    expect waiting.int_at("jobs.size") == 1 and waiting.text_at("jobs.0.path") == "/café"
+    expect waiting.int_at("jobs.0.requests") == 3
+    expect root.delete("/costs?path=/caf%25C3%25A9").status() == 204
+    expect root.get("/costs").int_at("costs.size") == 0
+  })
+}
+
+test "the query that names a cost to forget has its own escapes, in which + is a space" {
+  with_server(() => {
+    root = client("root")
+    for path in ["/a b", "/a+b", "/100%25"] { _ = set_cost(path, 2) }
+    for query in ["/a+b", "/100%2525"] { _ = root.delete("/costs?path={query}") }
+    expect root.get("/costs").json_at("costs") == `[{"path":"/a+b","cost":2}]`
+    _ = root.delete("/costs?path=/a%2Bb")
+    expect root.get("/costs").int_at("costs.size") == 0
   })
 }
 

@@ -6,16 +6,26 @@ pub const max_depth = 32
 
 // A path has one spelling, with a slash at each end, as in "/docs/intro/". The last slash makes a
 // section's path a prefix of just the paths inside it, so that "/doc/" doesn't cover "/docs/".
+// Old data has paths with any escapes, so this type can't require those that `parse` gives.
 pub type SitePath = Text where it.starts_with("/") and it.ends_with("/")
 
-// Reads a path as a caller writes it, with or without the last slash.
-pub fn parse(text: Str) -> SitePath? {
+// Reads a path as a caller writes it, with or without escapes and the last slash.
+pub fn parse(given: Str) -> SitePath? {
+  text = try respell(given)
   if text == "/" { return "/" }
   written = text.trim_suffix("/")
   segments = (try written.strip_prefix("/")).split('/').list()
   if written.size > max_bytes or segments.size > max_depth { return none }
   if not segments.all(segment => is_segment(segment)) { return none }
   SitePath.of("{written}/")
+}
+
+// Decodes each escape once, except that a name's %, # and ? stay escaped, in capitals.
+fn respell(text: Str) -> Text? {
+  // After decoding, these would look like an escaped # or ?, and like a plain slash.
+  if text.has('#') or text.has('?') or text.upper_ascii().contains("%2F") { return none }
+  decoded = try text.percent_decode()
+  decoded.replace("%", "%25").replace("#", "%23").replace("?", "%3F")
 }
 
 // However two callers escape a page's name, they can't get two paths for it.
@@ -32,8 +42,7 @@ pub fn from_request(text: Str) -> SitePath {
 
 // This refuses what a worker could take for a second spelling of another path.
 fn is_segment(segment: Str) -> Bool {
-  segment is not "" | "." | ".."
-    and not segment.bytes.any(byte => byte is 0..=31 | 127 | '\\' | '?' | '#')
+  segment is not "" | "." | ".." and not segment.bytes.any(byte => byte is 0..=31 | 127 | '\\')
 }
 
 // Returns the path as callers and workers see it, without the last slash.

@@ -19,6 +19,37 @@ test "a path may be as long and as deep as the limits" {
   expect parse("/a".repeat(33)) is none
 }
 
+test "each escape is decoded once, and only those of #, % and ? stay" {
+  for (given, path) in [
+    ("/caf%C3%a9/%63/", "/café/c/"),
+    ("/what%3f", "/what%3F/"),
+    ("/c%23", "/c%23/"),
+    ("/100%25", "/100%25/"),
+    ("/%2541", "/%2541/"),
+    ("/%25%34%31", "/%2541/"),
+    ("/a%252fb", "/a%252fb/"),
+    ("/a%20b", "/a b/"),
+    ("/a+b", "/a+b/"),
+    ("/a%2Bb", "/a+b/"),
+  ] {
+    expect parse(given) == path
+  }
+}
+
+test "a broken escape, an escaped slash and what isn't UTF-8 are refused" {
+  expect parse(each("/100%", "/a%4", "/a%4g", "/a%+1", "/%%34%31", "/a%4/1")) is none
+  expect parse(each("/docs%2Fa", "/docs%2f", "%2F", "%2Fdocs")) is none
+  expect parse(each("/a%FF", "/caf%C3", "/caf%C3/%A9", "/%C0%AF", "/%ED%A0%80")) is none
+}
+
+test "the rules and the limits apply to the decoded path" {
+  expect parse(each("/docs/%2e%2e", "/docs/.%2E", "/%2e", "/a%5Cb", "/a%00", "/a%7f")) is none
+  expect parse("/" + "%61".repeat(1_023)) is not none
+  expect parse("/" + "%61".repeat(1_024)) is none
+  expect parse("/" + "%25".repeat(341)) is not none
+  expect parse("/a" + "%25".repeat(341)) is none
+}
+
 test "a path is shown as it was written" {
   written = each("/", "/docs", "/docs/intro")
   expect parse(written) is some(path) and show(path) == written
