@@ -9,7 +9,9 @@ import server/two_worlds
 import server/scenarios {
   Reply, TestClient, anonymous, as_user, checkpoint, kill, move_clock, start, wait,
 }
+import server/verbs { Verbs }
 import ./plain_queue { contains, overlap }
+import ./queue
 
 with scenarios
 
@@ -21,14 +23,16 @@ fn client(name: Str) -> TestClient {
 
 fn tokens(names: [Str]) -> Text { names.map(name => "{name}:{token(name)}").join(",") }
 
-fn with_server(scene: fn()) {
+fn with_server(scene: fn()) { with_program(main, scene) }
+
+fn with_program(program: concurrent fn() -> u8, scene: fn()) {
   settings = [
     "APP_TOKENS={tokens(["cms", "shop"])},{tokens(access_test.names)}",
     "WORKER_TOKENS={tokens(["builder", "helper"])}",
     "ADMIN_TOKENS={tokens(["root"])}",
   ]
 
-  scenarios.run(main, settings: settings.map(setting => setting[..]), scene)
+  scenarios.run(program, settings: settings.map(setting => setting[..]), scene)
 }
 
 fn post_path(sender: TestClient, path: Str) -> Reply {
@@ -768,5 +772,55 @@ test "the server won't start with a name or a token in two roles, or a time that
       ),
     ])
     expect since.exit_codes().has(2)
+  })
+}
+
+// Takes requests as the server did before it decoded their paths. The saved types are the same.
+fn serve_undecoded() {
+  credentials = Credentials.from_settings()
+  with saved_state.Store = saved_state_disk.open(database),
+      settings.Given = settings.give(Timing {}) {
+    http.serve(
+      "127.0.0.1",
+      scenarios.port,
+      http.Config {},
+      request => credentials.sign_in(request),
+      http.coded_errors,
+      router => router.write("POST /requests", submit_undecoded),
+      store: database.upkeep(),
+    )
+  }
+}
+
+data Undecoded is json.Json { path: Text }
+
+fn submit_undecoded(
+  by: access.Application,
+  request: http.Request,
+  given: Undecoded,
+) -> http.Response {
+  database.write(request, by.caller, (state, tx) => {
+    id = tx.new_id()
+    queue.submit(edit state, (tx.user_id, id), "{given.path}/", Timing {}, tx.now)
+    http.json(201, json.object().put("id", id).finish())
+  })
+}
+
+fn either_version() -> u8 {
+  if Env.get("VERSION") != "old" { return main() }
+  serve_undecoded() catch _ { return 1 }
+  0
+}
+
+test "paths that were stored undecoded keep their spelling, and their requests are satisfied" {
+  with_program(either_version, () => {
+    start(["VERSION=old"])
+    asked = ["/caf%C3%A9", "/100%"].map(path => (path, submit(path)))
+    start(["VERSION=new"])
+    for (path, id) in asked {
+      expect look_up(id).text_at("path") == path and status_of(id) == "waiting"
+      expect report_success("builder", claim_when_quiet(path)) == 204
+      expect status_of(id) == "satisfied"
+    }
   })
 }
