@@ -10,6 +10,9 @@ import ./built_server {
 // 32 segments and 1,024 bytes. Pages differ only at the end, so they're the slowest to compare.
 fn page(number: Int) -> Text { "/{"s".repeat(31)}".repeat(31) + "/{number.zero_pad(31)}" }
 
+// The longest spelling of a path, in which all but the slashes are escaped.
+fn escaped(path: Str) -> Text { path.percent_encode(keep: "/") }
+
 fn main() {
   var server = start(max_wait: "1h")
   (cms, builder, root) = (client("cms"), client("builder"), client("root"))
@@ -22,7 +25,7 @@ fn main() {
     () => tasks.map_index(max_jobs - 1, 32, number => submit(cms, page(number))),
   )
   check_that(post_path(cms, "/one-more").status() == some(429), "a full queue took a new job")
-  _ = submit(cms, page(0))  // A request that joins a job needs no room.
+  _ = submit(cms, escaped(page(0)))  // A request that joins a job needs no room.
   check_that(
     timed("a claim that finds all blocked", () => claim_job(builder)) is none,
     "a blocked job was claimed",
@@ -42,7 +45,7 @@ fn main() {
   one_page = claim_job(builder) else panic("no page is available")
   _ = root.request("/costs", web.Request {
     method: "PUT",
-    body: :json(json.object().put("path", page(0)[..992]).put("cost", 100).finish()),
+    body: :json(json.object().put("path", escaped(page(0)[..992])).put("cost", 100).finish()),
   })
 
   check_that(
@@ -52,6 +55,9 @@ fn main() {
   _ = timed("promoting every page", () => builder.post("/jobs/{one_page}/success", :empty))
   section = claim_job(builder) else panic("the section isn't available")
   _ = builder.post("/jobs/{section}/success", :empty)
+
+  _ = root.request("/costs?path={escaped(page(0)[..992])}", web.Request { method: "DELETE" })
+  check_that(root.get("/costs").json().at("costs").items().count() == 0, "a cost wasn't forgotten")
 
   statuses = timed(
     "checking every request",
