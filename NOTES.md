@@ -1,25 +1,10 @@
 # Notes
 
 ## Open questions about the spec
-- **Which gives way, the maximum wait or the rule against overlapping rebuilds?** The maximum wait
-  does. A job that overlaps a running one stays unavailable until that one ends, however late. A new
-  request that joins such a job waits with it, or else edits to its pages could starve a section.
-  Merging gives way to both: waiting work is never moved to where a rebuild would newly block it.
-- **Where do costs come from?** The service can't see the site, so an administrator sets them. It
-  never promotes to a section whose cost it wasn't told, since a guess could rebuild a whole site.
-  Such a section counts as one page in the savings, so `cost_saved` is then too high.
 - **What becomes of a job that keeps failing?** It's tried for ever, and its requests stay
   unsatisfied. Nothing cancels a request. If one broken page makes its section's job fail, that job
   absorbs every later edit in the section, so none is satisfied until the page is mended. Splitting
   a failed section into its pages would let the others through, but would give up their merge.
-- **How long are requests kept?** For ever, on disk, with a record of each job that succeeded. No
-  application has a quota, since the operator issues every token.
-- **May one application learn that another has asked for a path?** It can, by asking for that path
-  or one inside it, since the job that they then share shows its path and an earlier deadline. It
-  doesn't learn who asked, and can't read the request.
-- **How many jobs a second have to go out?** A claim looks at each ready job that's held up ahead of
-  it. With 8,000 of those, about 35 go out a second in place of 1,600, or 8 with the longest paths.
-  Keeping track of them would be faster, but a job's start or end might then rewrite every one.
 
 ## Rules that must always hold
 1. My request is satisfied only by a rebuild of my path, or of a section above it, that started after
@@ -43,13 +28,19 @@
   starts with a slash, and a last slash makes no difference. It has at most 1,024 bytes and 32
   segments. An empty segment, `.`, `..`, a backslash, `?`, `#` or an ASCII control character gets 400.
 - All applications share one tree, so their requests merge, and each can see the path of a job that
-  covers its own request.
-- The job that has been ready longest is handed out first.
+  covers its own request. So an application may learn that a path is waiting, though not who asked.
+- The rule against overlap comes before the maximum wait. A job that overlaps a running one stays
+  unavailable until that one ends, and a new request that joins such a job waits with it. Merging
+  gives way to both: waiting work is never moved to where a rebuild would newly block it.
+- The job that has been ready longest is handed out first. A claim looks at each ready job that's
+  held up ahead of it. With 8,000 of those, about 35 go out a second in place of 1,600, or 8 with the
+  longest paths, and that's enough.
 - While a rebuild is running inside a section, absorbing or promoting into that section waits for it
   to end. Meanwhile the jobs inside are kept back, each until its deadline, and then run on their own.
 - A promotion takes two or more waiting jobs directly inside the section, which together cost
   strictly more than it. A promoted section can be promoted in turn. A promotion is never undone.
-- A cost is a whole number from 1 to 1,000,000,000. A path with none counts as 1.
+- A cost is a whole number from 1 to 1,000,000,000. A path with none counts as one page, and
+  nothing is promoted to it.
 - A failed job is ready again after 1 s, doubling with each failure up to the maximum wait. It merges
   as a new request would, except that it absorbs any jobs waiting inside it instead of joining a
   section above. Edits don't put its retry off, but a section that it joins may have to wait for
@@ -65,10 +56,12 @@
   lease.
 - There are at most 10,000 jobs, waiting and running. A request that would make one more gets 429
   `queue_full`, and one that joins or merges jobs is still accepted.
+- Requests are kept for ever, with a record of each job that succeeded, and nobody has a quota.
 - The savings count only jobs that succeeded. `jobs_saved` is their requests less their number.
   `cost_saved` is each request's cost when it arrived, less each job's cost when it ended.
-- Waits and leases go by the machine's clock, and run on while the server is down. Setting it back
-  stretches them. After a step back of over a minute, a job that's more than the maximum wait from
-  ready is offered at once. Setting it forward ends leases early, so a job may go to a second worker
-  while the first is still at work. Neither changes which jobs satisfy a request.
+- Waits, leases and time limits go by the machine's clock, and run on while the server is down.
+  Keeping the clock steady is the operator's job. Setting it back stretches them. After a step back
+  of over a minute, a job that's more than the maximum wait from ready is offered at once. Setting it
+  forward ends leases early, so a job may go to a second worker while the first is still at work.
+  Neither changes which jobs satisfy a request.
 - A name or a token can have only one role, or the server won't start.

@@ -66,7 +66,8 @@ A list takes `limit`, up to 200, and `from`, which is the previous page's `next`
 - **A worker rebuilds its path and everything inside it.** It has to stop by the last
   `lease_ends_at` that it was given, which a renewal may not have moved, and at once if it gets a
   404, since the job may then go to another worker.
-- **Siblings are promoted only to a section whose cost has been set.**
+- **Siblings are promoted only to a section whose cost has been set.** A section with none counts as
+  one page, so `cost_saved` is too high once such a section has been rebuilt.
 - NOTES.md has the finer rules and the limits.
 
 ## How a path is spelled
