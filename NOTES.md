@@ -5,6 +5,9 @@
   unsatisfied. Nothing cancels a request. If one broken page makes its section's job fail, that job
   absorbs every later edit in the section, so none is satisfied until the page is mended. Splitting
   a failed section into its pages would let the others through, but would give up their merge.
+- **Should a cost that's stored under an old spelling be removable?** It isn't, since `/caf%C3%A9` now
+  names `/café` and `/100%` gets 400. Such a cost stays in the list, and affects only old jobs.
+  Letting `DELETE /costs` match a stored spelling would clear it, but one path could then name two.
 
 ## Rules that must always hold
 1. My request is satisfied only by a rebuild of my path, or of a section above it, that started after
