@@ -1,13 +1,9 @@
 # Notes
 
 ## Open questions about the spec
-- **What becomes of a job that keeps failing?** It's tried for ever, and its requests stay
-  unsatisfied. Nothing cancels a request. If one broken page makes its section's job fail, that job
-  absorbs every later edit in the section, so none is satisfied until the page is mended. Splitting
-  a failed section into its pages would let the others through, but would give up their merge.
-- **Should a cost that's stored under an old spelling be removable?** It isn't, since `/caf%C3%A9` now
-  names `/café` and `/100%` gets 400. Such a cost stays in the list, and affects only old jobs.
-  Letting `DELETE /costs` match a stored spelling would clear it, but one path could then name two.
+- **Should a hold's end leave a trace of its failures if it holds no request?** It doesn't. A section
+  that was only promoted to starts from no failures the next time, so it may fail `SPLIT_AFTER` times
+  again before its pages are released.
 
 ## Rules that must always hold
 1. My request is satisfied only by a rebuild of my path, or of a section above it, that started after
@@ -15,16 +11,21 @@
 2. A path and its ancestor are never being rebuilt at the same time, and nor is one path twice. So a
    job is taken from its worker only by that worker's report, or by the end of its lease.
 3. Constant edits can't keep my job unavailable beyond the maximum wait. Only an overlapping rebuild
-   can, and no more of those start ahead of my job than were waiting inside it when I joined it.
-4. An accepted request is never lost, whether jobs merge, a worker fails or the server crashes.
+   can, and no more of those start ahead of my job than were waiting inside it when I joined it. The
+   maximum wait doesn't apply while my request is held.
+4. An accepted request is never lost, whether jobs merge or split, a hold begins or ends, a worker
+   fails or the server crashes.
 5. Siblings are promoted to their section only when that costs less than rebuilding each of them.
 6. Only I can see my request, only workers can claim and report jobs, and only administrators can
-   see the savings or set costs.
+   see the savings, set costs, or list and end holds.
 7. The administrator's counts of requests always agree with what the requests themselves show.
 8. However often its worker renews, a rebuild can't hold up my request beyond its time limit, and
    it's never taken from the worker before the lease end that the worker was told.
 9. However callers escape a path, it's one path, so it's never rebuilt at the same time as itself or
    its ancestor. README.md gives the limits of that.
+10. A page that keeps failing can't keep my request unsatisfied for ever, unless my path covers it or
+    the queue has no room to split.
+11. Requests that arrive after a split never prolong its hold.
 
 ## Other rules
 - These rules apply to a path once it's decoded, so an escape that stays counts as three bytes. It
@@ -32,6 +33,7 @@
   segments. An empty segment, `.`, `..`, a backslash, `?`, `#` or an ASCII control character gets 400.
 - All applications share one tree, so their requests merge, and each can see the path of a job that
   covers its own request. So an application may learn that a path is waiting, though not who asked.
+  While that job is waiting, running or held, the request shows its `last_error` too.
 - The rule against overlap comes before the maximum wait. A job that overlaps a running one stays
   unavailable until that one ends, and a new request that joins such a job waits with it. Merging
   gives way to both: waiting work is never moved to where a rebuild would newly block it.
@@ -41,13 +43,30 @@
 - While a rebuild is running inside a section, absorbing or promoting into that section waits for it
   to end. Meanwhile the jobs inside are kept back, each until its deadline, and then run on their own.
 - A promotion takes two or more waiting jobs directly inside the section, which together cost
-  strictly more than it. A promoted section can be promoted in turn. A promotion is never undone.
+  strictly more than it. A promoted section can be promoted in turn. Only a split undoes a merge or
+  a promotion.
 - A cost is a whole number from 1 to 1,000,000,000. A path with none counts as one page, and
-  nothing is promoted to it.
+  nothing is promoted to it. A cost that's stored under an old spelling stays, and can't be removed.
 - A failed job is ready again after 1 s, doubling with each failure up to the maximum wait. It merges
   as a new request would, except that it absorbs any jobs waiting inside it instead of joining a
   section above. Edits don't put its retry off, but a section that it joins may have to wait for
   another rebuild. A lease that ends counts as a failure.
+- A job that fails is split instead if it now has `SPLIT_AFTER` failures or more or has just reached
+  its time limit, an unsatisfied request is for a path strictly inside it, no job is waiting above it,
+  and the queue has room. That's room for a hold and a job for each different path among those
+  requests, before they merge, and in place of the jobs that were running or waiting in the section.
+- A split releases every unsatisfied request strictly inside the section, even one that came during
+  the rebuild. Each is queued under its own path, and they merge as usual. Their jobs have no failures
+  or error, are ready at once, aren't put off by edits, and may be split in turn.
+- The section is then held, with its job's failures and last error. No job waits for that path, and
+  its unsatisfied requests, old or new, show `held`. Nothing is promoted to it or to a section above
+  it. Requests inside it are queued as usual.
+- A hold ends once every request that its split released is satisfied, or when an administrator ends
+  it. Its requests, if any, are queued as a new one would be, but with the hold's failures and error,
+  ready at once and not put off by edits. Any promotion that's then due is made. Holds that end
+  together do so from the innermost outward.
+- A section above a hold can be asked for. When its job starts, it takes over the held requests inside
+  it, without their failures, and those holds end.
 - Each claim has a new id. Only the worker that claimed it may renew it or report on it, and only
   before its lease ends. Anything else gets 404. A failure's `error` has 1 to 1,000 bytes.
 - No claim or renewal sets a lease to end more than `MAX_RUN` after that claim. A renewal in time gets
@@ -57,11 +76,16 @@
   the limit then in force, and otherwise "the worker's lease ended".
 - Claims and renewals ignore `Idempotency-Key`. If a claim's response is lost, its job waits out the
   lease.
-- There are at most 10,000 jobs, waiting and running. A request that would make one more gets 429
-  `queue_full`, and one that joins or merges jobs is still accepted.
+- There are at most 10,000 jobs, counting those waiting, those running and holds. A request that would
+  make one more gets 429 `queue_full`, and one that joins a hold, or joins or merges jobs, is still
+  accepted.
 - Requests are kept for ever, with a record of each job that succeeded, and nobody has a quota.
 - The savings count only jobs that succeeded. `jobs_saved` is their requests less their number.
   `cost_saved` is each request's cost when it arrived, less each job's cost when it ended.
+  Before there were splits, only each job's total was saved. A split shares that out among such
+  requests by their paths' costs at the upgrade, so the total stays the same.
+- A failure that splits counts once in `jobs_failed`. A hold is in `sections_held`, and not in
+  `jobs_waiting`.
 - Waits, leases and time limits go by the machine's clock, and run on while the server is down.
   Keeping the clock steady is the operator's job. Setting it back stretches them. After a step back
   of over a minute, a job that's more than the maximum wait from ready is offered at once. Setting it
