@@ -68,6 +68,8 @@ A list takes `limit`, up to 200, and `from`, which is the previous page's `next`
   404, since the job may then go to another worker.
 - **Siblings are promoted only to a section whose cost has been set.** A section with none counts as
   one page, so `cost_saved` is too high once such a section has been rebuilt.
+- **Applications can read what workers report.** A request shows its job's `last_error`, whoever
+  asked for the page that failed. So keep secrets out of a failure's `error`.
 - NOTES.md has the finer rules and the limits.
 
 ## How a path is spelled

@@ -23,6 +23,7 @@ type Status = waiting | running | satisfied
 data JobView {
   path: Text,
   failures: Int? = none,
+  last_error: Text? = none,
   ready_at: Moment? = none,
   deadline: Moment? = none,
   started_at: Moment? = none,
@@ -97,13 +98,19 @@ fn view(state: State, owner: Str, id: Str) -> RequestView {
       JobView {
         path: paths.show(path),
         failures: job.work.failures,
+        last_error: job.work.last_error,
         ready_at: job.schedule.ready_at,
         deadline: job.schedule.deadline,
       },
     )
     :running(path, job) => (
       Status.running,
-      JobView { path: paths.show(path), failures: job.work.failures, started_at: job.started_at },
+      JobView {
+        path: paths.show(path),
+        failures: job.work.failures,
+        last_error: job.work.last_error,
+        started_at: job.started_at,
+      },
     )
     :satisfied(path, rebuild) => (
       Status.satisfied,

@@ -441,6 +441,20 @@ fn report_failure(worker: Str, job: Str) -> Int {
   client(worker).post("/jobs/{job}/failure", `{"error":"it broke"}`).status()
 }
 
+test "a request shows its job's last error while it's waiting or running, if there is one" {
+  with_server(() => {
+    id = submit("/docs")
+    job = claim_when_quiet("/docs")
+    expect not look_up(id).contains("last_error")
+    _ = report_failure("builder", job)
+    expect status_of(id) == "waiting" and look_up(id).text_at("job.last_error") == "it broke"
+    retried = claim_when_quiet("/docs")
+    expect status_of(id) == "running" and look_up(id).text_at("job.last_error") == "it broke"
+    _ = report_success("builder", retried)
+    expect not look_up(id).contains("last_error")
+  })
+}
+
 // Checks that the administrator's counts are what these requests show.
 fn expect_counts(ids: [Text], satisfied: Int) {
   stats = client("root").get("/stats")
