@@ -720,8 +720,11 @@ fn set_up_customer(name: Str) -> Customer {
 test "each route keeps applications apart" {
   set_time_limit(5m)
 
-  // Applications share one site, so their requests merge into the same jobs.
-  access_test.run(with_server, set_up_customer, [:shared_table("waiting")])
+  // Applications share one site, so their requests merge into the same jobs and tallies.
+  access_test.run(with_server, set_up_customer, [
+    :shared_table("waiting"),
+    :shared_table("tallies"),
+  ])
 }
 
 // Asking for the same path does tell, since the two requests then share a job. NOTES.md says so.

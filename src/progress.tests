@@ -7,7 +7,8 @@ import server/saved_state
 import ./callers { role_of }
 import ./plain_queue { PlainQueue, contains, is_inside, max_wait, overlap }
 import ./queue
-import ./state { Cost, Totals }
+import ./state { Cost, Tally, Totals }
+import ./tallies
 import ./timing { Timing }
 
 const site: List<SitePath> = [
@@ -184,6 +185,14 @@ fn Day.end_leases(edit self) {
   }
 }
 
+// Sweeps may be late too, and here their batches are tiny.
+fn Day.sweep(edit self) {
+  now = @now
+  for section in @state.sweeps.all().keys() {
+    @change("", state => tallies.sweep(edit state, section, now, limit: 2))
+  }
+}
+
 fn Day.note_failed(edit self, at: Int) {
   @plain.retry(@runs[at].path, @now)
   @runs[at].outcome = :failed
@@ -249,6 +258,21 @@ fn Day.check_counts(self) {
   }
 }
 
+// Each path's tally is of just the requests that the diary has as unsatisfied.
+fn Day.check_tallies(self) {
+  var expected = Map<SitePath, Tally>()
+  for number, asked in @asked {
+    if @first_run_for(number)?.outcome == :succeeded { continue }
+    first = @state.requests.get(("cms", "{number}"))?.arrived else panic("a request is lost")
+    edit tally = expected.get_or_insert(asked.path, Tally { first, requests: 0, unmerged_cost: 0 })
+    tally.requests += 1
+    tally.unmerged_cost += asked.cost
+  }
+
+  expect Map.of_pairs(tallies.list(@state, "/", limit: 99)) == expected
+  expect @state.tallies.all().values().all(row => row.size <= 2)
+}
+
 // A job's end may have to merge a whole section in one change, which the store would refuse if it
 // were too large. Only jobs are limited, so nothing else that a merge takes may outnumber them.
 fn Day.check_merge_sizes(self) {
@@ -270,6 +294,9 @@ fn Day.finish(edit self) {
   @check()
   expect @unserved().is_empty() and @state.waiting.size() == 0
   expect @state.totals.requests_satisfied == @asked.size
+
+  while @state.sweeps.size() > 0 { @sweep() }
+  expect @state.tallies.size() == 0
 }
 
 // Usually a worker reports on a job that it holds, but it may be another's, or one that has ended.
@@ -291,6 +318,7 @@ fn Day.check(self) {
   @check_leases()
   @check_waiting()
   @check_counts()
+  @check_tallies()
   @check_merge_sizes()
 }
 
@@ -317,6 +345,7 @@ fn Day.play(edit self, edit rng: random.Rng, steps: Int) {
       else => @report_at_random(edit rng)
     }
 
+    if rng.below(4) == 0 { @sweep() }
     @check()
   }
 }

@@ -1,7 +1,8 @@
 // How requests become jobs. These functions take the time as a value, and use no ports.
 import ./paths { SitePath }
 import ./shares
-import ./state { Cost, Reason, Rebuild, RebuildRequest, RunningJob, State, WaitingJob, Work }
+import ./state { Cost, Reason, Rebuild, RebuildRequest, RunningJob, State, Tally, WaitingJob, Work }
+import ./tallies
 import ./timing { Timing }
 
 // One change may have to merge every job, and other writers wait for it.
@@ -20,6 +21,7 @@ pub fn submit(edit state: State, key: (Text, Text), path: SitePath, timing: Timi
   state.requests.insert(key, RebuildRequest { path, arrived, arrived_at: now })
   state.totals.requests_received += 1
   cost = state.cost_of(path)
+  tallies.add(edit state, path, Tally { first: arrived, requests: 1, unmerged_cost: cost })
   work = Work { requests: 1, unmerged_cost: cost }
   enqueue(edit state, path, WaitingJob { work, schedule: timing.for_request(now), cost })
 }
@@ -276,6 +278,7 @@ pub fn succeed(edit state: State, path: SitePath, now: Moment) {
   state.totals.requests_satisfied += job.work.requests
   state.totals.unmerged_cost += job.work.unmerged_cost
   state.totals.merged_cost += state.cost_of(path)
+  tallies.strike_off(edit state, path, job.started, now)
   merge_upward(edit state, path)
   shares.pass_up(edit state, path)
 }

@@ -84,6 +84,19 @@ pub RunningIndexes is store.Indexes<SitePath, RunningJob> {
 // A job that succeeded.
 pub data Rebuild { started_at: Moment, finished_at: Moment }
 
+// Requests for one path that will all be satisfied together. `first` is when the oldest arrived.
+pub data Tally { first: Tick, requests: Int, unmerged_cost: Int }
+
+// A section's rebuild, which started at this tick, has satisfied tallies that are still stored.
+// They have been removed for the paths before `from`.
+pub data Sweep { started: Tick, from: SitePath, due: Moment }
+
+pub data SweepIndexes { due: store.Due }
+
+pub SweepIndexes is store.Indexes<SitePath, Sweep> {
+  fn add_keys(edit self, _section: SitePath, sweep: Sweep) { @due.add(sweep.due) }
+}
+
 // Both costs count only the jobs that succeeded.
 pub data Totals {
   requests_received: Int = 0,
@@ -106,6 +119,9 @@ pub type State {
   // By path and the tick at which the job started.
   pub rebuilds: store.Table<(SitePath, Tick), Rebuild, store.OnDisk> = store.Table(),
   pub costs: store.Table<SitePath, Cost> = store.Table(),
+  // By the path that was asked for. Only tallies.stet uses these two.
+  pub tallies: store.Table<SitePath, List<Tally>, store.OnDisk> = store.Table(),
+  pub sweeps: store.Table<SitePath, Sweep, store.InMemory, SweepIndexes> = store.Table(),
 }
 
 pub State is store.Tables
@@ -256,7 +272,18 @@ pub State is saved_state.Stored {
   // If a rule is broken, nothing is saved. state.tests breaks each one on purpose.
   fn rules(before: State, after: State, edit tx: Tx) {
     // A new table won't compile until it's listed here.
-    State { totals, last_tick, requests, waiting, shares, running, rebuilds, costs } = after
+    State {
+      totals,
+      last_tick,
+      requests,
+      waiting,
+      shares,
+      running,
+      rebuilds,
+      costs,
+      tallies: _,
+      sweeps: _,
+    } = after
 
     kept_ticks = tx.keeps_rule("ticks never go back", before.last_tick <= last_tick)
     proved require kept_ticks

@@ -11,6 +11,7 @@ import ./access { Worker }
 import ./paths { SitePath }
 import ./queue
 import ./state { database, Reason, RunningJob, State }
+import ./tallies
 import ./timing { Timing }
 
 pub fn add_routes(edit router: http.Router<Text>) {
@@ -21,6 +22,7 @@ pub fn add_routes(edit router: http.Router<Text>) {
   router.background(
     () => jobs.when_due(database, state => state.running.times(it => it.lease_ends_at), end_lease)
   )
+  router.background(() => jobs.when_due(database, state => state.sweeps.times(it => it.due), sweep))
 }
 
 fn given_timing() -> Timing { settings.Given<Timing>.get() }
@@ -67,6 +69,7 @@ fn report_success(worker: Worker, request: Request, id: Str) -> Response {
   database.write(request, worker.caller, (state, tx) => {
     path = error.found(queue.held_path(state, id, tx.user_id, tx.now))
     queue.succeed(edit state, path, tx.now)
+    tallies.sweep(edit state, path, tx.now)  // One batch is usually all, which saves a change.
     http.empty(204)
   })
 }
@@ -83,4 +86,8 @@ fn report_failure(worker: Worker, request: Request, id: Str, failure: Failure) -
 
 fn end_lease(edit state: State, edit tx: Tx, path: SitePath) {
   queue.end_lease(edit state, path, given_timing(), tx.now)
+}
+
+fn sweep(edit state: State, edit tx: Tx, section: SitePath) {
+  tallies.sweep(edit state, section, tx.now)
 }
