@@ -7,7 +7,7 @@ import server/access_test { Customer }
 import server/request_search
 import server/two_worlds
 import server/scenarios {
-  Reply, TestClient, anonymous, as_user, checkpoint, kill, move_clock, start, wait,
+  Reply, TestClient, anonymous, as_user, checkpoint, kill, move_clock, set_disk_fault, start, wait,
 }
 import server/verbs { Verbs }
 import ./plain_queue { contains, overlap }
@@ -685,16 +685,17 @@ test "whatever fails, a reported job either satisfies its request or is tried ag
   })
 }
 
-test "a report counts once if its connection is reset while it's being saved" {
+test "a report counts once if its connection is lost while it's being saved" {
   with_server(() => {
     id = submit("/docs")
     job = claim_when_quiet("/docs")
-    report = simulate(
-      replay: "random_fault(step, 1), random_fault(step, 2), random_fault(step, 5), order(3246663616), dice(454781745302)",
-      () => client("builder").post("/jobs/{job}/success", ""),
-    )
+    set_disk_fault(:slow(2s))
+    report = client("builder").with_timeout(500ms).post("/jobs/{job}/success", "")
+    expect report.end is not :status(_) and status_of(id) == "running"
 
+    set_disk_fault(:ok)
     expect_satisfied_once(id, report)
+    expect client("root").get("/stats").int_at("jobs_failed") == 0
   })
 }
 
