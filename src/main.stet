@@ -13,6 +13,7 @@ import ./admin
 import ./applications
 import ./state { database }
 import ./timing { Timing }
+import ./upgrade
 import ./workers
 
 fn add_routes(edit router: http.Router<Text>) {
@@ -45,6 +46,7 @@ fn main() {
   http_config.validate(host)
   with saved_state.Store = saved_state_disk.open(database, options),
       settings.Given = settings.give(timing) {
+    upgrade.run()
     cores.each(config.core_count(port), _ => {
       http.serve(
         host,

@@ -10,6 +10,7 @@ import ./queue
 import ./state { Cost, Tally, Totals }
 import ./tallies
 import ./timing { Timing }
+import ./upgrade
 
 const site: List<SitePath> = [
   "/", "/a/", "/a/x/", "/a/x/1/", "/a/x/2/", "/a/y/", "/a/z/", "/ab/", "/b/", "/b/x/", "/b/y/",
@@ -47,6 +48,7 @@ type Day {
   merged_cost: Int = 0,
   has_fixed_costs: Bool = true,
   max_run: Duration = 1h,
+  old_requests: Int = 0,
 }
 
 fn Day.timing(self) -> Timing { Timing { max_run: @max_run } }
@@ -266,7 +268,11 @@ fn Day.check_tallies(self) {
     first = @state.requests.get(("cms", "{number}"))?.arrived else panic("a request is lost")
     edit tally = expected.get_or_insert(asked.path, Tally { first, requests: 0, unmerged_cost: 0 })
     tally.requests += 1
-    tally.unmerged_cost += asked.cost
+    if number < @old_requests {
+      tally.estimated_cost += asked.cost
+    } else {
+      tally.unmerged_cost += asked.cost
+    }
   }
 
   expect Map.of_pairs(tallies.list(@state, "/", limit: 99)) == expected
@@ -350,15 +356,15 @@ fn Day.play(edit self, edit rng: random.Rng, steps: Int) {
   }
 }
 
-fn new_day(edit rng: random.Rng) -> Day {
-  var day = Day { has_fixed_costs: each(true, false) }
+fn new_day(edit rng: random.Rng, has_fixed_costs: Bool) -> Day {
+  var day = Day { has_fixed_costs }
   for path in site { day.set_cost(path, Cost.of(rng.below(4))) }
   day
 }
 
 test "a day of edits, claims and reports keeps the spec's rules" (seed: u64) {
   set_time_limit(120s)
-  var rng = random.new(seed), day = new_day(edit rng)
+  var rng = random.new(seed), day = new_day(edit rng, has_fixed_costs: each(true, false))
   day.play(edit rng, 100)
   day.finish()
 }
@@ -366,7 +372,7 @@ test "a day of edits, claims and reports keeps the spec's rules" (seed: u64) {
 // An ordinary day seldom has jobs that run, fail and are promoted inside a section that's waiting.
 test "so does a day on which the whole site waits for one slow page" (seed: u64) {
   set_time_limit(120s)
-  var rng = random.new(seed), day = new_day(edit rng)
+  var rng = random.new(seed), day = new_day(edit rng, has_fixed_costs: each(true, false))
   day.ask(slow_page)
   for _ in 0..2 { day.ask(site[1 + rng.below(site.size - 1)]) }
   day.pass(max_wait)
@@ -383,7 +389,7 @@ test "so does a day on which the whole site waits for one slow page" (seed: u64)
 // day, as it may at a restart.
 test "so does a day with a hung page, on which no rebuild outlasts the highest limit" (seed: u64) {
   set_time_limit(120s)
-  var rng = random.new(seed), day = new_day(edit rng)
+  var rng = random.new(seed), day = new_day(edit rng, has_fixed_costs: each(true, false))
   day.ask(slow_page)
   for _ in 0..8 {
     day.max_run = [1s, 59s, 60s, 61s, 90s][rng.below(5)]
@@ -394,5 +400,25 @@ test "so does a day with a hung page, on which no rebuild outlasts the highest l
     day.play(edit rng, 8)
   }
 
+  day.finish()
+}
+
+// Leaves the data as a version with no tallies would have, and upgrades it.
+fn Day.upgrade(edit self) {
+  @state.tallies = State {}.tallies
+  @state.sweeps = State {}.sweeps
+  @old_requests = @asked.size
+  while @state.upgrade is not :done {
+    @change("", state => upgrade.tally_batch(edit state, limit: 3))
+  }
+}
+
+// An old request's own cost isn't known, so the diary can judge this only if costs never change.
+test "so does a day that began before there were tallies" (seed: u64) {
+  set_time_limit(120s)
+  var rng = random.new(seed), day = new_day(edit rng, has_fixed_costs: true)
+  day.play(edit rng, 40)
+  day.upgrade()
+  day.play(edit rng, 40)
   day.finish()
 }

@@ -85,7 +85,12 @@ pub RunningIndexes is store.Indexes<SitePath, RunningJob> {
 pub data Rebuild { started_at: Moment, finished_at: Moment }
 
 // Requests for one path that will all be satisfied together. `first` is when the oldest arrived.
-pub data Tally { first: Tick, requests: Int, unmerged_cost: Int }
+// A request from before there were tallies has no cost on record. It adds what its path cost at the
+// upgrade to `estimated_cost`, and nothing to `unmerged_cost`.
+pub data Tally { first: Tick, requests: Int, unmerged_cost: Int, estimated_cost: Int = 0 }
+
+// The first of the older requests that has yet to be tallied.
+pub type Upgrade = from(owner: Text, id: Text) | done
 
 // A section's rebuild, which started at this tick, has satisfied tallies that are still stored.
 // They have been removed for the paths before `from`.
@@ -122,6 +127,7 @@ pub type State {
   // By the path that was asked for. Only tallies.stet uses these two.
   pub tallies: store.Table<SitePath, List<Tally>, store.OnDisk> = store.Table(),
   pub sweeps: store.Table<SitePath, Sweep, store.InMemory, SweepIndexes> = store.Table(),
+  pub upgrade: Upgrade = :from("", ""),
 }
 
 pub State is store.Tables
@@ -283,6 +289,7 @@ pub State is saved_state.Stored {
       costs,
       tallies: _,
       sweeps: _,
+      upgrade: _,
     } = after
 
     kept_ticks = tx.keeps_rule("ticks never go back", before.last_tick <= last_tick)

@@ -36,6 +36,7 @@ fn total(tallies: [Tally]) -> Tally? {
     first: try tallies.map(tally => tally.first).min(),
     requests: tallies.sum(tally => tally.requests),
     unmerged_cost: tallies.sum(tally => tally.unmerged_cost),
+    estimated_cost: tallies.sum(tally => tally.estimated_cost),
   }
 }
 
