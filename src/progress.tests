@@ -156,7 +156,8 @@ type Report = success | failure | renewal
 fn Day.report(edit self, at: Int, worker: Str, report: Report) {
   (run, timing, now) = (copy @runs[at], @timing(), @now)
   is_held = run.outcome is :running and run.worker == worker and now < run.lease_end
-  expect queue.held_path(@state, "{at}", worker, now) == if is_held { some(run.path) } else { none }
+  expect queue.leased_path(@state, "{at}", worker, now)
+    == if is_held { some(run.path) } else { none }
   if not is_held { return }
 
   match report {

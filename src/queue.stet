@@ -239,7 +239,7 @@ pub fn start(
   job
 }
 
-spec fn holds(state: State, path: SitePath, id: Str, worker: Str, now: Moment) -> Bool {
+spec fn has_lease(state: State, path: SitePath, id: Str, worker: Str, now: Moment) -> Bool {
   state.running.row(path) is some(job)
     and job.id == id
     and job.worker == worker
@@ -247,10 +247,10 @@ spec fn holds(state: State, path: SitePath, id: Str, worker: Str, now: Moment) -
 }
 
 // Returns the path of the job with this id, if this worker holds it and its lease hasn't ended.
-pub fn held_path(state: State, id: Str, worker: Str, now: Moment) -> SitePath? {
-  claim if result is some(path) { holds(state, path, id, worker, now) }
+pub fn leased_path(state: State, id: Str, worker: Str, now: Moment) -> SitePath? {
+  claim if result is some(path) { has_lease(state, path, id, worker, now) }
   claim every path: SitePath {
-    if holds(state, path, id, worker, now) { result == path }
+    if has_lease(state, path, id, worker, now) { result == path }
   }
 
   (path, job) = try state.running.find(it => it.id, id)

@@ -99,8 +99,8 @@ test "a worker holds a job until just before its lease ends, and renewing never 
   state.ask("/a/", 0)
   _ = state.claim_at(5)
   expect renew(edit state, "/a/", Timing { lease: 1s }, at(6)).lease_ends_at == at(65)
-  expect held_path(state, id: "/a/", worker: "builder", now: at(64)) == "/a/"
-  expect held_path(state, id: "/a/", worker: "builder", now: at(65)) is none
+  expect leased_path(state, id: "/a/", worker: "builder", now: at(64)) == "/a/"
+  expect leased_path(state, id: "/a/", worker: "builder", now: at(65)) is none
 }
 
 test "a lease that ends at or past the time limit says so, however late that's noticed" {
