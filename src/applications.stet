@@ -18,7 +18,7 @@ pub fn add_routes(edit router: http.Router<Text>) {
 
 data Submission is Json { path: Text }
 
-type Status = waiting | running | satisfied
+type Status = waiting | running | held | satisfied
 
 data JobView {
   path: Text,
@@ -110,6 +110,14 @@ fn view(state: State, owner: Str, id: Str) -> RequestView {
         failures: job.work.failures,
         last_error: job.work.last_error,
         started_at: job.started_at,
+      },
+    )
+    :held(path, hold) => (
+      Status.held,
+      JobView {
+        path: paths.show(path),
+        failures: hold.work.failures,
+        last_error: hold.work.last_error,
       },
     )
     :satisfied(path, rebuild) => (

@@ -212,6 +212,7 @@ fn Day.check_progress(self) {
     match @shown(number) {
       :waiting(path, _) => expect run is none and contains(path, asked.path)
       :running(path, _) => expect run?.outcome == :running and run?.path == path
+      :held(_, _) => panic("nothing splits a job")
       :satisfied(path, _) => expect run?.outcome == :succeeded and run?.path == path
     }
   }

@@ -1,21 +1,25 @@
 // How requests become jobs. These functions take the time as a value, and use no ports.
+import ./holds
 import ./paths { SitePath }
 import ./shares
 import ./state { Cost, Reason, Rebuild, RebuildRequest, RunningJob, State, Tally, WaitingJob, Work }
 import ./tallies
-import ./timing { Timing }
+import ./timing { Schedule, Timing }
 
 // One change may have to merge every job, and other writers wait for it.
 const max_jobs = 10_000
 
 // Only a new request can add to the jobs, so only `submit` has to be followed by this test.
-pub fn has_too_many_jobs(state: State) -> Bool {
-  state.waiting.size() + state.running.size() > max_jobs
+pub fn has_too_many_jobs(state: State) -> Bool { job_count(state) > max_jobs }
+
+// A hold counts, since it may become a job.
+fn job_count(state: State) -> Int {
+  state.waiting.size() + state.running.size() + state.holds.size()
 }
 
-// Saves a request, and makes sure that a waiting job covers it.
+// Saves a request, and makes sure that it's held or that a waiting job covers it.
 pub fn submit(edit state: State, key: (Text, Text), path: SitePath, timing: Timing, now: Moment) {
-  claim is_due_by(state, path, now + timing.max_wait)
+  claim state.holds.row(path) is not none or is_due_by(state, path, now + timing.max_wait)
 
   arrived = state.next_tick()
   state.requests.insert(key, RebuildRequest { path, arrived, arrived_at: now })
@@ -23,6 +27,7 @@ pub fn submit(edit state: State, key: (Text, Text), path: SitePath, timing: Timi
   cost = state.cost_of(path)
   tallies.add(edit state, path, Tally { first: arrived, requests: 1, unmerged_cost: cost })
   work = Work { requests: 1, unmerged_cost: cost }
+  if holds.join(edit state, path, work) { return }
   enqueue(edit state, path, WaitingJob { work, schedule: timing.for_request(now), cost })
 }
 
@@ -152,11 +157,13 @@ fn should_absorb(state: State, section: SitePath) -> Bool {
 }
 
 // Whether several jobs are waiting directly inside this section, and cost more than it does. A
-// section whose cost is unknown could be any size, so it's never promoted to.
+// section whose cost is unknown could be any size, so it's never promoted to. Nor is one that
+// covers a hold, since that would undo the split.
 fn is_worth_promoting(state: State, section: SitePath) -> Bool {
   cost = state.costs.get(section) else return false
   state.waiting.count_by(it => it.parent, section) >= 2
     and cost < state.waiting.sum_by(it => it.parent, section)
+    and not state.covers_hold(section)
 }
 
 // Sets what a path costs, or with none forgets it, and makes any promotion that's now cheaper.
@@ -216,7 +223,8 @@ fn awaits_merge(state: State, path: SitePath) -> Bool {
   paths.lineage(path).any(section => section != path and should_absorb(state, section))
 }
 
-// Gives a worker the job that `next_available` found, with all the waiting work that it covers.
+// Gives a worker the job that `next_available` found, with all the waiting and held work that it
+// covers.
 pub fn start(
   edit state: State,
   path: SitePath,
@@ -225,10 +233,11 @@ pub fn start(
   timing: Timing,
   now: Moment,
 ) -> RunningJob {
+  waiting = take_waiting(edit state, path)
   job = RunningJob {
     id,
     worker,
-    work: take_waiting(edit state, path).work,
+    work: holds.take_over(edit state, path, waiting.work),
     started: state.next_tick(),
     started_at: now,
     lease_ends_at: timing.lease_end(started_at: now, now: now),
@@ -317,6 +326,18 @@ pub fn end_lease(edit state: State, path: SitePath, timing: Timing, now: Moment)
 
     retry(edit state, path, reason, timing, now)
   }
+}
+
+// Ends a hold, queues its requests, and makes any promotion that it had kept back.
+pub fn end_hold(edit state: State, path: SitePath, now: Moment) {
+  work = state.holds.get(path)?.work else panic("the section is held")
+  state.holds.remove(path)
+  if work.requests == 0 { return merge_upward(edit state, path) }
+  enqueue(edit state, path, WaitingJob {
+    work,
+    schedule: Schedule.at_once(now),
+    cost: state.cost_of(path),
+  })
 }
 
 fn take_running(edit state: State, path: SitePath) -> RunningJob {

@@ -1,4 +1,4 @@
-import ./timing { Schedule }
+import ./state { Hold }
 
 // Times here are seconds. A job is quiet after 5, and waits 60 at most.
 fn at(seconds: u16) -> Moment { Moment.epoch() + 1s * seconds }
@@ -246,4 +246,44 @@ test "a job isn't stranded when the clock is set back" {
   state.ask("/b/", 0)
   expect state.claim_at(0) == "/a/"
   expect state.claim_at(0) is none
+}
+
+// "/docs/" is held after two failures, with no requests.
+fn held_section() -> State {
+  var state = State {}
+  work = Work { requests: 0, unmerged_cost: 0, failures: 2, last_error: "out of memory" }
+  state.holds.put("/docs/", Hold { work })
+  state
+}
+
+test "a held section's requests wait for the hold to end, and its pages don't" {
+  var state = held_section()
+  for path in ["/docs/", "/docs/a/"] { state.ask(path, 0) }
+  expect state.claim_at(5) == "/docs/a/" and state.claim_at(500) is none
+
+  end_hold(edit state, "/docs/", at(500))
+  state.ask("/docs/", 501)
+  expect state.schedule("/docs/") == Schedule { ready_at: at(500), deadline: at(500) }
+  expect state.waiting.get("/docs/")?.work
+    == Work { requests: 2, unmerged_cost: 2, failures: 2, last_error: "out of memory" }
+}
+
+test "nothing is promoted to a held section or above it, or kept back for that, until the hold ends" {
+  var state = held_section()
+  for path in ["/", "/docs/", "/docs/a/"] { set_cost(edit state, path, 1) }
+  for path in ["/docs/a/1/", "/docs/a/2/", "/docs/b/", "/x/", "/y/"] { state.ask(path, 0) }
+  expect state.waiting_paths() == ["/docs/a/", "/docs/b/", "/x/", "/y/"]
+  expect next_available(state, Timing {}, at(5)) == "/docs/a/"
+
+  end_hold(edit state, "/docs/", at(5))
+  expect state.waiting_paths() == ["/"]
+  expect state.waiting.get("/")?.work == Work { requests: 5, unmerged_cost: 5 }
+}
+
+test "a section above takes over a hold's requests when it starts, without their failures" {
+  var state = held_section()
+  for path in ["/", "/docs/", "/docs/a/"] { state.ask(path, 0) }
+  expect state.waiting.get("/")?.work.requests == 2 and state.holds.has("/docs/")
+  expect state.claim_at(5) == "/" and not state.holds.has("/docs/")
+  expect state.running.get("/")?.work == Work { requests: 3, unmerged_cost: 3 }
 }

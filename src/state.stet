@@ -81,6 +81,9 @@ pub RunningIndexes is store.Indexes<SitePath, RunningJob> {
   }
 }
 
+// A section that was split. Its work is the requests for just that path, with its job's failures.
+pub data Hold { work: Work }
+
 // A job that succeeded.
 pub data Rebuild { started_at: Moment, finished_at: Moment }
 
@@ -121,6 +124,7 @@ pub type State {
   // By a section that covers the requests.
   pub shares: store.Table<SitePath, Share, store.InMemory, ShareIndexes> = store.Table(),
   pub running: store.Table<SitePath, RunningJob, store.InMemory, RunningIndexes> = store.Table(),
+  pub holds: store.Table<SitePath, Hold> = store.Table(),
   // By path and the tick at which the job started.
   pub rebuilds: store.Table<(SitePath, Tick), Rebuild, store.OnDisk> = store.Table(),
   pub costs: store.Table<SitePath, Cost> = store.Table(),
@@ -181,6 +185,22 @@ pub spec fn State.is_waiting_inside(self, section: SitePath) -> Bool {
   any path: SitePath {
     path != section and paths.covers(section, path) and @waiting.row(path) is not none
   }
+}
+
+// Whether this section, or one inside it, is held.
+pub fn State.covers_hold(self, section: SitePath) -> Bool {
+  claim result == @is_over_hold(section)
+
+  covered = @holds.all().with_prefix(section).limit(1).keys()
+  prove if covered.first() is some(path) {
+    paths.covers(section, path) and @holds.row(path) is not none
+  }
+
+  not covered.is_empty()
+}
+
+pub spec fn State.is_over_hold(self, section: SitePath) -> Bool {
+  any path: SitePath { paths.covers(section, path) and @holds.row(path) is not none }
 }
 
 // Returns the running job that covers this path.
@@ -285,6 +305,7 @@ pub State is saved_state.Stored {
       waiting,
       shares,
       running,
+      holds,
       rebuilds,
       costs,
       tallies: _,
@@ -305,10 +326,10 @@ pub State is saved_state.Stored {
 
     are_queued = requests.all_changes(before.requests, (_, _, now) => {
       request = now else return true
-      after.waiting_job_for(request.path) is not none
+      holds.has(request.path) or after.waiting_job_for(request.path) is not none
     })
 
-    kept_queued = tx.keeps_rule("a waiting job covers each new request", are_queued)
+    kept_queued = tx.keeps_rule("each new request is held, or a waiting job covers it", are_queued)
     proved require kept_queued
 
     no_worse_off = waiting.all_changes(before.waiting, (path, was, _) => {
@@ -413,7 +434,10 @@ pub State is saved_state.Stored {
 
     use_up_work = running.all_changes(before.running, (path, was, now) => {
       if was is not none or now is none { return true }
-      before.waiting.has(path) and not waiting.has(path) and not after.has_waiting_inside(path)
+      before.waiting.has(path)
+        and not waiting.has(path)
+        and not after.has_waiting_inside(path)
+        and not after.covers_hold(path)
     })
 
     kept_used_up =
@@ -424,12 +448,31 @@ pub State is saved_state.Stored {
       if was is not none or now is none { return true }
       was_asked = not requests.all_changes(before.requests, (_, _, new) => new?.path != path)
       has_ended = before.running.has(path) and not running.has(path)
-      was_asked or has_ended or costs.has(path)
+      was_held = before.holds.has(path)
+      was_asked or has_ended or was_held or (costs.has(path) and not after.covers_hold(path))
     })
 
     kept_reasons =
       tx.keeps_rule("a job is asked for, retried, or promoted at a known cost", have_reasons)
     proved require kept_reasons
+
+    not_held = waiting.all_changes(before.waiting, (path, was, now) => {
+      was is not none or now is none or not holds.has(path)
+    })
+
+    kept_held = tx.keeps_rule("no job waits for a held section", not_held)
+    proved require kept_held
+
+    holds_hand_on = holds.all_changes(before.holds, (path, was, now) => {
+      hold = was else return true
+      now is not none
+        or hold.work.requests == 0
+        or after.waiting_job_for(path) is not none
+        or after.has_started_since(path, before.last_tick)
+    })
+
+    kept_holds = tx.keeps_rule("held work is never dropped", holds_hand_on)
+    proved require kept_holds
 
     are_own = requests.all_changes(before.requests, ((owner, _), _, _) => owner == tx.user_id)
     kept_owners = tx.keeps_rule("a request is saved under its sender's name", are_own)
@@ -443,6 +486,13 @@ pub State is saved_state.Stored {
 
     tx.guard_rule("requests, claims and costs each need their own role", by_role)
 
+    ended_by_role = holds.all_changes(before.holds, (path, _, now) => {
+      if now is not none or tx.role == access.admin_role { return true }
+      after.has_started_since(path, before.last_tick)
+    })
+
+    tx.guard_rule("only an administrator can end a hold early", ended_by_role)
+
     costs_agree = waiting.all_changes(before.waiting, (path, _, _) => after.has_current_cost(path))
       and costs.all_changes(before.costs, (path, _, _) => after.has_current_cost(path))
 
@@ -454,10 +504,11 @@ pub State is saved_state.Stored {
     more_in_jobs = waiting.total_change(before.waiting, job => job.work.requests)
       + shares.total_change(before.shares, share => share.requests)
       + running.total_change(before.running, job => job.work.requests)
+      + holds.total_change(before.holds, hold => hold.work.requests)
     received = i128(totals.requests_received) - i128(before.totals.requests_received)
     satisfied = i128(totals.requests_satisfied) - i128(before.totals.requests_satisfied)
     tx.guard_rule(
-      "each request is counted in one job, or as satisfied",
+      "each request is counted in one job or hold, or as satisfied",
       received == more_in_jobs + satisfied,
     )
   }

@@ -80,9 +80,9 @@ test "a request gets a new tick, and then never changes" {
   expect broken_by(state => state.requests.remove(("cms", "first"))) == rule
 }
 
-test "a waiting job covers each new request" {
+test "each new request is held, or a waiting job covers it" {
   expect broken_by(state => add_request(edit state, "new", "/docs/", state.next_tick()))
-    == "a waiting job covers each new request"
+    == "each new request is held, or a waiting job covers it"
 }
 
 fn move_waiting(edit state: State, to: SitePath, deadline: Moment) {
@@ -273,12 +273,69 @@ test "a waiting job has its path's cost" {
   expect broken_by(state => _ = state.waiting.update("/docs/a/", job => { job.cost = 9 })) == rule
 }
 
-test "each request is counted in one job, or as satisfied" {
-  rule = "each request is counted in one job, or as satisfied"
+test "each request is counted in one job or hold, or as satisfied" {
+  rule = "each request is counted in one job or hold, or as satisfied"
   expect broken_by(state => state.totals.requests_received += 1) == rule
   expect broken_by(state => state.totals.requests_satisfied += 1) == rule
   share = Share { host: "/docs/a/", requests: 1, unmerged_cost: 1 }
   expect broken_by(state => state.shares.put("/docs/a/b/", share)) == rule
   expect broken_by(state => _ = state.waiting.update("/docs/a/", job => { job.work.requests += 1 }))
     == rule
+}
+
+fn add_hold(edit state: State, path: SitePath, requests: Int) {
+  state.holds.put(path, Hold { work: Work { requests, unmerged_cost: requests } })
+}
+
+// Like `broken_as`, where this section was held, with one request.
+fn broken_holding(section: SitePath, user: Str, make_edit: fn(edit State)) -> Text {
+  var before = sample()
+  add_hold(edit before, section, requests: 1)
+  broken_from(before, user, noon, make_edit)
+}
+
+test "a hold takes requests for just its own path, and counts them" {
+  for (path, broken) in [
+    ("/shop/", ""),
+    ("/shop/a/", "each new request is held, or a waiting job covers it"),
+  ] {
+    expect broken_holding("/shop/", "cms", state => {
+      add_request(edit state, "new", path, state.next_tick())
+      add_hold(edit state, "/shop/", requests: 2)
+      state.totals.requests_received += 1
+    }) == broken
+  }
+
+  expect broken_holding("/shop/", "cms", state => add_hold(edit state, "/shop/", each(0, 2)))
+    == "each request is counted in one job or hold, or as satisfied"
+}
+
+test "no job waits for a held section" {
+  expect broken_holding("/shop/", "root", state => add_waiting(edit state, "/shop/", noon))
+    == "no job waits for a held section"
+}
+
+test "nothing is promoted to a section above a hold" {
+  expect broken_holding("/docs/b/", "builder", state => move_waiting(edit state, "/docs/", noon))
+    == "a job is asked for, retried, or promoted at a known cost"
+}
+
+test "a job that starts leaves no hold inside it" {
+  expect broken_holding("/docs/a/b/", "builder", state => start_waiting(edit state, "/docs/a/"))
+    == "a job that starts was waiting, and takes all it covers"
+}
+
+test "held work is never dropped" {
+  expect broken_holding("/shop/", "root", state => state.holds.remove("/shop/"))
+    == "held work is never dropped"
+}
+
+test "only an administrator can end a hold early" {
+  for user in ["cms", "builder", "root", ""] {
+    expect broken_holding("/shop/", user, state => {
+      state.holds.remove("/shop/")
+      add_waiting(edit state, "/shop/", noon)
+      _ = state.waiting.update("/shop/", job => { job.work.requests = 1 })
+    }) == if user == "root" { "" } else { "only an administrator can end a hold early" }
+  }
 }

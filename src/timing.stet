@@ -54,6 +54,9 @@ pub fn Timing.for_retry(self, failures: Int, now: Moment) -> Schedule {
   Schedule { ready_at: retry_at, deadline: retry_at }
 }
 
+// The job is ready now, and edits can't put it off.
+pub fn Schedule.at_once(now: Moment) -> Schedule { Schedule { ready_at: now, deadline: now } }
+
 // One job that does the work of two waits until both are quiet, but misses neither's deadline.
 pub fn Schedule.merged_with(self, other: Schedule) -> Schedule {
   claim result.ready_at <= @deadline and result.ready_at <= other.deadline
