@@ -1,11 +1,78 @@
 // A section that was split is held, so that its pages don't merge into it again. queue.stet makes
 // the jobs when a hold begins or ends.
+//
+// A hold counts down the paths that its split released. Each job carries how many of those it has,
+// so a success is counted off without reading any request, however many have joined since.
 import ./paths { SitePath }
-import ./state { State, Work }
+import ./state { Hold, State, Tally, Work }
+
+// Holds a section whose job has failed, and returns that job's work divided among its paths.
+// `asked` has each path there that has unsatisfied requests.
+pub fn begin(
+  edit state: State,
+  section: SitePath,
+  failed: Work,
+  asked: [(SitePath, Tally)],
+) -> List<(SitePath, Work)> {
+  work = Work {
+    requests: 0,
+    unmerged_cost: 0,
+    failures: failed.failures,
+    last_error: failed.last_error,
+    awaited: [],
+  }
+
+  released = asked.count(((path, _)) => path != section)
+  state.holds.insert(section, Hold { work, split: state.last_tick, awaited: released })
+
+  holds = paths.lineage(section).reversed().map(above => state.holds.get(above))
+  costs = unmerged_costs(failed.unmerged_cost, asked.map(((_, tally)) => tally))
+  List.filled_by(asked.size, at => {
+    (path, tally) = asked[at]
+    awaited =
+      holds.map(held => Size(if held is some(hold) and tally.first <= hold.split { 1 } else { 0 }))
+    (path, Work { requests: tally.requests, unmerged_cost: costs[at], awaited })
+  })
+}
+
+// Divides a job's unmerged cost among its tallies. What their known costs leave over belongs to
+// older requests, and goes to those in proportion to their estimates.
+fn unmerged_costs(total: Int, tallies: [Tally]) -> List<Int> {
+  var left = total - tallies.sum(tally => tally.unmerged_cost)
+  var estimated = tallies.sum(tally => tally.estimated_cost)
+  var costs = List<Int>()
+  for tally in tallies {
+    var part = 0
+    if tally.estimated_cost > 0 {
+      part = left.mul_div(tally.estimated_cost, estimated, :floor) else panic("a part fits")
+    }
+
+    costs.push(tally.unmerged_cost + part)
+    left -= part
+    estimated -= tally.estimated_cost
+  }
+
+  costs
+}
 
 // Adds work for this path to its hold. Returns false if it isn't held.
 pub fn join(edit state: State, path: SitePath, work: Work) -> Bool {
   state.holds.update(path, hold => { hold.work = hold.work.merged_with(work) })
+}
+
+// Counts a job's success toward the holds above it. Returns those that now await nothing, from the
+// innermost outward.
+pub fn count_off(edit state: State, path: SitePath, work: Work) -> List<SitePath> {
+  var finished = List<SitePath>()
+  for depth, section in reverse paths.lineage(path).reversed() {
+    count = work.awaited.get(depth) else continue
+    var hold = state.holds.get(section) else continue
+    hold.awaited -= count
+    state.holds.put(section, hold)
+    if hold.awaited == 0 { finished.push(section) }
+  }
+
+  finished
 }
 
 // Ends the holds that a section covers, and returns this work with their requests added to it.

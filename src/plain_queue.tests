@@ -1,5 +1,5 @@
-// A slow, plain version of the waiting jobs, written from NOTES.md. It shares no code with the
-// queue, and after each event it looks over the whole site for merges that are due.
+// A slow, plain version of the waiting jobs and holds, written from NOTES.md. It shares no code
+// with the queue, and after each event it looks over the whole site for merges that are due.
 
 pub const quiet = 5s
 pub const max_wait = 60s
@@ -29,10 +29,18 @@ fn merged(path: Str, parts: [Job]) -> Job {
   Job { ..job, ready_at: min(job.ready_at, job.deadline) }
 }
 
+type Status = queued | running | satisfied
+data Request { path: Text, status: Status = :queued }
+
+// `released` has the numbers of the requests that its split released.
+pub data Hold { path: Text, failures: Int, released: List<Int> }
+
 pub type PlainQueue {
   pub readonly waiting: List<Job> = [],
   pub readonly costs: Map<Text, Int> = Map(),
+  pub readonly holds: List<Hold> = [],
   running: List<Job> = [],
+  requests: List<Request> = [],
 }
 
 pub fn PlainQueue.new() -> PlainQueue { PlainQueue {} }
@@ -41,6 +49,7 @@ pub fn PlainQueue.cost(self, path: Str) -> Int { @costs.get(path) else 1 }
 
 fn PlainQueue.should_be_one_job(self, section: Str) -> Bool {
   if @waiting.any(job => job.path == section) { return true }
+  if @holds.any(hold => contains(section, hold.path)) { return false }
   cost = @costs.get(section) else return false
   siblings = @waiting.filter(job => {
     contains(section, job.path) and names(job.path).size == names(section).size + 1
@@ -80,6 +89,8 @@ fn PlainQueue.add(edit self, job: Job) {
 }
 
 pub fn PlainQueue.ask(edit self, path: Str, now: Moment) {
+  @requests.push(Request { path })
+  if @holds.any(hold => hold.path == path) { return }
   @add(Job { path, ready_at: now + quiet, deadline: now + max_wait, failures: 0 })
 }
 
@@ -106,15 +117,68 @@ pub fn PlainQueue.next_choices(self, now: Moment) -> List<Text> {
 pub fn PlainQueue.start(edit self, path: Str) {
   job = @take_all(path)
   @running.push(job)
+  @holds.retain(hold => not contains(path, hold.path))
+  @move_requests(path, from: :queued, to: :running)
 }
 
-pub fn PlainQueue.succeed(edit self, path: Str) {
+fn PlainQueue.move_requests(edit self, section: Str, from: Status, to: Status) {
+  for edit request in @requests {
+    if request.status == from and contains(section, request.path) { request.status = to }
+  }
+}
+
+pub fn PlainQueue.succeed(edit self, path: Str, now: Moment) {
   @running.retain(job => job.path != path)
+  @move_requests(path, from: :running, to: :satisfied)
+  for hold in @holds.sorted_by(hold => -hold.path.size) {
+    if hold.released.all(number => @requests[number].status is :satisfied) {
+      @end_hold(hold.path, now)
+    }
+  }
+
   @make_due_merges()
 }
 
-pub fn PlainQueue.retry(edit self, path: Str, now: Moment) {
+pub fn PlainQueue.end_hold(edit self, path: Str, now: Moment) {
+  hold = @holds.remove(@holds.find_where(hold => hold.path == path) else panic("it's held"))
+  if @requests.any(request => request.path == path and request.status is :queued) {
+    @add(Job { path, ready_at: now, deadline: now, failures: hold.failures })
+  }
+
+  @make_due_merges()
+}
+
+// Returns false if the section can't be split. This queue always has room.
+fn PlainQueue.split(edit self, section: Str, failures: Int, now: Moment) -> Bool {
+  var released = List<Int>()
+  for number, request in @requests {
+    if request.status is :queued and is_inside(section, request.path) { released.push(number) }
+  }
+
+  if released.is_empty() or @waiting.any(job => is_inside(job.path, section)) { return false }
+  @waiting.retain(job => not contains(section, job.path))
+  @holds.push(Hold { path: section, failures, released })
+  for number in released {
+    @add(Job { path: @requests[number].path, ready_at: now, deadline: now, failures: 0 })
+  }
+
+  true
+}
+
+pub fn PlainQueue.record_failure(
+  edit self,
+  path: Str,
+  now: Moment,
+  split_after: Int,
+  is_out_of_time: Bool,
+) {
   failed = @running.remove(@running.find_where(job => job.path == path) else panic("it's running"))
+  @move_requests(path, from: :running, to: :queued)
+  if (failed.failures + 1 >= split_after or is_out_of_time)
+      and @split(path, failed.failures + 1, now) {
+    return
+  }
+
   retry_at = now + min(1s * 2.pow(min(failed.failures, 10)), max_wait)
   job = Job { path, ready_at: retry_at, deadline: retry_at, failures: failed.failures + 1 }
   if not @waiting.any(other => is_inside(path, other.path)) { return @add(job) }

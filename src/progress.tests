@@ -20,9 +20,18 @@ const slow_page: SitePath = "/slow/"
 const lease = 60s
 const workers: List<Text> = ["builder", "helper"]
 
-// `queued_in` is the job that it was shown when it arrived, or when its rebuild last failed. Only
-// the jobs that were waiting inside that one then may go ahead of it, and `ahead` counts them down.
-data Asked { path: SitePath, cost: Int, queued_in: SitePath, queued_at: Moment, ahead: Int = 0 }
+// `queued_in` is the job that it was shown when it arrived, or when its rebuild last failed or its
+// hold ended. Only the jobs that were waiting inside that one then may go ahead of it, and `ahead`
+// counts them down.
+data Asked {
+  path: SitePath,
+  cost: Int,
+  queued_in: SitePath,
+  queued_at: Moment,
+  ahead: Int = 0,
+  is_held: Bool = false,
+}
+
 type Outcome = running | succeeded | failed
 
 // `heard` is how many requests had arrived when it started. Its id is its place in the diary.
@@ -48,10 +57,11 @@ type Day {
   merged_cost: Int = 0,
   has_fixed_costs: Bool = true,
   max_run: Duration = 1h,
+  split_after: Int = 5,
   old_requests: Int = 0,
 }
 
-fn Day.timing(self) -> Timing { Timing { max_run: @max_run } }
+fn Day.timing(self) -> Timing { Timing { max_run: @max_run, split_after: @split_after } }
 
 // Returns the end of a lease that's asked for now, on a job that was claimed at this time.
 fn Day.lease_end(self, claimed_at: Moment) -> Moment {
@@ -76,10 +86,27 @@ fn Day.first_run_for(self, number: Int) -> Run? {
   @runs.first_where(run => run.outcome is not :failed and run.serves(number, @asked[number]))
 }
 
+fn Day.is_held(self, path: Str) -> Bool { @plain.holds.any(hold => hold.path == path) }
+
 fn Day.note_queued(edit self, number: Int) {
+  @asked[number].is_held = @is_held(@asked[number].path)
+  if @asked[number].is_held { return }
   :waiting(path, _) = @shown(number) else panic("the request should be waiting")
   ahead = @state.waiting.all().keys().count(other => is_inside(path, other))
   @asked[number] = Asked { ..@asked[number], queued_in: path, queued_at: @now, ahead }
+}
+
+fn Day.note_ended_holds(edit self) {
+  for number in 0..@asked.size {
+    if @asked[number].is_held and @first_run_for(number) is none { @note_queued(number) }
+  }
+}
+
+fn Day.end_hold(edit self, path: SitePath) {
+  now = @now
+  @change("root", state => queue.end_hold(edit state, path, now))
+  @plain.end_hold(path, now)
+  @note_ended_holds()
 }
 
 fn Day.ask(edit self, path: SitePath) {
@@ -113,8 +140,9 @@ fn Day.set_cost(edit self, path: SitePath, cost: Cost?) {
 fn Day.claim_job(edit self, worker: Str) -> Bool {
   (timing, now) = (@timing(), @now)
   path = queue.next_available(@state, timing, now) else {
-    // Only a rebuild excuses a longer wait, and not a merge that came after the request.
-    expect @unserved().all(asked => now < asked.queued_at + max_wait or @is_busy(asked.queued_in))
+    // Only a rebuild or a hold excuses a longer wait, and not a merge that came after the request.
+    expect @unserved()
+      .all(asked => now < asked.queued_at + max_wait or @is_busy(asked.queued_in) or asked.is_held)
     expect @plain.next_choices(now).is_empty()
     return false
   }
@@ -143,7 +171,9 @@ fn Day.claim_job(edit self, worker: Str) -> Bool {
 // them.
 fn Day.note_overtaken(edit self, path: SitePath) {
   for number in 0..@asked.size {
-    if @first_run_for(number) is none and overlap(path, @asked[number].queued_in) {
+    if @first_run_for(number) is none
+        and not @asked[number].is_held
+        and overlap(path, @asked[number].queued_in) {
       @asked[number].ahead -= 1
       expect @asked[number].ahead >= 0
     }
@@ -163,13 +193,14 @@ fn Day.report(edit self, at: Int, worker: Str, report: Report) {
   match report {
     :success => {
       @change(worker, state => queue.succeed(edit state, run.path, now))
-      @plain.succeed(run.path)
+      @plain.succeed(run.path, now)
       @runs[at].outcome = :succeeded
       @merged_cost += @cost(run.path)
+      @note_ended_holds()
     }
     :failure => {
-      @change(worker, state => queue.retry(edit state, run.path, "it broke", timing, now))
-      @note_failed(at)
+      @change(worker, state => queue.record_failure(edit state, run.path, "it broke", timing, now))
+      @note_failed(at, is_out_of_time: false)
     }
     :renewal => {
       @change(worker, state => _ = queue.renew(edit state, run.path, timing, now))
@@ -184,7 +215,9 @@ fn Day.end_leases(edit self) {
   for at, run in copy @runs {
     if run.outcome is not :running { continue }
     @change("", state => queue.end_lease(edit state, run.path, timing, now))
-    if run.lease_end <= now { @note_failed(at) }
+    if run.lease_end <= now {
+      @note_failed(at, is_out_of_time: run.lease_end - run.claimed_at >= @max_run)
+    }
   }
 }
 
@@ -196,11 +229,13 @@ fn Day.sweep(edit self) {
   }
 }
 
-fn Day.note_failed(edit self, at: Int) {
-  @plain.retry(@runs[at].path, @now)
+fn Day.note_failed(edit self, at: Int, is_out_of_time: Bool) {
+  path = copy @runs[at].path
+  @plain.record_failure(path, @now, @split_after, is_out_of_time)
   @runs[at].outcome = :failed
   for number in 0..@asked.size {
-    if @runs[at].serves(number, @asked[number]) and @first_run_for(number) is none {
+    was_split = @is_held(path) and contains(path, @asked[number].path)
+    if (was_split or @runs[at].serves(number, @asked[number])) and @first_run_for(number) is none {
       @note_queued(number)
     }
   }
@@ -210,9 +245,10 @@ fn Day.check_progress(self) {
   for number, asked in @asked {
     run = @first_run_for(number)
     match @shown(number) {
-      :waiting(path, _) => expect run is none and contains(path, asked.path)
+      :waiting(path, _) =>
+        expect run is none and contains(path, asked.path) and not @is_held(asked.path)
       :running(path, _) => expect run?.outcome == :running and run?.path == path
-      :held(_, _) => panic("nothing splits a job")
+      :held(path, _) => expect run is none and path == asked.path and @is_held(path)
       :satisfied(path, _) => expect run?.outcome == :succeeded and run?.path == path
     }
   }
@@ -235,6 +271,14 @@ fn Day.check_waiting(self) {
   })
 
   expect jobs == @plain.waiting.sorted_by(job => job.path[..])
+}
+
+fn Day.check_holds(self) {
+  expect @state.holds.all().to_list().map(((path, hold)) => ("{path}", hold.work.failures))
+    == @plain.holds.map(hold => (hold.path, hold.failures)).sorted_by(((path, _)) => path[..])
+  for (path, hold) in @state.holds.all().to_list() {
+    expect hold.work.requests == @unserved().count(asked => asked.path == path)
+  }
 }
 
 // The administrator's counts agree with what the requests show.
@@ -300,7 +344,7 @@ fn Day.finish(edit self) {
   while @claim_job("builder") { @report(@runs.size - 1, "builder", :success) }
 
   @check()
-  expect @unserved().is_empty() and @state.waiting.size() == 0
+  expect @unserved().is_empty() and @state.waiting.size() == 0 and @state.holds.size() == 0
   expect @state.totals.requests_satisfied == @asked.size
 
   while @state.sweeps.size() > 0 { @sweep() }
@@ -325,6 +369,7 @@ fn Day.check(self) {
   @check_progress()
   @check_leases()
   @check_waiting()
+  @check_holds()
   @check_counts()
   @check_tallies()
   @check_merge_sizes()
@@ -354,12 +399,13 @@ fn Day.play(edit self, edit rng: random.Rng, steps: Int) {
     }
 
     if rng.below(4) == 0 { @sweep() }
+    if rng.below(4) == 0 and @is_held(one) { @end_hold(one) }
     @check()
   }
 }
 
 fn new_day(edit rng: random.Rng, has_fixed_costs: Bool) -> Day {
-  var day = Day { has_fixed_costs }
+  var day = Day { has_fixed_costs, split_after: [1, 2, 5][rng.below(3)] }
   for path in site { day.set_cost(path, Cost.of(rng.below(4))) }
   day
 }
@@ -419,8 +465,10 @@ fn Day.upgrade(edit self) {
 test "so does a day that began before there were tallies" (seed: u64) {
   set_time_limit(120s)
   var rng = random.new(seed), day = new_day(edit rng, has_fixed_costs: true)
+  day.split_after = Int.max_value()
   day.play(edit rng, 40)
   day.upgrade()
+  day.split_after = 1
   day.play(edit rng, 40)
   day.finish()
 }

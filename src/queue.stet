@@ -9,7 +9,7 @@ import ./timing { Schedule, Timing }
 // One change may have to merge every job, and other writers wait for it.
 const max_jobs = 10_000
 
-// Only a new request can add to the jobs, so only `submit` has to be followed by this test.
+// A split looks for its own room, so only `submit` has to be followed by this test.
 pub fn has_too_many_jobs(state: State) -> Bool { job_count(state) > max_jobs }
 
 // A hold counts, since it may become a job.
@@ -289,15 +289,69 @@ pub fn succeed(edit state: State, path: SitePath, now: Moment) {
   state.totals.merged_cost += state.cost_of(path)
   tallies.strike_off(edit state, path, job.started, now)
   merge_upward(edit state, path)
+  for section in holds.count_off(edit state, path, job.work) { end_hold(edit state, section, now) }
   shares.pass_up(edit state, path)
 }
 
-// Ends a running job that didn't succeed, and queues its work again.
-pub fn retry(edit state: State, path: SitePath, reason: Reason, timing: Timing, now: Moment) {
+// Ends a running job that didn't succeed, and splits it or queues it again.
+pub fn record_failure(
+  edit state: State,
+  path: SitePath,
+  reason: Reason,
+  timing: Timing,
+  now: Moment,
+  is_out_of_time: Bool = false,
+) {
   if state.has_running_inside(path) { panic("nothing runs inside a running job") }
   job = take_running(edit state, path)
   state.totals.jobs_failed += 1
   work = Work { ..job.work, failures: job.work.failures + 1, last_error: reason }
+  should_split = work.failures >= timing.split_after or is_out_of_time
+  if should_split and split_paths(state, path) is some(asked) {
+    split(edit state, path, work, asked, now)
+  } else {
+    retry(edit state, path, work, timing, now)
+  }
+}
+
+// Returns the paths that a failed section's requests are for, if it can be split into them.
+fn split_paths(state: State, section: SitePath) -> List<(SitePath, Tally)>? {
+  if state.has_waiting_above(section) { return none }
+
+  // The hold takes one place, and the jobs that are waiting in the section give theirs up.
+  room = max_jobs - job_count(state) - 1 + state.waiting.count_prefix(section)
+
+  // That's enough to find one too many, even if the section itself was asked for.
+  asked = tallies.list(state, section, limit: room + 2)
+  if 1 <= asked.count(((path, _)) => path != section) <= room { asked } else { none }
+}
+
+// Holds a section, and queues each request inside it under its own path.
+fn split(
+  edit state: State,
+  section: SitePath,
+  take work: Work,
+  asked: [(SitePath, Tally)],
+  now: Moment,
+) {
+  if state.waiting.count_prefix(section) > 0 {
+    work = work.merged_with(take_waiting(edit state, section).work)
+  }
+
+  for (path, part) in holds.begin(edit state, section, work, asked) {
+    if not holds.join(edit state, path, part) { enqueue_at_once(edit state, path, part, now) }
+  }
+}
+
+fn enqueue_at_once(edit state: State, path: SitePath, work: Work, now: Moment) {
+  enqueue(edit state, path, WaitingJob {
+    work,
+    schedule: Schedule.at_once(now),
+    cost: state.cost_of(path),
+  })
+}
+
+fn retry(edit state: State, path: SitePath, work: Work, timing: Timing, now: Moment) {
   schedule = timing.for_retry(work.failures, now)
   failed = WaitingJob { work, schedule, cost: state.cost_of(path) }
 
@@ -313,18 +367,19 @@ pub fn retry(edit state: State, path: SitePath, reason: Reason, timing: Timing, 
   shares.pass_up(edit state, path)
 }
 
-// Queues a job again, but only if its lease has ended.
+// Counts a job as failed, but only if its lease has ended.
 pub fn end_lease(edit state: State, path: SitePath, timing: Timing, now: Moment) {
   claim if state.running.row(path) is some(job) { now < job.lease_ends_at }
 
   if state.running.get(path) is some(job) and job.lease_ends_at <= now {
-    reason: Reason = if job.lease_ends_at >= timing.time_limit(job.started_at) {
+    is_out_of_time = job.lease_ends_at >= timing.time_limit(job.started_at)
+    reason: Reason = if is_out_of_time {
       "the rebuild reached its time limit"
     } else {
       "the worker's lease ended"
     }
 
-    retry(edit state, path, reason, timing, now)
+    record_failure(edit state, path, reason, timing, now, is_out_of_time)
   }
 }
 
@@ -333,11 +388,7 @@ pub fn end_hold(edit state: State, path: SitePath, now: Moment) {
   work = state.holds.get(path)?.work else panic("the section is held")
   state.holds.remove(path)
   if work.requests == 0 { return merge_upward(edit state, path) }
-  enqueue(edit state, path, WaitingJob {
-    work,
-    schedule: Schedule.at_once(now),
-    cost: state.cost_of(path),
-  })
+  enqueue_at_once(edit state, path, work, now)
 }
 
 fn take_running(edit state: State, path: SitePath) -> RunningJob {

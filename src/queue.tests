@@ -67,7 +67,7 @@ test "a job waits for a running one that overlaps it, and doesn't hold up the ot
 }
 
 fn State.fail_at(edit self, path: SitePath, seconds: u16) {
-  retry(edit self, path, "out of memory", Timing {}, at(seconds))
+  record_failure(edit self, path, "out of memory", Timing {}, at(seconds))
 }
 
 test "a job that keeps failing waits twice as long each time, up to the maximum wait" {
@@ -252,7 +252,7 @@ test "a job isn't stranded when the clock is set back" {
 fn held_section() -> State {
   var state = State {}
   work = Work { requests: 0, unmerged_cost: 0, failures: 2, last_error: "out of memory" }
-  state.holds.put("/docs/", Hold { work })
+  state.holds.put("/docs/", Hold { work, split: 0, awaited: 1 })
   state
 }
 

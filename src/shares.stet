@@ -4,7 +4,7 @@
 // to cover the request, by a promotion or by merging with a failed job. So the request is counted
 // in a share of the section, which goes to whichever job covers it first.
 import ./paths { SitePath }
-import ./state { Share, State, Work }
+import ./state { add_awaited, Share, State, Work }
 
 // Counts work for `path` that's joining the waiting job at `host`. Returns what is left for the job
 // itself to count.
@@ -13,8 +13,9 @@ pub fn set_aside(edit state: State, host: SitePath, path: SitePath, work: Work) 
   var share = state.shares.get(section) else Share { host, requests: 0, unmerged_cost: 0 }
   share.requests += work.requests
   share.unmerged_cost += work.unmerged_cost
+  share.awaited = add_awaited(share.awaited, work.awaited)
   state.shares.put(section, share)
-  Work { ..work, requests: 0, unmerged_cost: 0 }
+  Work { ..work, requests: 0, unmerged_cost: 0, awaited: [] }
 }
 
 // Removes the shares that a section covers, and returns this work with them added to it.
@@ -22,6 +23,7 @@ pub fn collect(edit state: State, section: SitePath, take work: Work) -> Work {
   for (_, share) in state.shares.remove_range(:prefix(section)) {
     work.requests += share.requests
     work.unmerged_cost += share.unmerged_cost
+    work.awaited = add_awaited(work.awaited, share.awaited)
   }
 
   work
@@ -37,7 +39,12 @@ pub fn pass_up(edit state: State, path: SitePath) {
     share = state.shares.get(section) else continue
     if may_become_job(state, section) { continue }
     state.shares.remove(section)
-    work = Work { requests: share.requests, unmerged_cost: share.unmerged_cost }
+    work = Work {
+      requests: share.requests,
+      unmerged_cost: share.unmerged_cost,
+      awaited: share.awaited,
+    }
+
     left = set_aside(edit state, share.host, section, work)
     is_waiting = state.waiting.update(share.host, job => { job.work = job.work.merged_with(left) })
     if not is_waiting { panic("a share's host is waiting") }

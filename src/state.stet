@@ -17,9 +17,27 @@ pub type Cost = Int where 1 <= it <= 1_000_000_000
 
 pub type Reason = Text where 1 <= it.size <= 1_000
 
+// How many of some work's paths each hold above it is waiting for, by the depth of the hold's
+// section. A count may outlast its hold, but another hold there would be from a split, which counts
+// afresh.
+pub type Awaited = List<Size>
+
+pub fn add_awaited(one: Awaited, other: Awaited) -> Awaited {
+  List.filled_by(
+    max(one.size, other.size),
+    depth => Size((one.get(depth) else 0) + (other.get(depth) else 0)),
+  )
+}
+
 // What a job carries from waiting to running, and back again if it fails. `unmerged_cost` is what
 // its requests would have cost, if each had been rebuilt by itself.
-pub data Work { requests: Int, unmerged_cost: Int, failures: Int = 0, last_error: Reason? = none }
+pub data Work {
+  requests: Int,
+  unmerged_cost: Int,
+  failures: Int = 0,
+  last_error: Reason? = none,
+  awaited: Awaited = [],
+}
 
 pub fn Work.merged_with(self, other: Work) -> Work {
   worse = if @failures >= other.failures { self } else { other }
@@ -27,6 +45,7 @@ pub fn Work.merged_with(self, other: Work) -> Work {
     ..worse,
     requests: @requests + other.requests,
     unmerged_cost: @unmerged_cost + other.unmerged_cost,
+    awaited: add_awaited(@awaited, other.awaited),
   }
 }
 
@@ -53,7 +72,7 @@ pub WaitingIndexes is store.Indexes<SitePath, WaitingJob> {
 
 // Requests that joined the waiting job at `host`, but that a job inside it may serve first. They're
 // counted here, and not in that job's work. shares.stet says why.
-pub data Share { host: SitePath, requests: Size, unmerged_cost: Int }
+pub data Share { host: SitePath, requests: Size, unmerged_cost: Int, awaited: Awaited = [] }
 
 pub data ShareIndexes { host: store.Index<SitePath> }
 
@@ -82,7 +101,9 @@ pub RunningIndexes is store.Indexes<SitePath, RunningJob> {
 }
 
 // A section that was split. Its work is the requests for just that path, with its job's failures.
-pub data Hold { work: Work }
+// The split released the requests that had arrived by its tick, and `awaited` is how many paths
+// still have one of those unsatisfied.
+pub data Hold { work: Work, split: Tick, awaited: Size }
 
 // A job that succeeded.
 pub data Rebuild { started_at: Moment, finished_at: Moment }
@@ -128,7 +149,7 @@ pub type State {
   // By path and the tick at which the job started.
   pub rebuilds: store.Table<(SitePath, Tick), Rebuild, store.OnDisk> = store.Table(),
   pub costs: store.Table<SitePath, Cost> = store.Table(),
-  // By the path that was asked for. Only tallies.stet uses these two.
+  // By the path that was asked for. Only tallies.stet edits these two.
   pub tallies: store.Table<SitePath, List<Tally>, store.OnDisk> = store.Table(),
   pub sweeps: store.Table<SitePath, Sweep, store.InMemory, SweepIndexes> = store.Table(),
   pub upgrade: Upgrade = :from("", ""),
@@ -168,6 +189,14 @@ pub fn State.waiting_job_for(self, path: SitePath) -> (SitePath, WaitingJob)? {
 // Returns how many requests are waiting for the job at this path.
 pub fn State.requests_in(self, path: SitePath, job: WaitingJob) -> Int {
   job.work.requests + @shares.sum_by(it => it.host, path)
+}
+
+pub fn State.has_waiting_above(self, path: SitePath) -> Bool {
+  claim result == any section: SitePath {
+    section != path and paths.covers(section, path) and @waiting.row(section) is not none
+  }
+
+  paths.lineage(path).any(section => section != path and @waiting.has(section))
 }
 
 pub fn State.has_waiting_inside(self, section: SitePath) -> Bool {
@@ -281,6 +310,17 @@ fn State.has_started_since(self, path: SitePath, tick: Tick) -> Bool {
   paths.lineage(path).any(section => @running.get(section) is some(job) and job.started > tick)
 }
 
+// Whether a section that covers this path has been split since `before`.
+fn State.was_split(self, path: SitePath, before: State) -> Bool {
+  claim result == any section: SitePath {
+    paths.covers(section, path)
+      and @holds.row(section) is not none
+      and before.holds.row(section) is none
+  }
+
+  paths.lineage(path).any(section => @holds.has(section) and not before.holds.has(section))
+}
+
 pub spec fn State.has_current_costs(self) -> Bool {
   every path: SitePath {
     if @waiting.row(path) is some(job) { job.cost == @cost_of(path) }
@@ -336,6 +376,7 @@ pub State is saved_state.Stored {
       job = was else return true
       after.is_still_waiting(path, job.schedule.deadline)
         or after.has_started_since(path, before.last_tick)
+        or after.was_split(path, before)
     })
 
     kept_waiting = tx.keeps_rule("waiting work is never dropped or delayed", no_worse_off)
@@ -373,6 +414,7 @@ pub State is saved_state.Stored {
       job = was else return true
       now is not none
         or rebuilds.has((path, job.started))
+        or holds.has(path)
         or after.waiting_job_for(path) is not none
     })
 
@@ -424,9 +466,11 @@ pub State is saved_state.Stored {
 
     // By this rule and the next, the jobs that are waiting inside a waiting section never grow in
     // number, and each rebuild that starts there uses one up. So edits can't keep the section busy.
+    // A split divides the jobs in its section too, but is never made inside a waiting one.
     none_added = waiting.all_changes(before.waiting, (path, was, now) => {
       if was is not none or now is none or before.waiting_job_for(path) is none { return true }
-      before.has_waiting_inside(path) and not after.has_waiting_inside(path)
+      after.was_split(path, before)
+        or (before.has_waiting_inside(path) and not after.has_waiting_inside(path))
     })
 
     kept_sections = tx.keeps_rule("a waiting section gets no more jobs inside it", none_added)
@@ -449,7 +493,11 @@ pub State is saved_state.Stored {
       was_asked = not requests.all_changes(before.requests, (_, _, new) => new?.path != path)
       has_ended = before.running.has(path) and not running.has(path)
       was_held = before.holds.has(path)
-      was_asked or has_ended or was_held or (costs.has(path) and not after.covers_hold(path))
+      was_asked
+        or has_ended
+        or was_held
+        or (costs.has(path) and not after.covers_hold(path))
+        or (after.was_split(path, before) and before.tallies.has(path))
     })
 
     kept_reasons =
@@ -462,6 +510,27 @@ pub State is saved_state.Stored {
 
     kept_held = tx.keeps_rule("no job waits for a held section", not_held)
     proved require kept_held
+
+    from_failures = holds.all_changes(before.holds, (path, was, now) => {
+      if was is not none or now is none { return true }
+      has_failed = before.running.has(path)
+        and not running.has(path)
+        and rebuilds.all_changes(before.rebuilds, (_, _, _) => false)
+      has_failed and not waiting.has(path) and not before.has_waiting_above(path)
+    })
+
+    kept_splits =
+      tx.keeps_rule("a hold replaces a failed job that has none waiting above", from_failures)
+    proved require kept_splits
+
+    count_down = holds.all_changes(before.holds, (_, was, now) => {
+      hold = now else return true
+      earlier = was else return true
+      hold.split == earlier.split and hold.awaited <= earlier.awaited
+    })
+
+    kept_short = tx.keeps_rule("a hold never gets more to wait for", count_down)
+    proved require kept_short
 
     holds_hand_on = holds.all_changes(before.holds, (path, was, now) => {
       hold = was else return true
@@ -488,7 +557,11 @@ pub State is saved_state.Stored {
 
     ended_by_role = holds.all_changes(before.holds, (path, _, now) => {
       if now is not none or tx.role == access.admin_role { return true }
-      after.has_started_since(path, before.last_tick)
+      none_rebuilt = rebuilds.all_changes(
+        before.rebuilds,
+        ((rebuilt, _), _, _) => not paths.covers(path, rebuilt),
+      )
+      not none_rebuilt or after.has_started_since(path, before.last_tick)
     })
 
     tx.guard_rule("only an administrator can end a hold early", ended_by_role)

@@ -284,7 +284,11 @@ test "each request is counted in one job or hold, or as satisfied" {
 }
 
 fn add_hold(edit state: State, path: SitePath, requests: Int) {
-  state.holds.put(path, Hold { work: Work { requests, unmerged_cost: requests } })
+  state.holds.put(path, Hold {
+    work: Work { requests, unmerged_cost: requests },
+    split: 0,
+    awaited: 2,
+  })
 }
 
 // Like `broken_as`, where this section was held, with one request.
@@ -338,4 +342,51 @@ test "only an administrator can end a hold early" {
       _ = state.waiting.update("/shop/", job => { job.work.requests = 1 })
     }) == if user == "root" { "" } else { "only an administrator can end a hold early" }
   }
+}
+
+fn hold_blog(edit state: State) {
+  state.running.remove("/blog/2027/")
+  add_hold(edit state, "/blog/2027/", requests: 0)
+}
+
+test "a hold replaces a failed job that has none waiting above" {
+  rule = "a hold replaces a failed job that has none waiting above"
+  expect broken_by(hold_blog) == ""
+  expect broken_with([each("/", "/blog/", "/blog/2027/")], hold_blog) == rule
+  expect broken_by(state => add_hold(edit state, each("/shop/", "/blog/2027/"), requests: 0))
+    == rule
+  expect broken_by(state => {
+    hold_blog(edit state)
+    add_rebuild(edit state, "/blog/2027/", 2)
+  }) == rule
+}
+
+test "a split may queue the paths that were asked for in its section, and no others" {
+  var before = sample()
+  for path in ["/blog/2027/jan/", "/shop/"] {
+    before.tallies.put(path, [Tally { first: 1, requests: 1, unmerged_cost: 1 }])
+  }
+
+  rule = "a job is asked for, retried, or promoted at a known cost"
+  for (path, broken) in [("/blog/2027/jan/", ""), ("/blog/2027/feb/", rule), ("/shop/", rule)] {
+    expect broken_from(before, "builder", noon, state => {
+      hold_blog(edit state)
+      add_waiting(edit state, path, noon)
+    }) == broken
+  }
+
+  expect broken_by(state => {
+    hold_blog(edit state)
+    state.waiting.remove("/docs/a/")
+  }) == "waiting work is never dropped or delayed"
+}
+
+test "a hold never gets more to wait for" {
+  rule = "a hold never gets more to wait for"
+  expect broken_holding("/shop/", "cms", state => _ =
+      state.holds.update("/shop/", hold => { hold.awaited += 1 }))
+    == rule
+  expect broken_holding("/shop/", "cms", state => _ =
+      state.holds.update("/shop/", hold => { hold.split += 1 }))
+    == rule
 }

@@ -1,4 +1,4 @@
-// How long jobs wait, and how long a worker may hold one.
+// How long jobs wait, how long a worker may hold one, and how soon one that fails is split.
 import settings
 
 pub data Timing {
@@ -6,6 +6,7 @@ pub data Timing {
   max_wait: Duration = 60s,
   lease: Duration = 60s,
   max_run: Duration = 1h,
+  split_after: Int = 5,
 }
 
 pub fn Timing.from_settings() -> Timing {
@@ -19,6 +20,7 @@ pub fn Timing.from_settings() -> Timing {
     max_wait: settings.duration("MAX_WAIT") else usual.max_wait,
     lease,
     max_run,
+    split_after: settings.int("SPLIT_AFTER", min: 1) else usual.split_after,
   }
 }
 

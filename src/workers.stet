@@ -79,7 +79,7 @@ data Failure is Json { error: Reason }
 fn report_failure(worker: Worker, request: Request, id: Str, failure: Failure) -> Response {
   database.write(request, worker.caller, (state, tx) => {
     path = error.found(queue.leased_path(state, id, tx.user_id, tx.now))
-    queue.retry(edit state, path, failure.error, given_timing(), tx.now)
+    queue.record_failure(edit state, path, failure.error, given_timing(), tx.now)
     http.empty(204)
   })
 }
