@@ -1,4 +1,5 @@
 // The routes for administrators.
+import error
 import json { Json }
 import server/http { Request, Response, Staff }
 import server/verbs { Verbs }
@@ -10,6 +11,8 @@ pub fn add_routes(edit router: http.Router<Text>) {
   router.read("GET /stats", show_stats)
   router.read("GET /jobs/waiting", list_waiting)
   router.read("GET /jobs/running", list_running)
+  router.read("GET /holds", list_holds)
+  router.write("DELETE /holds", end_hold)
   router.write("PUT /costs", set_cost)
   router.write("DELETE /costs", remove_cost)
   router.read("GET /costs", list_costs)
@@ -20,6 +23,7 @@ data Stats is Json {
   requests_satisfied: Int,
   jobs_waiting: Int,
   jobs_running: Int,
+  sections_held: Int,
   jobs_succeeded: Int,
   jobs_failed: Int,
   jobs_saved: Int,
@@ -36,6 +40,7 @@ fn show_stats(_: Staff<Text>) -> Stats {
     requests_satisfied: totals.requests_satisfied,
     jobs_waiting: state.waiting.size(),
     jobs_running: state.running.size(),
+    sections_held: state.holds.size(),
     jobs_succeeded: totals.jobs_succeeded,
     jobs_failed: totals.jobs_failed,
     jobs_saved: totals.requests_satisfied - totals.jobs_succeeded,
@@ -102,8 +107,33 @@ fn list_running(_: Staff<Text>, request: Request, paging: Paging) -> RunningJobs
   })
 }
 
-data PathCost is Json { path: Text, cost: Cost }
+data HoldView { path: Text, requests: Int, failures: Int, last_error: Text? }
+data Holds is Json { holds: List<HoldView>, next: Text? }
 data OfPath is http.Query { path: Text }
+
+fn list_holds(_: Staff<Text>, request: Request, paging: Paging) -> Holds {
+  database.read(request, state => {
+    page = state.holds.all().page(paging.from, paging.limit, (path, hold) => HoldView {
+      path: paths.show(path),
+      requests: hold.work.requests,
+      failures: hold.work.failures,
+      last_error: hold.work.last_error,
+    })
+
+    Holds { holds: page.items, next: page.next }
+  })
+}
+
+fn end_hold(admin: Staff<Text>, request: Request, given: OfPath) -> Response {
+  path = paths.from_request(given.path)
+  database.write(request, admin, (state, tx) => {
+    _ = error.found(state.holds.get(path))
+    queue.end_hold(edit state, path, tx.now)
+    http.empty(204)
+  })
+}
+
+data PathCost is Json { path: Text, cost: Cost }
 data Costs is Json { costs: List<PathCost>, next: Text? }
 
 fn set_cost(admin: Staff<Text>, request: Request, given: PathCost) -> Response {

@@ -505,15 +505,16 @@ test "the queue is listed in pages" {
   })
 }
 
-test "only an administrator may see the savings and the queue, or set costs" {
+test "only an administrator may see the savings and the queue, set costs or end holds" {
   with_server(() => {
     for other in [client("cms"), client("builder")] {
-      for path in ["/stats", "/jobs/waiting", "/jobs/running", "/costs"] {
+      for path in ["/stats", "/jobs/waiting", "/jobs/running", "/holds", "/costs"] {
         expect other.get(path).status() == 403
       }
 
       expect other.put("/costs", `{"path":"/","cost":1}`).status() == 403
       expect other.delete("/costs?path=/").status() == 403
+      expect other.delete("/holds?path=/").status() == 403
     }
   })
 }
@@ -704,17 +705,21 @@ fn set_up_customer(name: Str) -> Customer {
   (application, builder) = (client(name), client("builder"))
   _ = set_cost("/{name}", 1)
   for page in ["a", "b"] { _ = post_path(application, "/{name}/{page}") }
-  wait(5s)
-  failed = claim_as("builder").text_at("id")
-  _ = builder.post("/jobs/{failed}/renew", "")
-  _ = builder.post("/jobs/{failed}/failure", `{"error":"out of memory"}`)
-  wait(5s)
+  for _ in 0..5 {
+    wait(8s)
+    failed = claim_as("builder").text_at("id")
+    _ = builder.post("/jobs/{failed}/renew", "")
+    _ = builder.post("/jobs/{failed}/failure", `{"error":"out of memory"}`)
+  }
+
+  _ = post_path(application, "/{name}")
+  _ = client("root").delete("/holds?path=/{name}")
   _ = report_success("builder", claim_as("builder").text_at("id"))
   _ = client("root").delete("/costs?path=/{name}")
   Customer {
     people: [application],
     staff: [builder, client("root")],
-    staff_only: ["/jobs/*", "/costs", "/stats"],
+    staff_only: ["/jobs/*", "/holds", "/costs", "/stats"],
   }
 }
 
@@ -776,7 +781,7 @@ test "a job is still offered after the clock is set back, by a little or a lot" 
   })
 }
 
-test "the server won't start with a name or a token in two roles, or a time that's too short" {
+test "the server won't start with a name or a token in two roles, or a setting out of range" {
   with_server(() => {
     kill()
     since = checkpoint()
@@ -787,9 +792,211 @@ test "the server won't start with a name or a token in two roles, or a time that
         "LEASE=0s",
         "MAX_RUN=0s",
         "MAX_RUN=999ms",
+        "SPLIT_AFTER=0",
+        "SPLIT_AFTER=1.5",
       ),
     ])
     expect since.exit_codes().has(2)
+  })
+}
+
+// Starts the server with no quiet spell.
+fn with_split_after(failures: Int, scene: fn()) {
+  with_server(() => {
+    start(["QUIET=0s", "SPLIT_AFTER={failures}"])
+    scene()
+  })
+}
+
+// Returns the id of the next job, which has to be for this path.
+fn claim_now(path: Str) -> Text {
+  reply = claim_as("builder")
+  expect reply.text_at("path") == path
+  reply.text_at("id")
+}
+
+fn fail_job(job: Str) {
+  expect client("builder").post("/jobs/{job}/failure", `{"error":"bad template"}`).status() == 204
+}
+
+fn finish_job(job: Str) { expect report_success("builder", job) == 204 }
+
+// Returns each row of one of the administrator's lists as its path, requests and failures.
+fn listed(route: Str, name: Str) -> List<Text> {
+  reply = client("root").get(route)
+  List.filled_by(reply.int_at("{name}.size"), at => {
+    ["path", "requests", "failures"].map(field => reply.text_at("{name}.{at}.{field}")).join(" ")
+  })
+}
+
+fn waiting_jobs() -> List<Text> { listed("/jobs/waiting", "jobs") }
+
+fn held_sections() -> List<Text> { listed("/holds", "holds") }
+
+fn expect_stats(counts: [(Str, Int)]) {
+  stats = client("root").get("/stats")
+  for (name, count) in counts { expect (name, stats.int_at(name)) == (name, count) }
+}
+
+fn end_hold(path: Str) -> Int { client("root").delete("/holds?path={path}").status() }
+
+test "good pages get past a broken one, and their section's hold outlasts a crash" {
+  with_split_after(2, () => {
+    ids = ["/docs/bad", "/docs", "/docs/a", "/docs/a"].map(path => submit(path))
+    fail_job(claim_now("/docs"))
+    for id in ids {
+      reply = look_up(id)
+      expect reply.text_at("status") == "waiting" and reply.text_at("job.path") == "/docs"
+      expect reply.int_at("job.failures") == 1 and reply.text_at("job.last_error") == "bad template"
+    }
+
+    fail_job(claim_when_quiet("/docs"))
+    expect waiting_jobs() == ["/docs/a 2 0", "/docs/bad 1 0"]
+    expect not client("root").get("/jobs/waiting").contains("last_error")
+    expect status_of(ids[1]) == "held"
+    expect look_up(ids[1]).json_at("job")
+      == `{"path":"/docs","failures":2,"last_error":"bad template"}`
+    expect client("root").get("/holds").json_at("holds")
+      == `[{"path":"/docs","requests":1,"failures":2,"last_error":"bad template"}]`
+
+    finish_job(claim_now("/docs/a"))
+    expect ids[2..].all(id => status_of(id) == "satisfied")
+    for _ in 0..2 { fail_job(claim_when_quiet("/docs/bad")) }
+    expect waiting_jobs() == ["/docs/bad 1 2"] and held_sections() == ["/docs 1 2"]
+    expect_stats([
+      ("requests_satisfied", 2),
+      ("jobs_waiting", 1),
+      ("jobs_failed", 4),
+      ("jobs_saved", 1),
+      ("sections_held", 1),
+    ])
+
+    kill()
+    start([])
+    expect status_of(submit("/docs")) == "held" and held_sections() == ["/docs 2 2"]
+    wait(2s)
+    _ = submit("/docs/new")
+    (bad, new) = (claim_now("/docs/bad"), claim_now("/docs/new"))
+    finish_job(bad)
+    expect held_sections().is_empty() and waiting_jobs() == ["/docs 2 2"]
+    expect claim_as("builder").status() == 204
+    finish_job(new)
+    finish_job(claim_now("/docs"))
+    expect_stats([("requests_satisfied", 6), ("jobs_succeeded", 4), ("jobs_saved", 2)])
+  })
+}
+
+test "a hold keeps promotions back until an administrator ends it" {
+  with_split_after(1, () => {
+    expect set_cost("/docs", 2) == 204 and set_cost("/", 3) == 204
+    for path in ["/docs/a", "/docs/b", "/docs/c"] { _ = submit(path) }
+    fail_job(claim_now("/docs"))
+    expect waiting_jobs().size == 3 and held_sections() == ["/docs 0 1"]
+    for path in ["/w", "/x", "/y", "/z"] { _ = submit(path) }
+    expect waiting_jobs().size == 7
+    for other in [client("cms"), client("builder")] {
+      expect other.get("/holds").status() == 403
+        and other.delete("/holds?path=/docs").status() == 403
+    }
+
+    expect end_hold("/docs") == 204 and waiting_jobs() == ["/ 7 0"]
+    expect end_hold("/docs") == 404
+  })
+}
+
+test "a released section is split in turn, and both holds end with its last page" {
+  with_split_after(1, () => {
+    _ = set_cost("/docs", 2)
+    for path in ["/", "/docs/a", "/docs/b", "/docs/bad", "/shop", "/shop/x"] { _ = submit(path) }
+    fail_job(claim_now("/"))
+    expect held_sections() == ["/ 1 1"] and waiting_jobs() == ["/docs 3 0", "/shop 2 0"]
+    docs = claim_now("/docs")
+    finish_job(claim_now("/shop"))
+    fail_job(docs)
+    expect waiting_jobs() == ["/docs/a 1 0", "/docs/b 1 0", "/docs/bad 1 0"]
+    for path in ["/docs/a", "/docs/b", "/docs/bad"] {
+      expect held_sections() == ["/ 1 1", "/docs 0 1"]
+      finish_job(claim_now(path))
+    }
+
+    expect held_sections().is_empty() and waiting_jobs() == ["/ 1 1"]
+  })
+}
+
+test "a split takes in what came during the rebuild, and a section above takes over its hold" {
+  with_split_after(1, () => {
+    var ids = ["/docs", "/docs/a"].map(path => submit(path))
+    job = claim_now("/docs")
+    for path in ["/docs", "/docs/b"] { ids.push(submit(path)) }
+    fail_job(job)
+    expect held_sections() == ["/docs 2 1"] and waiting_jobs() == ["/docs/a 1 0", "/docs/b 1 0"]
+    ids.push(submit("/"))
+    expect held_sections() == ["/docs 2 1"] and waiting_jobs() == ["/ 3 0"]
+
+    site = claim_as("builder")
+    expect site.text_at("path") == "/" and site.int_at("requests") == 5
+    expect ids.all(id => status_of(id) == "running") and held_sections().is_empty()
+    finish_job(site.text_at("id"))
+    expect ids.all(id => status_of(id) == "satisfied")
+  })
+}
+
+test "a job isn't split while one is waiting above it" {
+  with_split_after(1, () => {
+    for path in ["/docs", "/docs/a"] { _ = submit(path) }
+    job = claim_now("/docs")
+    _ = submit("/")
+    fail_job(job)
+    expect waiting_jobs() == ["/ 3 1"] and held_sections().is_empty()
+  })
+}
+
+test "a job is split as soon as it reaches its time limit" {
+  with_server(() => {
+    start(["QUIET=0s", "MAX_RUN=2s"])
+    for path in ["/docs", "/docs/a"] { _ = submit(path) }
+    _ = claim_now("/docs")
+    wait(2100ms)
+    expect held_sections() == ["/docs 1 1"]
+    expect client("root").get("/holds").text_at("holds.0.last_error")
+      == "the rebuild reached its time limit"
+    _ = claim_now("/docs/a")
+  })
+}
+
+test "otherwise it's split at its fifth failure, whatever its worker says" {
+  with_server(() => {
+    start(["QUIET=0s", "LEASE=2s"])
+    for path in ["/docs", "/docs/a"] { _ = submit(path) }
+    _ = claim_now("/docs")
+    wait(2100ms)
+    for failures in 1..5 {
+      expect waiting_jobs() == ["/docs 2 {failures}"] and held_sections().is_empty()
+      wait(8s)
+      _ = client("builder").post(
+        "/jobs/{claim_now("/docs")}/failure",
+        `{"error":"the rebuild reached its time limit"}`,
+      )
+    }
+
+    expect held_sections() == ["/docs 1 5"]
+  })
+}
+
+test "holds are listed in pages, and the query that ends one is read as it is for a cost" {
+  with_split_after(1, () => {
+    for section in ["/café", "/a+b", "/a b"] {
+      for path in [section, "{section}/page"] { _ = submit(path) }
+    }
+
+    for job in ["/café", "/a+b", "/a b"].map(section => claim_when_quiet(section)) { fail_job(job) }
+    expect listed("/holds?limit=2", "holds") == ["/a b 1 1", "/a+b 1 1"]
+    next = client("root").get("/holds?limit=2").text_at("next")
+    expect listed("/holds?from={next}", "holds") == ["/café 1 1"]
+
+    expect end_hold("/a%252Fb") == 400 and end_hold("/") == 404 and end_hold("/a+b/page") == 404
+    expect end_hold("/a+b") == 204 and end_hold("/caf%25C3%25A9/") == 204
+    expect held_sections() == ["/a+b 1 1"]
   })
 }
 
