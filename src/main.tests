@@ -590,7 +590,7 @@ test "workers who act at once never hold overlapping jobs, and only their succes
   set_time_limit(120s)
   with_server(() => {
     max_run = each(1h, 65s)
-    start(["MAX_RUN={max_run}"])
+    start(["MAX_RUN={max_run}", "SPLIT_AFTER={each(1, 5)}"])
     names = ["builder", "builder", "helper"]
     (ids, by_worker) = tasks.all(
       () => edit_site(seed),
@@ -997,6 +997,48 @@ test "holds are listed in pages, and the query that ends one is read as it is fo
     expect end_hold("/a%252Fb") == 400 and end_hold("/") == 404 and end_hold("/a+b/page") == 404
     expect end_hold("/a+b") == 204 and end_hold("/caf%25C3%25A9/") == 204
     expect held_sections() == ["/a+b 1 1"]
+  })
+}
+
+test "requests that race with a split, or with the end of its hold, are each counted once" {
+  with_split_after(1, () => {
+    var ids = ["/docs", "/docs/a"].map(path => submit(path))
+    job = claim_now("/docs")
+    during = simulate(
+      only: [],
+      () => tasks.all(() => ["/docs", "/docs/b"].map(path => submit(path)), () => fail_job(job)),
+    )
+    ids.extend(during.0)
+    expect held_sections() == ["/docs 2 1"] and waiting_jobs() == ["/docs/a 1 0", "/docs/b 1 0"]
+
+    pages = [claim_now("/docs/a"), claim_now("/docs/b")]
+    (id, _, _) = tasks.all(
+      () => submit("/docs"),
+      () => end_hold("/docs"),
+      () => tasks.map_index(2, at => report_success("builder", pages[at])),
+    )
+    expect held_sections().is_empty() and waiting_jobs() == ["/docs 3 1"]
+    finish_job(claim_now("/docs"))
+    expect (ids + [id]).all(each_id => status_of(each_id) == "satisfied")
+    expect_stats([("requests_satisfied", 5), ("jobs_saved", 2)])
+  })
+}
+
+test "whatever fails, a split is made once and loses no request" {
+  set_time_limit(120s)
+  with_split_after(1, () => {
+    ids = ["/docs", "/docs/a"].map(path => submit(path))
+    job = claim_now("/docs")
+    report = simulate(() => client("builder").post("/jobs/{job}/failure", `{"error":"no"}`))
+    if report.end is :status(204) { expect status_of(ids[0]) == "held" }
+
+    // If the report was lost, the lease's end splits the job.
+    move_clock(60s)
+    wait(65s)
+    expect held_sections() == ["/docs 1 1"] and waiting_jobs() == ["/docs/a 1 0"]
+    for path in ["/docs/a", "/docs"] { finish_job(claim_now(path)) }
+    expect ids.all(id => status_of(id) == "satisfied")
+    expect_stats([("requests_satisfied", 2), ("jobs_failed", 1)])
   })
 }
 

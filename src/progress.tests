@@ -472,3 +472,73 @@ test "so does a day that began before there were tallies" (seed: u64) {
   day.play(edit rng, 40)
   day.finish()
 }
+
+// An ordinary day seldom has a hold inside a section that's waiting.
+test "so does a day on which a section is split, and then the site waits for a slow page" (
+  seed: u64,
+) {
+  set_time_limit(120s)
+  var rng = random.new(seed), day = new_day(edit rng, has_fixed_costs: false)
+  day.split_after = 1
+  day.set_cost("/", none)
+  day.set_cost("/a/x/", none)
+  for path in [slow_page, "/a/", "/a/x/1/", "/a/x/2/", "/a/x/3/", "/a/x/4/", "/a/y/"] {
+    day.ask(path)
+  }
+
+  day.pass(5s)
+  while day.claim_job("builder") {}
+  day.report(
+    day.runs.find_where(run => run.path == "/a/") else panic("it started"),
+    "builder",
+    :failure,
+  )
+  for _ in 0..rng.below(3) { _ = day.claim_job("helper") }
+  day.ask("/")
+  day.play(edit rng, 5)
+  day.set_cost("/a/x/", 1)
+  day.play(edit rng, 50)
+  day.finish()
+}
+
+// Workers take every job that they can, and fail just those that cover a broken page.
+fn Day.work_around(edit self, broken: [SitePath]) {
+  while @claim_job("builder") {}
+  for at, run in copy @runs {
+    if run.outcome is not :running { continue }
+    @report(
+      at,
+      run.worker,
+      if broken.any(page => contains(run.path, page)) { :failure } else { :success },
+    )
+  }
+}
+
+// This doesn't look at how jobs are split. The edits never stop, and come both between rebuilds and
+// during them. A broken page may never have been asked for.
+test "pages that keep failing hold up only the requests that cover them" (seed: u64) {
+  set_time_limit(120s)
+  var rng = random.new(seed), day = new_day(edit rng, has_fixed_costs: false)
+  day.play(edit rng, 20)
+  day.now += lease
+  day.end_leases()
+  broken = List.filled_by(2, _ => site[1 + rng.below(site.size - 1)])
+  for _ in 0..4 { day.ask(site[rng.below(site.size)]) }
+
+  var good = List
+    .filled_by(day.asked.size, number => number)
+    .filter(number => not broken.any(page => contains(day.asked[number].path, page)))
+  for _ in 0..30 {
+    good.retain(number => day.shown(number) is not :satisfied(_, _))
+    if good.is_empty() { break }
+    day.ask(site[rng.below(site.size)])
+    day.now += max_wait
+    _ = day.claim_job("builder")
+    day.ask(site[rng.below(site.size)])
+    day.work_around(broken)
+    day.check()
+  }
+
+  expect good.is_empty()
+  day.finish()
+}
