@@ -5,13 +5,16 @@ import tasks
 import time
 import server/access_test { Customer }
 import server/request_search
+import server/rules
 import server/two_worlds
 import server/scenarios {
-  Reply, TestClient, anonymous, as_user, checkpoint, kill, move_clock, set_disk_fault, start, wait,
+  Reply, TestClient, anonymous, as_user, checkpoint, kill, move_clock, run_command, set_disk_fault,
+  start, wait,
 }
 import server/verbs { Verbs }
 import ./plain_queue { contains, overlap }
 import ./queue
+import ./state { State }
 
 with scenarios
 
@@ -1073,7 +1076,23 @@ fn submit_undecoded(
   })
 }
 
+// Leaves the data as a version with no tallies would have written it. Returns how many it had.
+fn drop_tallies() -> Int {
+  with saved_state.Store = saved_state_disk.open(database),
+      settings.Given = settings.give(Timing {}) {
+    database.change(rules.no_caller(), (state, _) => {
+      state.upgrade = State {}.upgrade
+      state.tallies.remove_range(:all).size
+    })
+  }
+}
+
 fn either_version() -> u8 {
+  if Env.args() == ["drop-tallies"] {
+    Console.print("{drop_tallies() catch _ { return 1 }}")
+    return 0
+  }
+
   if Env.get("VERSION") != "old" { return main() }
   serve_undecoded() catch _ { return 1 }
   0
@@ -1089,5 +1108,65 @@ test "paths that were stored undecoded keep their spelling, and their requests a
       expect report_success("builder", claim_when_quiet(path)) == 204
       expect status_of(id) == "satisfied"
     }
+  })
+}
+
+// The next start has to upgrade the data.
+fn stop_as_old_version() {
+  kill()
+  expect run_command("drop-tallies").exit_code == 0
+}
+
+test "requests from before there were tallies are split like any others, and tallied once" {
+  set_time_limit(120s)
+  with_program(either_version, () => {
+    start(["QUIET=0s"])
+    _ = submit("/docs/done")
+    finish_job(claim_now("/docs/done"))
+    for path in ["/docs", "/docs/a", "/docs/bad"] { _ = submit(path) }
+    for _ in 0..2 { fail_job(claim_when_quiet("/docs")) }
+    stop_as_old_version()
+
+    simulate(() => start(["SPLIT_AFTER=3"]))
+    start([])
+    fail_job(claim_when_quiet("/docs"))
+    expect held_sections() == ["/docs 1 3"] and waiting_jobs() == ["/docs/a 1 0", "/docs/bad 1 0"]
+    finish_job(claim_now("/docs/a"))
+    expect_stats([("requests_satisfied", 2), ("unmerged_cost", 2)])
+  })
+}
+
+test "a split keeps the savings of such requests, though their costs have changed since" {
+  with_program(either_version, () => {
+    start(["QUIET=0s", "SPLIT_AFTER=1"])
+    _ = set_cost("/docs/b", 10)
+    for path in ["/docs", "/docs/b", "/docs/c"] { _ = submit(path) }
+    for (path, cost) in [("/docs/a", 7), ("/docs/b", 1), ("/docs/c", 1_000_000_000)] {
+      _ = set_cost(path, cost)
+    }
+
+    stop_as_old_version()
+
+    start([])
+    _ = submit("/docs/a")
+    fail_job(claim_now("/docs"))
+    finish_job(claim_now("/docs/a"))
+    expect_stats([("unmerged_cost", 7)])
+    for path in ["/docs/b", "/docs/c", "/docs"] { finish_job(claim_now(path)) }
+    expect_stats([("unmerged_cost", 7 + 1 + 10 + 1)])
+  })
+}
+
+test "a large job's tallies are all swept away after its success, and later ones stay" {
+  set_time_limit(120s)
+  with_program(either_version, () => {
+    _ = submit("/docs")
+    _ = tasks.map_index(1_100, 32, number => submit("/docs/{number}"))
+    job = claim_when_quiet("/docs")
+    _ = submit("/docs/999")
+    finish_job(job)
+    wait(1s)
+    kill()
+    expect run_command("drop-tallies").stdout == "1\n"
   })
 }
