@@ -6,12 +6,15 @@ import web
 
 pub const max_jobs = 10_000
 
+// 32 segments and 1,024 bytes. Pages differ only at the end, so they're the slowest to compare.
+pub fn page(number: Int) -> Text { "/{"s".repeat(31)}".repeat(31) + "/{number.zero_pad(31)}" }
+
 pub fn check_that(holds: Bool, problem: Literal) {
   if not holds { panic(problem) }
 }
 
 // Starts the server with no quiet spell, and waits until it says that it's ready.
-pub fn start(max_wait: Setting) -> exec.Child {
+pub fn start(max_wait: Setting, split_after: Setting = "5") -> exec.Child {
   program = settings.program("PROGRAM") else panic("PROGRAM isn't set")
   options = exec.Start {
     output: :pipe,
@@ -23,6 +26,7 @@ pub fn start(max_wait: Setting) -> exec.Child {
       exec.EnvVar { name: "QUIET", value: "0s" },
       exec.EnvVar { name: "MAX_WAIT", value: max_wait },
       exec.EnvVar { name: "LEASE", value: "1h" },
+      exec.EnvVar { name: "SPLIT_AFTER", value: split_after },
     ],
   }
 

@@ -4,11 +4,8 @@ import json
 import tasks
 import web
 import ./built_server {
-  check_that, claim_job, client, max_jobs, post_path, start, status_of, submit, timed,
+  check_that, claim_job, client, max_jobs, page, post_path, start, status_of, submit, timed,
 }
-
-// 32 segments and 1,024 bytes. Pages differ only at the end, so they're the slowest to compare.
-fn page(number: Int) -> Text { "/{"s".repeat(31)}".repeat(31) + "/{number.zero_pad(31)}" }
 
 // The longest spelling of a path, in which all but the slashes are escaped.
 fn escaped(path: Str) -> Text { path.percent_encode(keep: "/") }
