@@ -14,6 +14,10 @@ pub fn begin(
   failed: Work,
   asked: [(SitePath, Tally)],
 ) -> List<(SitePath, Work)> {
+  claim state.holds.row(section) is not none
+  claim state.holds.differs_only_at((old state).holds, section)
+  claim result.size == asked.size and every at in 0..asked.size { result[at].0 == asked[at].0 }
+
   work = Work {
     requests: 0,
     unmerged_cost: 0,
@@ -63,8 +67,12 @@ pub fn join(edit state: State, path: SitePath, work: Work) -> Bool {
 // Counts a job's success toward the holds above it. Returns those that now await nothing, from the
 // innermost outward.
 pub fn count_off(edit state: State, path: SitePath, work: Work) -> List<SitePath> {
+  claim only_counts_down(old state, state)
+
   var finished = List<SitePath>()
   for depth, section in reverse paths.lineage(path).reversed() {
+    invariant only_counts_down(old state, state)
+
     count = work.awaited.get(depth) else continue
     var hold = state.holds.get(section) else continue
     hold.awaited -= count
@@ -73,6 +81,20 @@ pub fn count_off(edit state: State, path: SitePath, work: Work) -> List<SitePath
   }
 
   finished
+}
+
+// Whether the same holds have the same requests, and none has more to wait for.
+spec fn only_counts_down(before: State, after: State) -> Bool {
+  every path: SitePath {
+    if before.holds.row(path) is some(earlier) {
+      after.holds.row(path) is some(hold)
+        and hold.work.requests == earlier.work.requests
+        and hold.split == earlier.split
+        and hold.awaited <= earlier.awaited
+    } else {
+      after.holds.row(path) is none
+    }
+  }
 }
 
 // Ends the holds that a section covers, and returns this work with their requests added to it.

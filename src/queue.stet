@@ -47,14 +47,58 @@ spec fn keeps_all(before: State, after: State) -> Bool {
   }
 }
 
-// Whether each new waiting job has a known cost, and replaces those that were waiting inside it.
+spec fn is_covered(state: State, path: SitePath) -> Bool {
+  any section: SitePath {
+    paths.covers(section, path) and state.waiting.row(section) is not none
+  }
+}
+
+spec fn is_new_job(before: State, after: State, path: SitePath) -> Bool {
+  after.waiting.row(path) is not none and before.waiting.row(path) is none
+}
+
+spec fn may_promote_to(state: State, section: SitePath) -> Bool {
+  state.costs.row(section) is not none and not state.is_over_hold(section)
+}
+
+// Whether each new waiting job is a promotion, and replaces those that were waiting inside it.
 spec fn only_merges(before: State, after: State) -> Bool {
   every path: SitePath {
-    if after.waiting.row(path) is not none and before.waiting.row(path) is none {
+    if is_new_job(before, after, path) {
       before.is_waiting_inside(path)
         and not after.is_waiting_inside(path)
-        and before.costs.row(path) is not none
+        and may_promote_to(before, path)
     }
+  }
+}
+
+// Whether each new job is for this path, or is a promotion.
+spec fn only_queues(before: State, after: State, path: SitePath) -> Bool {
+  every other: SitePath {
+    if is_new_job(before, after, other) { other == path or may_promote_to(after, other) }
+  }
+}
+
+// Whether each new job inside a waiting section replaces those that were waiting inside it.
+spec fn spares_sections(before: State, after: State) -> Bool {
+  every path: SitePath {
+    if is_new_job(before, after, path) and is_covered(before, path) {
+      before.is_waiting_inside(path) and not after.is_waiting_inside(path)
+    }
+  }
+}
+
+// If two steps each do the waiting work no harm, then nor do both together.
+proof fn harmless_in_turn(first: State, second: State, third: State) {
+  require keeps_all(first, second), keeps_all(second, third)
+  require spares_sections(first, second), spares_sections(second, third)
+  require identical(second.running, third.running)
+
+  claim keeps_all(first, third)
+  claim spares_sections(first, third)
+
+  prove every path: SitePath {
+    if is_covered(first, path) { is_covered(second, path) }
   }
 }
 
@@ -69,9 +113,7 @@ spec fn saves_work(before: State, after: State) -> Bool {
     after.has_current_costs()
       and queued_cost(after) <= queued_cost(before)
       and every path: SitePath {
-        if after.waiting.row(path) is not none and before.waiting.row(path) is none {
-          queued_cost(after) < queued_cost(before)
-        }
+        if is_new_job(before, after, path) { queued_cost(after) < queued_cost(before) }
       }
   }
 }
@@ -80,6 +122,11 @@ spec fn saves_work(before: State, after: State) -> Bool {
 fn enqueue(edit state: State, path: SitePath, job: WaitingJob) {
   claim keeps_all(old state, state)
   claim is_due_by(state, path, job.schedule.deadline)
+  claim spares_sections(old state, state)
+  claim only_queues(old state, state, path)
+  claim if (old state).has_current_costs() and job.cost == state.cost_of(path) {
+    state.has_current_costs()
+  }
 
   if state.waiting_job_for(path) is some((section, earlier)) {
     work = shares.set_aside(edit state, section, path, job.work)
@@ -148,7 +195,8 @@ fn is_cheaper(state: State, section: SitePath) -> Bool {
 // Whether the jobs that are waiting inside this section should become one job for all of it.
 fn should_absorb(state: State, section: SitePath) -> Bool {
   claim if result {
-    state.waiting.row(section) is not none or state.is_waiting_inside(section)
+    state.waiting.row(section) is not none
+      or (state.is_waiting_inside(section) and may_promote_to(state, section))
   }
 
   claim if state.waiting.row(section) is not none { result }
@@ -288,9 +336,47 @@ pub fn succeed(edit state: State, path: SitePath, now: Moment) {
   state.totals.unmerged_cost += job.work.unmerged_cost
   state.totals.merged_cost += state.cost_of(path)
   tallies.strike_off(edit state, path, job.started, now)
-  merge_upward(edit state, path)
-  for section in holds.count_off(edit state, path, job.work) { end_hold(edit state, section, now) }
+  finished = holds.count_off(edit state, path, job.work)
+  merge_and_end_holds(edit state, path, finished, now)
   shares.pass_up(edit state, path)
+}
+
+// Makes the merges that were waiting for the rebuild of `path`, and ends the holds that it
+// finished.
+fn merge_and_end_holds(edit state: State, path: SitePath, finished: [SitePath], now: Moment) {
+  claim keeps_all(old state, state)
+  claim spares_sections(old state, state)
+  claim only_ends_holds(old state, state)
+  claim if (old state).has_current_costs() { state.has_current_costs() }
+
+  merge_upward(edit state, path)
+  for section in finished {
+    invariant keeps_all(old state, state)
+    invariant spares_sections(old state, state)
+    invariant only_ends_holds(old state, state)
+    invariant if (old state).has_current_costs() { state.has_current_costs() }
+
+    spec earlier = state
+    end_hold(edit state, section, now)
+    proof harmless_in_turn(old state, earlier, state)
+    prove every held: SitePath {
+      if is_covered(earlier, held) { is_covered(state, held) }
+    }
+  }
+}
+
+// Whether each hold is as it was, or has ended and left a job for its requests. Any other new job
+// has to be a promotion.
+spec fn only_ends_holds(before: State, after: State) -> Bool {
+  every path: SitePath {
+    if after.holds.row(path) is not none {
+      after.holds.row(path) == before.holds.row(path) and not is_new_job(before, after, path)
+    } else if before.holds.row(path) is some(hold) {
+      hold.work.requests == 0 or is_covered(after, path)
+    } else {
+      not is_new_job(before, after, path) or may_promote_to(after, path)
+    }
+  }
 }
 
 // Ends a running job that didn't succeed, and splits it or queues it again.
@@ -303,6 +389,10 @@ pub fn record_failure(
   is_out_of_time: Bool = false,
 ) {
   if state.has_running_inside(path) { panic("nothing runs inside a running job") }
+  if state.covers_hold(path) {
+    panic("a running job has taken over the holds that it covers")
+  }
+
   job = take_running(edit state, path)
   state.totals.jobs_failed += 1
   work = Work { ..job.work, failures: job.work.failures + 1, last_error: reason }
@@ -334,12 +424,79 @@ fn split(
   asked: [(SitePath, Tally)],
   now: Moment,
 ) {
-  if state.waiting.count_prefix(section) > 0 {
+  proved require every (path, _) in asked {
+    paths.covers(section, path) and state.tallies.row(path) is not none
+  }
+
+  claim state.holds.row(section) is not none and state.waiting.row(section) is none
+  claim every path: SitePath { path == section or awaits_the_same(old state, state, path) }
+  claim if (old state).has_current_costs() { state.has_current_costs() }
+
+  // Each new job is a promotion, or is for a path in the section that was asked for.
+  claim every path: SitePath {
+    if is_new_job(old state, state, path) and not may_promote_to(state, path) {
+      paths.covers(section, path)
+        and state.tallies.row(path) is not none
+        and state.holds.row(path) is none
+    }
+  }
+
+  // The work outside the section is no worse off.
+  claim every path: SitePath {
+    if not paths.covers(section, path) and (old state).waiting.row(path) is some(job) {
+      state.keeps(path, job.schedule.deadline)
+    }
+  }
+
+  claim every path: SitePath {
+    if not paths.covers(section, path)
+        and is_new_job(old state, state, path)
+        and is_covered(old state, path) {
+      (old state).is_waiting_inside(path) and not state.is_waiting_inside(path)
+    }
+  }
+
+  if state.waiting.has(section) or state.has_waiting_inside(section) {
     work = work.merged_with(take_waiting(edit state, section).work)
   }
 
-  for (path, part) in holds.begin(edit state, section, work, asked) {
-    if not holds.join(edit state, path, part) { enqueue_at_once(edit state, path, part, now) }
+  parts = holds.begin(edit state, section, work, asked)
+  hold_or_enqueue(edit state, parts, now)
+}
+
+// Adds each path's work to its hold, or else queues it.
+fn hold_or_enqueue(edit state: State, parts: [(SitePath, Work)], now: Moment) {
+  claim keeps_all(old state, state)
+  claim spares_sections(old state, state)
+  claim only_adds(old state, state, parts)
+  claim if (old state).has_current_costs() { state.has_current_costs() }
+
+  for (path, work) in parts {
+    invariant keeps_all(old state, state)
+    invariant spares_sections(old state, state)
+    invariant only_adds(old state, state, parts)
+    invariant if (old state).has_current_costs() { state.has_current_costs() }
+
+    spec earlier = state
+    if not holds.join(edit state, path, work) { enqueue_at_once(edit state, path, work, now) }
+    proof harmless_in_turn(old state, earlier, state)
+  }
+}
+
+spec fn awaits_the_same(before: State, after: State, path: SitePath) -> Bool {
+  after.holds.row(path)?.split == before.holds.row(path)?.split
+    and after.holds.row(path)?.awaited == before.holds.row(path)?.awaited
+}
+
+// Whether the holds wait for what they did, and each new job is for one of these parts that isn't
+// held, or is a promotion.
+spec fn only_adds(before: State, after: State, parts: [(SitePath, Work)]) -> Bool {
+  every path: SitePath {
+    awaits_the_same(before, after, path)
+      and if is_new_job(before, after, path) {
+        may_promote_to(before, path)
+          or (before.holds.row(path) is none and any part in parts { part.0 == path })
+      }
   }
 }
 
@@ -352,6 +509,14 @@ fn enqueue_at_once(edit state: State, path: SitePath, work: Work, now: Moment) {
 }
 
 fn retry(edit state: State, path: SitePath, work: Work, timing: Timing, now: Moment) {
+  proved require not state.is_busy_inside(path)
+
+  claim keeps_all(old state, state)
+  claim is_covered(state, path)
+  claim spares_sections(old state, state)
+  claim only_queues(old state, state, path)
+  claim if (old state).has_current_costs() { state.has_current_costs() }
+
   schedule = timing.for_retry(work.failures, now)
   failed = WaitingJob { work, schedule, cost: state.cost_of(path) }
 
@@ -385,6 +550,11 @@ pub fn end_lease(edit state: State, path: SitePath, timing: Timing, now: Moment)
 
 // Ends a hold, queues its requests, and makes any promotion that it had kept back.
 pub fn end_hold(edit state: State, path: SitePath, now: Moment) {
+  claim keeps_all(old state, state)
+  claim spares_sections(old state, state)
+  claim only_ends_holds(old state, state)
+  claim if (old state).has_current_costs() { state.has_current_costs() }
+
   work = state.holds.get(path)?.work else panic("the section is held")
   state.holds.remove(path)
   if work.requests == 0 { return merge_upward(edit state, path) }

@@ -21,6 +21,10 @@ pub fn add(edit state: State, path: SitePath, tally: Tally) {
 // Returns the paths that a section covers and that have unsatisfied requests, in order, each with
 // its total. It stops once it has found `limit` of them.
 pub fn list(state: State, section: SitePath, limit: Int) -> List<(SitePath, Tally)> {
+  claim every (path, _) in result {
+    paths.covers(section, path) and state.tallies.row(path) is not none
+  }
+
   var found = List<(SitePath, Tally)>()
   for row in state.tallies.all().with_prefix(section) {
     if found.size >= limit { break }
