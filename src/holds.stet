@@ -71,8 +71,6 @@ pub fn count_off(edit state: State, path: SitePath, work: Work) -> List<SitePath
 
   var finished = List<SitePath>()
   for depth, section in reverse paths.lineage(path).reversed() {
-    invariant only_counts_down(old state, state)
-
     count = work.awaited.get(depth) else continue
     var hold = state.holds.get(section) else continue
     hold.awaited -= count

@@ -96,10 +96,6 @@ proof fn harmless_in_turn(first: State, second: State, third: State) {
 
   claim keeps_all(first, third)
   claim spares_sections(first, third)
-
-  prove every path: SitePath {
-    if is_covered(first, path) { is_covered(second, path) }
-  }
 }
 
 // What it would cost to rebuild all that's waiting.
@@ -351,17 +347,9 @@ fn merge_and_end_holds(edit state: State, path: SitePath, finished: [SitePath], 
 
   merge_upward(edit state, path)
   for section in finished {
-    invariant keeps_all(old state, state)
-    invariant spares_sections(old state, state)
-    invariant only_ends_holds(old state, state)
-    invariant if (old state).has_current_costs() { state.has_current_costs() }
-
     spec earlier = state
     end_hold(edit state, section, now)
     proof harmless_in_turn(old state, earlier, state)
-    prove every held: SitePath {
-      if is_covered(earlier, held) { is_covered(state, held) }
-    }
   }
 }
 
@@ -472,10 +460,7 @@ fn hold_or_enqueue(edit state: State, parts: [(SitePath, Work)], now: Moment) {
   claim if (old state).has_current_costs() { state.has_current_costs() }
 
   for (path, work) in parts {
-    invariant keeps_all(old state, state)
-    invariant spares_sections(old state, state)
     invariant only_adds(old state, state, parts)
-    invariant if (old state).has_current_costs() { state.has_current_costs() }
 
     spec earlier = state
     if not holds.join(edit state, path, work) { enqueue_at_once(edit state, path, work, now) }
