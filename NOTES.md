@@ -4,6 +4,10 @@
 - **Should a hold's end leave a trace of its failures if it holds no request?** It doesn't. A section
   that was only promoted to starts from no failures the next time, so it may fail `SPLIT_AFTER` times
   again before its pages are released.
+- **May a later request merge with a released page?** It may, since requests inside a hold are queued
+  as usual. So rule 11 is taken to mean that a hold never waits for a later request to be satisfied.
+  But if `/` is held for `/docs/a`, a later request for `/docs` absorbs that page, and the hold then
+  lasts until `/docs` succeeds, or is split and the page succeeds.
 
 ## Rules that must always hold
 1. My request is satisfied only by a rebuild of my path, or of a section above it, that started after

@@ -3,7 +3,8 @@
 An HTTP queue that folds bursts of rebuild requests into fewer jobs over a tree of paths.
 Applications submit paths. A job waits for a quiet spell, absorbs the pages inside its section, and
 replaces many siblings when their section costs less. Workers claim the jobs and report back.
-Applications can check each request, and administrators see the work saved.
+A section that keeps failing is split, so that its good pages get through. Applications can check
+each request, and administrators see the work saved.
 
 ## Running it
 
@@ -20,13 +21,18 @@ Applications can check each request, and administrators see the work saved.
 | `MAX_WAIT` | `60s` | How long edits can put a job off, counted from its oldest request |
 | `LEASE` | `60s` | How long a worker holds a job after claiming or renewing it. At least `1s` |
 | `MAX_RUN` | `1h` | How long after its claim a job's lease can last, however often it's renewed. At least `1s` |
+| `SPLIT_AFTER` | `5` | How many failures it takes to split a section's job. At least `1` |
 | `HOST`, `PORT`, `DATA` | `127.0.0.1`, `8080`, `data` | Where it listens, and the folder for its data |
 
-Set `MAX_RUN` above your longest honest rebuild. A job that reaches it fails and is queued again, with
-the whole time for each new claim, so one that always needs longer never succeeds.
+Set `MAX_RUN` above your longest honest rebuild. A job that reaches it fails, and is split or queued
+again. It has the whole time for each new claim, so one that always needs longer never succeeds.
 
 Give it 512 MB of memory or more. With less, merging a full queue of the longest paths may be
-refused, and the job that the merge was waiting for then can't end.
+refused, and the job that the merge was waiting for then can't end. Splitting a section into such a
+queue holds up other writes for about 3 s.
+
+The first start on data from before there were splits reads every stored request, unless the queue is
+empty. That takes about 2 s for each 100,000. The earlier version can't open the data afterward.
 
 In another terminal, say that /docs costs as much as two pages, edit three, and rebuild them as one:
 
@@ -50,13 +56,15 @@ In another terminal, say that /docs costs as much as two pages, edit three, and 
 | Who | Route | What it does |
 |-|-|-|
 | Application | `POST /requests` `{"path"}` | 201 with the request. Send an `Idempotency-Key` to retry safely for a day |
-| Application | `GET /requests/:id` | Its `status`, which is `waiting`, `running` or `satisfied`, and the `job` that covers it |
+| Application | `GET /requests/:id` | Its `status`, which is `waiting`, `running`, `held` or `satisfied`, and the `job` that covers it |
 | Worker | `POST /jobs/claim` | 200 with a job's `id`, `path`, `requests` and `lease_ends_at`, or 204 if none is available |
 | Worker | `POST /jobs/:id/renew` | The same job, with its lease extended as far as `MAX_RUN` allows |
 | Worker | `POST /jobs/:id/success` | 204. The job's requests are satisfied |
-| Worker | `POST /jobs/:id/failure` `{"error"}` | 204. The job is queued again |
-| Admin | `GET /stats` | Counts of requests and jobs, with `jobs_saved` and `cost_saved` |
+| Worker | `POST /jobs/:id/failure` `{"error"}` | 204. The job is queued again, or split |
+| Admin | `GET /stats` | Counts of requests and jobs, with `sections_held`, `jobs_saved` and `cost_saved` |
 | Admin | `GET /jobs/waiting`, `GET /jobs/running` | The queue, with each job's failures and last error |
+| Admin | `GET /holds` | The `holds`, each with its `path`, `requests`, `failures` and `last_error` |
+| Admin | `DELETE /holds?path=` | 204. The hold ends at once. 404 if that path isn't held |
 | Admin | `PUT /costs` `{"path", "cost"}` | Sets what a path costs to rebuild, counted in ordinary pages |
 | Admin | `GET /costs`, `DELETE /costs?path=` | Lists the costs, or forgets one |
 | Anyone | `GET /healthz` | Whether the server is up |
@@ -71,6 +79,20 @@ A list takes `limit`, up to 200, and `from`, which is the previous page's `next`
 - **Applications can read what workers report.** A request shows its job's `last_error`, whoever
   asked for the page that failed. So keep secrets out of a failure's `error`.
 - NOTES.md has the finer rules and the limits.
+
+## When a section keeps failing
+
+A job is split once it has `SPLIT_AFTER` failures, or reaches its time limit. Each unsatisfied request
+inside the section is queued again under its own path, and the section is held. Requests for just that
+path show `held`, with no maximum wait, and nothing is promoted to it or above it. The hold ends once
+the requests that its split released are satisfied, or when a job for a section above starts.
+
+- **A split needs room in the queue,** which takes 10,000 jobs. The hold counts as one, and so does
+  each different path that's released, before any merge. So a job with requests for 10,000 or more
+  paths inside it is never split, and nor is a smaller one while the queue is too full. It's retried
+  whole, and one broken page then holds up all its requests.
+- **A job isn't split while one is waiting above it.** It merges into that one, which may be split.
+- **If a page fails by itself but its section would succeed,** end the hold with `DELETE /holds`.
 
 ## How a path is spelled
 
@@ -87,7 +109,8 @@ path.
   queue empty before you upgrade. An old cost for `/caf%C3%A9` stays listed, but doesn't apply to
   `/café` and can no longer be named. Delete such costs before you upgrade, and set them again after.
 - **A query has its own escapes, which come off first,** and there a `+` is a space. So encode the
-  path in `DELETE /costs?path=` like any query's value: `/a%2Bb` for `/a+b`, `/100%2525` for `/100%25`.
+  path in `DELETE /costs` or `DELETE /holds` like any query's value: `/a%2Bb` for `/a+b`, `/100%2525`
+  for `/100%25`.
 
 ## What's proved, and what's only tested
 
@@ -101,47 +124,57 @@ which is only tested.
   to make room. That's about the jobs that the queue has handed out: it can't stop a worker who goes
   on past the lease.
 - While a lease lasts, only the worker that claimed the job can change or end it, and the lease is
-  never shortened. After that, no report or renewal takes effect: the job can only be queued again,
-  by the server. Workers that share a name are told apart by the job's id. The look-up of that id is
-  proved, but that each route uses it is only tested.
+  never shortened. After that, no report or renewal takes effect: the job can only be queued again
+  or split, by the server. Workers that share a name are told apart by the job's id. The look-up of
+  that id is proved, but that each route uses it is only tested.
 - No route sets a lease to end more than `MAX_RUN` after its claim, and the step that ends leases
   leaves no job running once its lease is over. That the server takes that step on time, that a
   renewal extends a lease as far as it may, and that the worker is told the saved end are only tested.
-- A new request is put in a covering job whose deadline is at most the maximum wait away. No edit or
-  merge drops a waiting job's work, gives it a later deadline, or moves it into a section that has a
-  rebuild running inside. But a new request or a failed job can join such a section, and then waits
-  with it, even past its own deadline.
+- Unless its path is held, a new request is put in a covering job whose deadline is at most the
+  maximum wait away. No edit or merge drops a waiting job's work, gives it a later deadline, or moves
+  it into a section that has a rebuild running inside. But a new request, a failed job or a hold's
+  requests can join such a section, and then wait with it, even past their own deadline. A split does
+  none of those things to jobs outside its section. What becomes of the work inside is only tested.
 - The search for a job to hand out never comes up empty while one is past its deadline, unless that
   job overlaps a running one. That the route hands out what the search finds is only tested.
 - Edits can't keep a waiting section busy. A job appears inside it only in place of others that were
   waiting there, and each rebuild that starts inside it uses one up. Each of those may take up to
-  `MAX_RUN`.
-- A job that ends without success leaves a waiting job that covers its path.
-- No route queues a path that wasn't asked for or just running, unless its cost has been set. The
-  function that merges jobs never raises what they cost in all, and promotes only if that lowers it.
-  That rests on each waiting job having its path's current cost, which no route can break. That a
+  `MAX_RUN`. The exception is a split, which makes new jobs in its own section.
+- A job that ends without success leaves a waiting job that covers its path, or a hold on that path.
+- A hold begins only in place of a failed job that has none waiting above it, and no job waits for its
+  path while it lasts. Its count of paths to wait for never rises. If it has requests, it ends only by
+  leaving a job that covers them, waiting or just started. That the count is of the paths that its
+  split released, and that the hold ends when they're satisfied, are only tested.
+- No route queues a path that wasn't asked for, or just running or held, unless its cost has been set
+  and it covers no hold. A split goes by a saved tally of the paths that were asked for, which is only
+  tested.
+- The function that merges jobs never raises what they cost in all, and promotes only if that lowers
+  it. That rests on each waiting job having its path's current cost, which no route can break. That a
   merge or a promotion is made whenever it's due is only tested.
 - A request is saved under its sender's name. A look-up finds just the requests under the name that
   it's given, and its refusal says nothing of anyone else's. That the route passes it the caller's
   name is only tested. Jobs are shared, so their paths and times aren't private (see NOTES.md), and
   one application can fill the queue for all.
 
-Checked at run time, on every change: the count of requests received is the sum of those in jobs and
-those satisfied; only applications add requests, only workers claim and report, and only
-administrators set costs. The proved rules about saved rows are checked then too.
+Checked at run time, on every change: the count of requests received is the sum of those in jobs,
+those held and those satisfied; only applications add requests, only workers claim and report, and
+only administrators set costs, or end a hold with no success inside it and no start above it. The
+proved rules about saved rows are checked then too.
 
 Only tested:
 - Generated days of edits, changing costs and time limits, failures and lapsed leases are compared,
   after each step, with a diary and a plain version of the queue. That covers the quiet spell, when
-  merges are made, the order in which jobs go out, the waits before retries, and that the
-  administrator's counts and savings agree with what the requests show. It also checks that no merge
-  outgrows the job limit.
+  merges and splits are made, when holds end, the order in which jobs go out, the waits before
+  retries, and that the administrator's counts and savings agree with what the requests show. It also
+  checks that no merge outgrows the job limit.
+- On generated days with broken pages and constant edits, each request that covers no broken page is
+  satisfied.
 - Generated names, escaped at random, come back in one spelling that names them again, and cover each
   other just as their pages do.
 - Through the whole server: reading a path, who may read what, the routes' JSON, that a lapsed lease
-  is noticed, several workers at once, and surviving crashes and disk faults.
-- Scripts run a full queue of the longest paths through the built server, and a day of 101,000 edits
-  with idempotency keys.
+  is noticed, several workers at once, splitting older requests, and surviving crashes and disk faults.
+- Scripts run a full queue of the longest paths through the built server, the largest split, and a day
+  of 101,000 edits with idempotency keys.
 - slow/nested_sections.stet builds up the largest merge, and takes about 90 s. After `stet build`:
 
       DATA=$(mktemp -d) PROGRAM=$PWD/tmp/main PORT=8120 URL=http://127.0.0.1:8120 \
