@@ -1,13 +1,12 @@
 # Notes
 
 ## Open questions about the spec
-- **Should a hold's end leave a trace of its failures if it holds no request?** It doesn't. A section
-  that was only promoted to starts from no failures the next time, so it may fail `SPLIT_AFTER` times
-  again before its pages are released.
-- **May a later request merge with a released page?** It may, since requests inside a hold are queued
-  as usual. So rule 11 is taken to mean that a hold never waits for a later request to be satisfied.
-  But if `/` is held for `/docs/a`, a later request for `/docs` absorbs that page, and the hold then
-  lasts until `/docs` succeeds, or is split and the page succeeds.
+- **May a stop free a path before its lease ends?** It doesn't, unless the worker reports. The ticket
+  wants the work behind a stopped job to go on straight away, but the worker may still be rebuilding,
+  so that would break rules 2 and 8. The wait is at most the rest of one lease, so lower `LEASE` to
+  shorten it. Meanwhile the job is listed as running, with nothing to show that it was stopped.
+- **Should a success count if it comes after a stop, but within the lease?** It doesn't, since a
+  stopped job fails. Its requests are rebuilt again.
 
 ## Rules that must always hold
 1. My request is satisfied only by a rebuild of my path, or of a section above it, that started after
@@ -17,11 +16,11 @@
 3. Constant edits can't keep my job unavailable beyond the maximum wait. Only an overlapping rebuild
    can, and no more of those start ahead of my job than were waiting inside it when I joined it. The
    maximum wait doesn't apply while my request is held.
-4. An accepted request is never lost, whether jobs merge or split, a hold begins or ends, a worker
-   fails or the server crashes.
+4. An accepted request is never lost, whether jobs merge or split, a hold begins or ends, a job
+   is stopped, a worker fails or the server crashes.
 5. Siblings are promoted to their section only when that costs less than rebuilding each of them.
 6. Only I can see my request, only workers can claim and report jobs, and only administrators can
-   see the savings, set costs, or list and end holds.
+   see the savings, set costs, stop jobs, or list and end holds.
 7. The administrator's counts of requests always agree with what the requests themselves show.
 8. However often its worker renews, a rebuild can't hold up my request beyond its time limit, and
    it's never taken from the worker before the lease end that the worker was told.
@@ -29,7 +28,8 @@
    its ancestor. README.md gives the limits of that.
 10. A page that keeps failing can't keep my request unsatisfied for ever, unless my path covers it or
     the queue has no room to split.
-11. Requests that arrive after a split never prolong its hold.
+11. A hold never waits for a request that arrived after its split to be satisfied.
+12. A worker can't keep a stopped job going by renewing it.
 
 ## Other rules
 - These rules apply to a path once it's decoded, so an escape that stays counts as three bytes. It
@@ -55,29 +55,35 @@
   as a new request would, except that it absorbs any jobs waiting inside it instead of joining a
   section above. Edits don't put its retry off, but a section that it joins may have to wait for
   another rebuild. A lease that ends counts as a failure.
-- A job that fails is split instead if it now has `SPLIT_AFTER` failures or more or has just reached
-  its time limit, an unsatisfied request is for a path strictly inside it, no job is waiting above it,
-  and the queue has room. That's room for a hold and a job for each different path among those
-  requests, before they merge, and in place of the jobs that were running or waiting in the section.
+- A job that fails is split instead if it now has `SPLIT_AFTER` failures or more, was stopped or has
+  just reached its time limit, an unsatisfied request is for a path strictly inside it, no job is
+  waiting above it, and the queue has room. That's room for a hold and a job for each different path
+  among those requests, before they merge, and in place of the jobs that were running or waiting in
+  the section.
 - A split releases every unsatisfied request strictly inside the section, even one that came during
   the rebuild. Each is queued under its own path, and they merge as usual. Their jobs have no failures
   or error, are ready at once, aren't put off by edits, and may be split in turn.
 - The section is then held, with its job's failures and last error. No job waits for that path, and
   its unsatisfied requests, old or new, show `held`. Nothing is promoted to it or to a section above
-  it. Requests inside it are queued as usual.
+  it. Requests inside it are queued as usual, so a later one may merge with a released page.
 - A hold ends once every request that its split released is satisfied, or when an administrator ends
   it. Its requests, if any, are queued as a new one would be, but with the hold's failures and error,
   ready at once and not put off by edits. Any promotion that's then due is made. Holds that end
-  together do so from the innermost outward.
+  together do so from the innermost outward. A hold with no requests leaves no trace of its failures.
 - A section above a hold can be asked for. When its job starts, it takes over the held requests inside
   it, without their failures, and those holds end.
 - Each claim has a new id. Only the worker that claimed it may renew it or report on it, and only
   before its lease ends. Anything else gets 404. A failure's `error` has 1 to 1,000 bytes.
 - No claim or renewal sets a lease to end more than `MAX_RUN` after that claim. A renewal in time gets
-  200 even if the lease's end can't move. A lease that was given under a higher `MAX_RUN`, or before
-  there was one, stands, and its job counts from its own start.
+  200 even if the lease's end can't move, unless the job was stopped. A lease that was given under a
+  higher `MAX_RUN`, or before there was one, stands, and its job counts from its own start.
 - When a lease ends, `last_error` is "the rebuild reached its time limit" if that end is at or past
   the limit then in force, and otherwise "the worker's lease ended".
+- A stop is for one claim, of exactly the path that's given, while its lease lasts. Stopping that claim
+  again gets 204 and changes nothing. Its renewals get 404, and it goes on running until its lease
+  ends or its worker reports. A failure then gets 204, and a success gets 404.
+- However a stopped job ends, it fails once, and its `last_error` is "stopped by an administrator" in
+  place of any other. Its wait before a retry counts from that end.
 - Claims and renewals ignore `Idempotency-Key`. If a claim's response is lost, its job waits out the
   lease.
 - There are at most 10,000 jobs, counting those waiting, those running and holds. A request that would
