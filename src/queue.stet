@@ -310,6 +310,12 @@ pub fn leased_path(state: State, id: Str, worker: Str, now: Moment) -> SitePath?
   if job.worker == worker and now < job.lease_ends_at { path } else { none }
 }
 
+// Like `leased_path`, but not for a stopped job, which can't be renewed and can't succeed.
+pub fn unstopped_path(state: State, id: Str, worker: Str, now: Moment) -> SitePath? {
+  path = try leased_path(state, id, worker, now)
+  if state.running.get(path)?.is_stopped == false { path } else { none }
+}
+
 // The worker relies on the end that it was last given, so this never shortens a lease, even if a
 // setting has been lowered since.
 pub fn renew(edit state: State, path: SitePath, timing: Timing, now: Moment) -> RunningJob {
@@ -367,6 +373,21 @@ spec fn only_ends_holds(before: State, after: State) -> Bool {
   }
 }
 
+// Makes sure that the job at this path will fail, at its worker's report or the end of its lease.
+// Ending it now could let an overlapping rebuild start while that worker is still at work.
+// Returns false if no job there has a lease.
+pub fn stop(edit state: State, path: SitePath, now: Moment) -> Bool {
+  job = state.running.get(path) else return false
+  if job.lease_ends_at <= now { return false }
+  if not job.is_stopped {
+    state.running.put(path, RunningJob { ..job, is_stopped: true })
+  }
+
+  true
+}
+
+const stop_reason: Reason = "stopped by an administrator"
+
 // Ends a running job that didn't succeed, and splits it or queues it again.
 pub fn record_failure(
   edit state: State,
@@ -383,8 +404,9 @@ pub fn record_failure(
 
   job = take_running(edit state, path)
   state.totals.jobs_failed += 1
-  work = Work { ..job.work, failures: job.work.failures + 1, last_error: reason }
-  should_split = work.failures >= timing.split_after or is_out_of_time
+  last_error = if job.is_stopped { stop_reason } else { reason }
+  work = Work { ..job.work, failures: job.work.failures + 1, last_error }
+  should_split = work.failures >= timing.split_after or is_out_of_time or job.is_stopped
   if should_split and split_paths(state, path) is some(asked) {
     split(edit state, path, work, asked, now)
   } else {

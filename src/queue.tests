@@ -119,6 +119,35 @@ test "a lease that ends at or past the time limit says so, however late that's n
   }
 }
 
+test "a job can be stopped until just before its lease ends, and only by its own path" {
+  var state = State {}
+  state.ask("/a/", 0)
+  expect not stop(edit state, "/a/", at(0))
+  _ = state.claim_at(5)
+  expect not stop(edit state, each("/", "/a/b/"), at(5)) and not stop(edit state, "/a/", at(65))
+  expect unstopped_path(state, id: "/a/", worker: "builder", now: at(64)) == "/a/"
+  expect stop(edit state, "/a/", at(64))
+  expect unstopped_path(state, id: "/a/", worker: "builder", now: at(64)) is none
+}
+
+test "a stopped job keeps its lease, and then fails as stopped, even at its time limit" {
+  var state = State {}
+  timing = Timing { max_run: each(60s, 1h) }
+  state.ask("/a/", 0)
+  _ = state.claim_at(5)
+  expect stop(edit state, "/a/", at(6))
+  end_lease(edit state, "/a/", timing, at(64))
+  expect state.running.has("/a/")
+  end_lease(edit state, "/a/", timing, at(65))
+  expect state.schedule("/a/") == Schedule { ready_at: at(66), deadline: at(66) }
+  expect state.waiting.get("/a/")?.work == Work {
+    requests: 1,
+    unmerged_cost: 1,
+    failures: 1,
+    last_error: "stopped by an administrator",
+  }
+}
+
 test "a section absorbs the jobs that are waiting inside it, and keeps the earliest deadline" {
   var state = State {}
   for path in ["/docs/a/", "/docs/b/c/", "/docs2/"] { state.ask(path, 0) }

@@ -82,6 +82,8 @@ pub ShareIndexes is store.Indexes<SitePath, Share> {
   }
 }
 
+// A job that an administrator has stopped keeps its lease, since its worker may still be
+// rebuilding.
 pub data RunningJob {
   id: Text,
   worker: Text,
@@ -89,6 +91,7 @@ pub data RunningJob {
   started: Tick,
   started_at: Moment,
   lease_ends_at: Moment,
+  is_stopped: Bool = false,
 }
 
 pub data RunningIndexes { id: store.Index<Text>, lease_ends_at: store.Due }
@@ -423,12 +426,15 @@ pub State is saved_state.Stored {
 
     by_holder = running.all_changes(before.running, (_, was, now) => {
       job = was else return true
-      if tx.now < job.lease_ends_at { return tx.user_id == job.worker }
+      is_only_stopped = now == RunningJob { ..job, is_stopped: true }
+      if tx.now < job.lease_ends_at { return tx.user_id == job.worker or is_only_stopped }
       tx.user_id == "" and now is none  // The server's own changes have no user.
     })
 
-    kept_holder =
-      tx.keeps_rule("only its worker can change a job, until the lease ends it", by_holder)
+    kept_holder = tx.keeps_rule(
+      "but for a stop, only its worker can change a job, until the lease ends it",
+      by_holder,
+    )
     proved require kept_holder
 
     in_time = rebuilds.all_changes(before.rebuilds, ((path, _), _, _) => {
@@ -463,6 +469,22 @@ pub State is saved_state.Stored {
 
     kept_limit = tx.keeps_rule("no lease is set to end past its job's time limit", within_limit)
     proved require kept_limit
+
+    stay_stopped = running.all_changes(before.running, (_, was, now) => {
+      job = now else return true
+      earlier = was else return not job.is_stopped
+      not earlier.is_stopped or (job.is_stopped and job.lease_ends_at == earlier.lease_ends_at)
+    })
+
+    kept_stops = tx.keeps_rule("a stop lasts for one claim, whose lease can't grow", stay_stopped)
+    proved require kept_stops
+
+    none_stopped = rebuilds.all_changes(before.rebuilds, ((path, _), _, _) => {
+      before.running.get(path) is some(job) and not job.is_stopped
+    })
+
+    kept_failing = tx.keeps_rule("a stopped job never succeeds", none_stopped)
+    proved require kept_failing
 
     // By this rule and the next, the jobs that are waiting inside a waiting section never grow in
     // number, and each rebuild that starts there uses one up. So edits can't keep the section busy.
@@ -548,12 +570,16 @@ pub State is saved_state.Stored {
     proved require kept_owners
 
     by_role = requests.all_changes(before.requests, (_, _, _) => tx.role == access.application_role)
-      and running.all_changes(before.running, (_, _, now) => {
+      and running.all_changes(before.running, (_, was, now) => {
+        if now is some(job) and job.is_stopped and was?.is_stopped == false {
+          return tx.role == access.admin_role
+        }
+
         tx.role == access.worker_role or (tx.user_id == "" and now is none)
       })
       and costs.all_changes(before.costs, (_, _, _) => tx.role == access.admin_role)
 
-    tx.guard_rule("requests, claims and costs each need their own role", by_role)
+    tx.guard_rule("requests, claims, stops and costs each need their own role", by_role)
 
     ended_by_role = holds.all_changes(before.holds, (path, _, now) => {
       if now is not none or tx.role == access.admin_role { return true }

@@ -156,11 +156,11 @@ fn extend_lease(edit state: State) { edit_running(edit state, job => job.lease_e
 const lease_end = noon + 1m
 
 test "only its worker can change a job, until the lease ends it" {
-  rule = "only its worker can change a job, until the lease ends it"
+  rule = "but for a stop, only its worker can change a job, until the lease ends it"
   just_in_time = lease_end - 1ms
   expect broken_as("builder", just_in_time, queue_again) == ""
   expect broken_as("builder", just_in_time, extend_lease) == ""
-  for other in ["helper", ""] {
+  for other in ["helper", "root", ""] {
     expect broken_as(other, just_in_time, queue_again) == rule
     expect broken_as(other, just_in_time, extend_lease) == rule
     expect broken_as(other, just_in_time, state => end_running(edit state, "/blog/2027/", 2))
@@ -202,6 +202,52 @@ test "no lease is set to end past its job's time limit" {
   // Nor can a job gain time by a later start.
   expect broken_by(state => edit_running(edit state, job => job.started_at += 1ms)) == rule
   expect broken_as("builder", noon - 1ms, state => start_waiting(edit state, "/docs/a/")) == rule
+}
+
+fn mark_stopped(edit state: State) { edit_running(edit state, job => job.is_stopped = true) }
+
+test "only an administrator can stop a job" {
+  expect broken_as("root", noon, mark_stopped) == ""
+  expect broken_as(each("cms", "builder", "helper", ""), noon, mark_stopped)
+    == "requests, claims, stops and costs each need their own role"
+}
+
+// Like `broken_as`, where the running job had been stopped.
+fn broken_stopped(user: Str, now: Moment, make_edit: fn(edit State)) -> Text {
+  var before = sample()
+  mark_stopped(edit before)
+  broken_from(before, user, now, make_edit)
+}
+
+test "a stop changes nothing else, and lets nobody take the job from its worker" {
+  rule = "but for a stop, only its worker can change a job, until the lease ends it"
+  expect broken_as("root", lease_end, mark_stopped) == rule
+  expect broken_as("root", noon, state => {
+    mark_stopped(edit state)
+    edit_running(edit state, job => job.lease_ends_at = each(noon, lease_end + 1m))
+  }) == rule
+
+  expect broken_stopped(each("root", "helper", ""), lease_end - 1ms, queue_again) == rule
+  expect broken_stopped("builder", noon, queue_again) == ""
+  expect broken_stopped("", lease_end, queue_again) == ""
+}
+
+test "a stop lasts for one claim, whose lease can't grow" {
+  rule = "a stop lasts for one claim, whose lease can't grow"
+  expect broken_stopped("builder", noon, extend_lease) == rule
+  expect broken_stopped("builder", noon, state => {
+    edit_running(edit state, job => job.is_stopped = false)
+  }) == rule
+
+  expect broken_by(state => {
+    start_waiting(edit state, "/docs/a/")
+    _ = state.running.update("/docs/a/", job => { job.is_stopped = true })
+  }) == rule
+}
+
+test "a stopped job never succeeds" {
+  expect broken_stopped("builder", noon, state => end_running(edit state, "/blog/2027/", 2))
+    == "a stopped job never succeeds"
 }
 
 test "a claim can't end a job to make room for another" {
@@ -248,7 +294,7 @@ test "a request is saved under its sender's name" {
 }
 
 test "requests, claims and costs each need their own role" {
-  rule = "requests, claims and costs each need their own role"
+  rule = "requests, claims, stops and costs each need their own role"
   request = RebuildRequest { path: "/docs/a/", arrived: 3, arrived_at: noon }
   for user in ["cms", "builder", "root", ""] {
     expect broken_as(user, noon, state => {

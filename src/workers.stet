@@ -59,7 +59,7 @@ fn claim_job(worker: Worker, request: Request) -> Response {
 // This ignores an idempotency key too, since a repeated response wouldn't extend the lease.
 fn renew_lease(worker: Worker, request: Request, id: Str) -> Response {
   database.write(request, rules.caller(worker.caller).ignore_idempotency_key(), (state, tx) => {
-    path = error.found(queue.leased_path(state, id, tx.user_id, tx.now))
+    path = error.found(queue.unstopped_path(state, id, tx.user_id, tx.now))
     job = queue.renew(edit state, path, given_timing(), tx.now)
     http.json_of(200, assignment(path, job))
   })
@@ -67,7 +67,7 @@ fn renew_lease(worker: Worker, request: Request, id: Str) -> Response {
 
 fn report_success(worker: Worker, request: Request, id: Str) -> Response {
   database.write(request, worker.caller, (state, tx) => {
-    path = error.found(queue.leased_path(state, id, tx.user_id, tx.now))
+    path = error.found(queue.unstopped_path(state, id, tx.user_id, tx.now))
     queue.succeed(edit state, path, tx.now)
     tallies.sweep(edit state, path, tx.now)  // One batch is usually all, which saves a change.
     http.empty(204)
