@@ -11,6 +11,7 @@ pub fn add_routes(edit router: http.Router<Text>) {
   router.read("GET /stats", show_stats)
   router.read("GET /jobs/waiting", list_waiting)
   router.read("GET /jobs/running", list_running)
+  router.write("DELETE /jobs/running", stop_job)
   router.read("GET /holds", list_holds)
   router.write("DELETE /holds", end_hold)
   router.write("PUT /costs", set_cost)
@@ -107,9 +108,18 @@ fn list_running(_: Staff<Text>, request: Request, paging: Paging) -> RunningJobs
   })
 }
 
+data OfPath is http.Query { path: Text }
+
+fn stop_job(admin: Staff<Text>, request: Request, given: OfPath) -> Response {
+  path = paths.from_request(given.path)
+  database.write(request, admin, (state, tx) => {
+    if not queue.stop(edit state, path, tx.now) { fail error.not_found() }
+    http.empty(204)
+  })
+}
+
 data HoldView { path: Text, requests: Int, failures: Int, last_error: Text? }
 data Holds is Json { holds: List<HoldView>, next: Text? }
-data OfPath is http.Query { path: Text }
 
 fn list_holds(_: Staff<Text>, request: Request, paging: Paging) -> Holds {
   database.read(request, state => {

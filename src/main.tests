@@ -8,8 +8,8 @@ import server/request_search
 import server/rules
 import server/two_worlds
 import server/scenarios {
-  Reply, TestClient, anonymous, as_user, checkpoint, kill, move_clock, run_command, set_disk_fault,
-  start, wait,
+  Reply, TestClient, anonymous, as_user, checkpoint, kill, move_clock, power_loss, run_command,
+  set_disk_fault, start, wait,
 }
 import server/verbs { Verbs }
 import ./plain_queue { contains, overlap }
@@ -717,6 +717,10 @@ fn set_up_customer(name: Str) -> Customer {
 
   _ = post_path(application, "/{name}")
   _ = client("root").delete("/holds?path=/{name}")
+  stopped = claim_as("builder").text_at("id")
+  _ = stop_job("/{name}")
+  fail_job(stopped)
+  _ = client("root").delete("/holds?path=/{name}")
   _ = report_success("builder", claim_as("builder").text_at("id"))
   _ = client("root").delete("/costs?path=/{name}")
   Customer {
@@ -1042,6 +1046,158 @@ test "whatever fails, a split is made once and loses no request" {
     for path in ["/docs/a", "/docs"] { finish_job(claim_now(path)) }
     expect ids.all(id => status_of(id) == "satisfied")
     expect_stats([("requests_satisfied", 2), ("jobs_failed", 1)])
+  })
+}
+
+fn with_short_lease(scene: fn()) {
+  with_server(() => {
+    start(["QUIET=0s", "LEASE=2s"])
+    scene()
+  })
+}
+
+fn stop_job(path: Str) -> Int { client("root").delete("/jobs/running?path={path}").status() }
+
+const stop_error = "stopped by an administrator"
+
+fn first_error(route: Str, name: Str) -> Text {
+  client("root").get(route).text_at("{name}.0.last_error")
+}
+
+fn running_jobs() -> List<Text> { listed("/jobs/running", "jobs") }
+
+// Lets 4 s pass, in which the builder tries to renew each of these jobs every half second.
+fn renew_until_later(stopped: [Text], others: [Text] = []) {
+  for _ in 0..8 {
+    wait(500ms)
+    for job in stopped { expect renew_as("builder", job).status() == 404 }
+    for job in others { expect renew_as("builder", job).status() == 200 }
+  }
+}
+
+test "a stopped page is retried, and neither another job nor its next claim is stopped" {
+  with_short_lease(() => {
+    id = submit("/docs/slow")
+    hung = claim_now("/docs/slow")
+    _ = submit("/shop")
+    shop = claim_now("/shop")
+    expect stop_job("/docs/slow") == 204
+    renew_until_later([hung], others: [shop])
+    expect waiting_jobs() == ["/docs/slow 1 1"] and running_jobs() == ["/shop 1 0"]
+    expect first_error("/jobs/waiting", "jobs") == stop_error
+    expect status_of(id) == "waiting" and look_up(id).text_at("job.last_error") == stop_error
+    finish_job(shop)
+    expect_stats([("jobs_failed", 1), ("jobs_succeeded", 1)])
+
+    expect stop_job("/docs/slow") == 404
+    retried = claim_as("builder")
+    job = retried.text_at("id")
+    expect retried.text_at("path") == "/docs/slow" and job != hung
+    expect report_success("builder", hung) == 404
+    var lease_end = time_in(retried, "lease_ends_at")
+    for _ in 0..10 {
+      wait(500ms)
+      renewal = renew_as("builder", job)
+      expect renewal.status() == 200 and time_in(renewal, "lease_ends_at") > lease_end
+      lease_end = time_in(renewal, "lease_ends_at")
+    }
+
+    finish_job(job)
+    expect status_of(id) == "satisfied"
+    expect_stats([("jobs_failed", 1), ("jobs_succeeded", 2)])
+  })
+}
+
+test "a section is stopped only by its own path, and is split at that first failure" {
+  with_short_lease(() => {
+    for path in ["/docs", "/docs/a", "/docs/slow"] { _ = submit(path) }
+    hung = claim_now("/docs")
+    expect stop_job("/docs/slow") == 404 and stop_job("/") == 404 and stop_job("/docs") == 204
+    renew_until_later([hung])
+    expect held_sections() == ["/docs 1 1"] and first_error("/holds", "holds") == stop_error
+    expect waiting_jobs() == ["/docs/a 1 0", "/docs/slow 1 0"]
+  })
+}
+
+test "a stopped page joins the section that it was holding up" {
+  with_short_lease(() => {
+    page = submit("/docs/slow")
+    hung = claim_now("/docs/slow")
+    section = submit("/docs")
+    expect claim_as("helper").status() == 204
+    expect stop_job("/docs/slow") == 204
+    renew_until_later([hung])
+    expect waiting_jobs() == ["/docs 2 1"] and running_jobs().is_empty()
+    finish_job(claim_now("/docs"))
+    expect [page, section].all(id => status_of(id) == "satisfied")
+  })
+}
+
+test "only an administrator may stop a job, and its query is read as it is for a hold" {
+  with_short_lease(() => {
+    _ = submit("/café")
+    hung = claim_now("/café")
+    route = "/jobs/running?path=/caf%C3%A9"
+    for name in ["cms", "builder"] { expect client(name).delete(route).status() == 403 }
+    expect anonymous().delete(route).status() == 401
+    expect client("root").delete("/jobs/running").status() == 400 and stop_job("/a/../b") == 400
+    renew_until_later([], others: [hung])
+    expect running_jobs() == ["/café 1 0"]
+
+    expect stop_job("/caf%25C3%25A9/") == 204
+    renew_until_later([hung])
+    expect waiting_jobs() == ["/café 1 1"]
+  })
+}
+
+test "a stop survives a crash" {
+  with_short_lease(() => {
+    _ = submit("/docs/slow")
+    hung = claim_now("/docs/slow")
+    expect stop_job("/docs/slow") == 204
+    power_loss()
+    start([])
+    expect running_jobs() == ["/docs/slow 1 0"]
+    renew_until_later([hung])
+    expect waiting_jobs() == ["/docs/slow 1 1"]
+    expect first_error("/jobs/waiting", "jobs") == stop_error
+    expect_stats([("jobs_failed", 1)])
+  })
+}
+
+test "nothing that overlaps a stopped job starts while its worker may still be rebuilding" {
+  with_server(() => {
+    start(["QUIET=0s"])
+    for path in ["/docs", "/docs/a"] { _ = submit(path) }
+    (hung, watch) = begin_rebuild()
+    next = each("/", "/docs/a")
+    _ = submit(next)
+    watch.wait_until(10)
+    expect watch.lease_end(renew_as("builder", hung)) == 70
+
+    // The worker may never hear of a refusal, so that frees nothing either.
+    for second in [11, 40, 69] {
+      watch.wait_until(second)
+      expect stop_job("/docs") == 204 and renew_as("builder", hung).status() == 404
+      expect claim_as("helper").status() == 204
+    }
+
+    watch.wait_until(72)
+    expect claim_as("helper").text_at("path") == next
+    expect_stats([("jobs_failed", 1)])
+  })
+}
+
+test "a stop that's repeated with its idempotency key doesn't stop the next claim" {
+  with_short_lease(() => {
+    root = client("root").with_header("idempotency-key", "stop-1")
+    _ = submit("/a")
+    hung = claim_now("/a")
+    expect root.delete("/jobs/running?path=/a").status() == 204
+    renew_until_later([hung])
+    job = claim_now("/a")
+    expect root.delete("/jobs/running?path=/a").status() == 204
+    finish_job(job)
   })
 }
 
