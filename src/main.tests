@@ -1188,6 +1188,64 @@ test "nothing that overlaps a stopped job starts while its worker may still be r
   })
 }
 
+test "a stopped job fails as soon as its own worker reports, whatever the report says" {
+  with_split_after(5, () => {
+    ids = ["/docs", "/docs/a"].map(path => submit(path))
+    job = claim_now("/docs")
+    expect stop_job("/docs") == 204
+    expect report_success("helper", job) == 404 and report_failure("helper", job) == 404
+    expect running_jobs() == ["/docs 2 0"]
+
+    if each(true, false) { expect report_success("builder", job) == 404 } else { fail_job(job) }
+    expect held_sections() == ["/docs 1 1"] and first_error("/holds", "holds") == stop_error
+    _ = claim_now("/docs/a")
+    expect report_success("builder", job) == 404 and report_failure("builder", job) == 404
+    expect ids.map(id => status_of(id)) == ["held", "running"]
+    expect_stats([("jobs_failed", 1), ("jobs_succeeded", 0)])
+  })
+}
+
+test "if a stop races with a renewal and a success, either the stop or the success is refused" {
+  with_split_after(5, () => {
+    id = submit("/a")
+    job = claim_now("/a")
+    (stop, _, success) = simulate(
+      only: [],
+      () => tasks.all(
+        () => stop_job("/a"),
+        () => renew_as("builder", job),
+        () => report_success("builder", job),
+      ),
+    )
+
+    expect [stop, success].sorted() == [204, 404] and running_jobs().is_empty()
+    expect status_of(id) == if stop == 204 { "waiting" } else { "satisfied" }
+    expect_stats([("jobs_failed", if stop == 204 { 1 } else { 0 })])
+  })
+}
+
+test "whatever fails, a stop that was accepted takes effect once, and loses no request" {
+  set_time_limit(120s)
+  with_split_after(1, () => {
+    ids = ["/docs", "/docs/a"].map(path => submit(path))
+    job = claim_now("/docs")
+    stop = simulate(() => {
+      reply = client("root").delete("/jobs/running?path=/docs")
+      if reply.end is :status(204) { _ = client("builder").post("/jobs/{job}/success", "") }
+      reply
+    })
+
+    // If the stop was lost, the lease's end splits the job.
+    move_clock(60s)
+    wait(65s)
+    expect held_sections() == ["/docs 1 1"] and waiting_jobs() == ["/docs/a 1 0"]
+    if stop.end is :status(204) { expect first_error("/holds", "holds") == stop_error }
+    for path in ["/docs/a", "/docs"] { finish_job(claim_now(path)) }
+    expect ids.all(id => status_of(id) == "satisfied")
+    expect_stats([("requests_satisfied", 2), ("jobs_failed", 1)])
+  })
+}
+
 test "a stop that's repeated with its idempotency key doesn't stop the next claim" {
   with_short_lease(() => {
     root = client("root").with_header("idempotency-key", "stop-1")

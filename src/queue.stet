@@ -388,6 +388,13 @@ pub fn stop(edit state: State, path: SitePath, now: Moment) -> Bool {
 
 const stop_reason: Reason = "stopped by an administrator"
 
+// Ends a job that its worker has finished, but only if it was stopped.
+pub fn end_if_stopped(edit state: State, path: SitePath, timing: Timing, now: Moment) {
+  if state.running.get(path)?.is_stopped == true {
+    record_failure(edit state, path, stop_reason, timing, now)
+  }
+}
+
 // Ends a running job that didn't succeed, and splits it or queues it again.
 pub fn record_failure(
   edit state: State,

@@ -71,6 +71,18 @@ fn report_success(worker: Worker, request: Request, id: Str) -> Response {
     queue.succeed(edit state, path, tx.now)
     tallies.sweep(edit state, path, tx.now)  // One batch is usually all, which saves a change.
     http.empty(204)
+  }) catch refusal {
+    if refusal.status == 404 { end_if_stopped(worker, id) }
+    fail refusal
+  }
+}
+
+// A stopped job's success is refused, but it shows that the rebuild is over, so nothing need wait
+// for the lease. This is a change of its own, since a refused write saves nothing.
+fn end_if_stopped(worker: Worker, id: Str) {
+  database.change(worker.caller, (state, tx) => {
+    path = queue.leased_path(state, id, tx.user_id, tx.now) else return
+    queue.end_if_stopped(edit state, path, given_timing(), tx.now)
   })
 }
 
