@@ -40,6 +40,7 @@ pub type PlainQueue {
   pub readonly costs: Map<Text, Int> = Map(),
   pub readonly holds: List<Hold> = [],
   running: List<Job> = [],
+  stopped: List<Text> = [],
   requests: List<Request> = [],
 }
 
@@ -165,6 +166,8 @@ fn PlainQueue.split(edit self, section: Str, failures: Int, now: Moment) -> Bool
   true
 }
 
+pub fn PlainQueue.stop(edit self, path: Str) { @stopped.push(path) }
+
 pub fn PlainQueue.record_failure(
   edit self,
   path: Str,
@@ -174,7 +177,9 @@ pub fn PlainQueue.record_failure(
 ) {
   failed = @running.remove(@running.find_where(job => job.path == path) else panic("it's running"))
   @move_requests(path, from: :running, to: :queued)
-  if (failed.failures + 1 >= split_after or is_out_of_time)
+  was_stopped = @stopped.has(path)
+  @stopped.retain(other => other != path)
+  if (failed.failures + 1 >= split_after or is_out_of_time or was_stopped)
       and @split(path, failed.failures + 1, now) {
     return
   }

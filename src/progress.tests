@@ -41,6 +41,7 @@ data Run {
   worker: Text,
   claimed_at: Moment,
   lease_end: Moment,
+  is_stopped: Bool = false,
   outcome: Outcome = :running,
 }
 
@@ -180,6 +181,19 @@ fn Day.note_overtaken(edit self, path: SitePath) {
   }
 }
 
+fn Day.stop(edit self, path: SitePath) {
+  now = @now
+  found =
+    @runs.find_where(run => run.outcome is :running and run.path == path and now < run.lease_end)
+  @change("root", state => {
+    expect queue.stop(edit state, path, now) == (found is not none)
+  })
+
+  at = found else return
+  @runs[at].is_stopped = true
+  @plain.stop(path)
+}
+
 type Report = success | failure | renewal
 
 // Anyone may try to report on any run, however old. Only its worker is heard, and only in time.
@@ -188,9 +202,16 @@ fn Day.report(edit self, at: Int, worker: Str, report: Report) {
   is_held = run.outcome is :running and run.worker == worker and now < run.lease_end
   expect queue.leased_path(@state, "{at}", worker, now)
     == if is_held { some(run.path) } else { none }
+  expect queue.unstopped_path(@state, "{at}", worker, now)
+    == if is_held and not run.is_stopped { some(run.path) } else { none }
   if not is_held { return }
 
   match report {
+    :renewal if run.is_stopped => {}
+    :success if run.is_stopped => {
+      @change(worker, state => queue.end_if_stopped(edit state, run.path, timing, now))
+      @note_failed(at, is_out_of_time: false)
+    }
     :success => {
       @change(worker, state => queue.succeed(edit state, run.path, now))
       @plain.succeed(run.path, now)
@@ -446,6 +467,24 @@ test "so does a day with a hung page, on which no rebuild outlasts the highest l
     expect day.state.running.all().to_list().all(((_, job)) => day.now < job.started_at + 90s)
     _ = day.claim_job("builder")
     day.play(edit rng, 8)
+  }
+
+  day.finish()
+}
+
+// The administrator tries paths at random, so some aren't running, or have been stopped already.
+test "so does a day on which jobs are stopped" (seed: u64) {
+  set_time_limit(120s)
+  var rng = random.new(seed), day = new_day(edit rng, has_fixed_costs: each(true, false))
+  day.ask(slow_page)
+  for _ in 0..12 {
+    day.pass(5s)
+    _ = day.claim_job("builder")
+    for path in site + [slow_page] {
+      if rng.below(3) == 0 { day.stop(path) }
+    }
+
+    day.play(edit rng, 6)
   }
 
   day.finish()
