@@ -32,7 +32,8 @@ refused, and the job that the merge was waiting for then can't end. Splitting a 
 queue holds up other writes for about 3 s.
 
 The first start on data from before there were splits reads every stored request, unless the queue is
-empty. That takes about 2 s for each 100,000. The earlier version can't open the data afterward.
+empty. That takes about 2 s for each 100,000. The earlier version can't open the data afterward, and
+nor can a version from before there were stops.
 
 In another terminal, say that /docs costs as much as two pages, edit three, and rebuild them as one:
 
@@ -58,11 +59,12 @@ In another terminal, say that /docs costs as much as two pages, edit three, and 
 | Application | `POST /requests` `{"path"}` | 201 with the request. Send an `Idempotency-Key` to retry safely for a day |
 | Application | `GET /requests/:id` | Its `status`, which is `waiting`, `running`, `held` or `satisfied`, and the `job` that covers it |
 | Worker | `POST /jobs/claim` | 200 with a job's `id`, `path`, `requests` and `lease_ends_at`, or 204 if none is available |
-| Worker | `POST /jobs/:id/renew` | The same job, with its lease extended as far as `MAX_RUN` allows |
-| Worker | `POST /jobs/:id/success` | 204. The job's requests are satisfied |
+| Worker | `POST /jobs/:id/renew` | The same job, with its lease extended as far as `MAX_RUN` allows. 404 if it was stopped |
+| Worker | `POST /jobs/:id/success` | 204. The job's requests are satisfied. 404 if it was stopped |
 | Worker | `POST /jobs/:id/failure` `{"error"}` | 204. The job is queued again, or split |
 | Admin | `GET /stats` | Counts of requests and jobs, with `sections_held`, `jobs_saved` and `cost_saved` |
 | Admin | `GET /jobs/waiting`, `GET /jobs/running` | The queue, with each job's failures and last error |
+| Admin | `DELETE /jobs/running?path=` | 204. The job is stopped. 404 if none is running for just that path |
 | Admin | `GET /holds` | The `holds`, each with its `path`, `requests`, `failures` and `last_error` |
 | Admin | `DELETE /holds?path=` | 204. The hold ends at once. 404 if that path isn't held |
 | Admin | `PUT /costs` `{"path", "cost"}` | Sets what a path costs to rebuild, counted in ordinary pages |
@@ -80,12 +82,23 @@ A list takes `limit`, up to 200, and `from`, which is the previous page's `next`
   asked for the page that failed. So keep secrets out of a failure's `error`.
 - NOTES.md has the finer rules and the limits.
 
+## When a rebuild hangs
+
+Stop it with `DELETE /jobs/running?path=`. The job fails with "stopped by an administrator", and is
+split if it can be, or else retried. Its worker's next renewal gets 404, which tells it to stop.
+
+**The work behind it may still wait for up to one `LEASE`.** The server can't know that the worker has
+stopped, and a path is never rebuilt at the same time as its ancestor. So the job stays in
+`GET /jobs/running` until the `lease_ends_at` that's shown there, or until its worker reports, and
+only then counts as failed. A worker can end that wait by reporting a failure once it has stopped.
+
 ## When a section keeps failing
 
-A job is split once it has `SPLIT_AFTER` failures, or reaches its time limit. Each unsatisfied request
-inside the section is queued again under its own path, and the section is held. Requests for just that
-path show `held`, with no maximum wait, and nothing is promoted to it or above it. The hold ends once
-the requests that its split released are satisfied, or when a job for a section above starts.
+A job is split once it has `SPLIT_AFTER` failures, reaches its time limit or is stopped. Each
+unsatisfied request inside the section is queued again under its own path, and the section is held.
+Requests for just that path show `held`, with no maximum wait, and nothing is promoted to it or above
+it. The hold ends once the requests that its split released are satisfied, or when a job for a section
+above starts.
 
 - **A split needs room in the queue,** which takes 10,000 jobs. The hold counts as one, and so does
   each different path that's released, before any merge. So a job with requests for 10,000 or more
@@ -108,9 +121,10 @@ path.
   satisfied. So an old job for `/caf%C3%A9` may run beside a new one for `/café`, unless you let the
   queue empty before you upgrade. An old cost for `/caf%C3%A9` stays listed, but doesn't apply to
   `/café` and can no longer be named. Delete such costs before you upgrade, and set them again after.
+  Nor can a job with such a path be named to stop it.
 - **A query has its own escapes, which come off first,** and there a `+` is a space. So encode the
-  path in `DELETE /costs` or `DELETE /holds` like any query's value: `/a%2Bb` for `/a+b`, `/100%2525`
-  for `/100%25`.
+  path in `DELETE /costs`, `DELETE /holds` or `DELETE /jobs/running` like any query's value: `/a%2Bb`
+  for `/a+b`, `/100%2525` for `/100%25`.
 
 ## What's proved, and what's only tested
 
@@ -123,10 +137,14 @@ which is only tested.
 - No route starts a job while its path, an ancestor or a descendant is running, or ends such a job
   to make room. That's about the jobs that the queue has handed out: it can't stop a worker who goes
   on past the lease.
-- While a lease lasts, only the worker that claimed the job can change or end it, and the lease is
-  never shortened. After that, no report or renewal takes effect: the job can only be queued again
-  or split, by the server. Workers that share a name are told apart by the job's id. The look-up of
-  that id is proved, but that each route uses it is only tested.
+- While a lease lasts, only the worker that claimed the job can end it, or change it other than by
+  marking it as stopped, and the lease is never shortened. After that, no report, renewal or stop
+  takes effect: the job can only be queued again or split, by the server. Workers that share a name
+  are told apart by the job's id. The look-up of that id is proved, but that each route uses it is
+  only tested.
+- Once a job is marked as stopped, it stays so until it ends, its lease never grows, and it's never
+  recorded as a success. No claim begins as stopped. That the route marks the job, what its worker is
+  then told, and its error, count and split are only tested.
 - No route sets a lease to end more than `MAX_RUN` after its claim, and the step that ends leases
   leaves no job running once its lease is over. That the server takes that step on time, that a
   renewal extends a lease as far as it may, and that the worker is told the saved end are only tested.
@@ -158,23 +176,23 @@ which is only tested.
 
 Checked at run time, on every change: the count of requests received is the sum of those in jobs,
 those held and those satisfied; only applications add requests, only workers claim and report, and
-only administrators set costs, or end a hold with no success inside it and no start above it. The
-proved rules about saved rows are checked then too.
+only administrators set costs, stop jobs, or end a hold with no success inside it and no start above
+it. The proved rules about saved rows are checked then too.
 
 Only tested:
-- Generated days of edits, changing costs and time limits, failures and lapsed leases are compared,
-  after each step, with a diary and a plain version of the queue. That covers the quiet spell, when
-  merges and splits are made, when holds end, the order in which jobs go out, the waits before
-  retries, and that the administrator's counts and savings agree with what the requests show. It also
-  checks that no merge outgrows the job limit.
+- Generated days of edits, changing costs and time limits, failures, stops and lapsed leases are
+  compared, after each step, with a diary and a plain version of the queue. That covers the quiet
+  spell, when merges and splits are made, when holds end, the order in which jobs go out, the waits
+  before retries, and that the administrator's counts and savings agree with what the requests show.
+  It also checks that no merge outgrows the job limit.
 - On generated days with broken pages and constant edits, each request that covers no broken page is
   satisfied.
 - Generated names, escaped at random, come back in one spelling that names them again, and cover each
   other just as their pages do.
 - Through the whole server: reading a path, who may read what, the routes' JSON, that a lapsed lease
   is noticed, several workers at once, splitting older requests, and surviving crashes and disk faults.
-- Scripts run a full queue of the longest paths through the built server, the largest split, and a day
-  of 101,000 edits with idempotency keys.
+- Scripts run a full queue of the longest paths through the built server, the largest split, a stop
+  that causes it, and a day of 101,000 edits with idempotency keys.
 - slow/nested_sections.stet builds up the largest merge, and takes about 90 s. After `stet build`:
 
       DATA=$(mktemp -d) PROGRAM=$PWD/tmp/main PORT=8120 URL=http://127.0.0.1:8120 \
