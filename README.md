@@ -128,56 +128,65 @@ path.
 
 ## What's proved, and what's only tested
 
-Proved, taking the store library's word for how its tables work. Telling which paths are inside
-which is only tested.
+Proved, taking the store library's word for how its tables work. Three things are only tested
+throughout:
+- Telling which paths are inside which.
+- That a valid call is accepted, and finishes in time. One that's refused or cut off saves nothing.
+- That a split queues or holds every request in its section. It finds them in a saved tally of the
+  paths that were asked for, and no proof says that the tally is right.
+
+The rules are:
 - Two spellings that decode to the same text are never read as two different paths. Which spellings
   are accepted, that different pages stay apart, and that each route reads its path so are only tested.
 - A request shows as satisfied exactly when a covering job that started after it arrived has been
-  recorded as a success. Only a running job can be recorded so, and the record never changes.
+  recorded as a success. Only a running job can be recorded so, and the record never changes. That a
+  worker's success makes that record, and that its failure doesn't, are only tested.
 - No route starts a job while its path, an ancestor or a descendant is running, or ends such a job
   to make room. That's about the jobs that the queue has handed out: it can't stop a worker who goes
   on past the lease.
-- While a lease lasts, only the worker that claimed the job can end it, or change it other than by
-  marking it as stopped, and the lease is never shortened. After that, no report, renewal or stop
-  takes effect: the job can only be queued again or split, by the server. Workers that share a name
-  are told apart by the job's id. The look-up of that id is proved, but that each route uses it is
-  only tested.
+- A lease is never shortened. While it lasts, only its worker can end or change the job, except that
+  the job can be marked as stopped. Once it's over, no report, renewal or stop takes effect, and the
+  server can only queue the job again or split it. Workers that share a name are told apart by the
+  job's id. The look-up of that id is proved, but that each route uses it is only tested.
 - Once a job is marked as stopped, it stays so until it ends, its lease never grows, and it's never
   recorded as a success. No claim begins as stopped. That the route marks the job, what its worker is
   then told, and its error, count and split are only tested.
-- No route sets a lease to end more than `MAX_RUN` after its claim, and the step that ends leases
-  leaves no job running once its lease is over. That the server takes that step on time, that a
-  renewal extends a lease as far as it may, and that the worker is told the saved end are only tested.
+- No route sets a lease to end more than `MAX_RUN` after its claim. When the server checks a job whose
+  lease is over, that job ends. That it checks each job on time, that a renewal extends a lease as far
+  as it may, and that the worker is told the saved end are only tested.
 - Unless its path is held, a new request is put in a covering job whose deadline is at most the
-  maximum wait away. No edit or merge drops a waiting job's work, gives it a later deadline, or moves
-  it into a section that has a rebuild running inside. But a new request, a failed job or a hold's
-  requests can join such a section, and then wait with it, even past their own deadline. A split does
-  none of those things to jobs outside its section. What becomes of the work inside is only tested.
+  maximum wait away.
+- No edit or merge drops a waiting job's work, gives it a later deadline, or moves it into a section
+  that has a rebuild running inside. Nor does a split, for jobs outside its section. But a new request,
+  a failed job or a hold's requests can join a section that's waiting for such a rebuild. They then
+  wait with it, even past their own deadline.
 - The search for a job to hand out never comes up empty while one is past its deadline, unless that
-  job overlaps a running one. That the route hands out what the search finds is only tested.
-- Edits can't keep a waiting section busy. A job appears inside it only in place of others that were
-  waiting there, and each rebuild that starts inside it uses one up. Each of those may take up to
-  `MAX_RUN`. The exception is a split, which makes new jobs in its own section.
+  job overlaps a running one. Which job goes first, and that the route hands out what the search
+  finds, are only tested.
+- Edits can't keep a waiting section busy. Unless it or a section above is split, the jobs waiting
+  inside it never grow in number, and each rebuild that starts there uses one up. Each of those may
+  take up to `MAX_RUN`.
 - A job that ends without success leaves a waiting job that covers its path, or a hold on that path.
 - A hold begins only in place of a failed job that has none waiting above it, and no job waits for its
-  path while it lasts. Its count of paths to wait for never rises. If it has requests, it ends only by
-  leaving a job that covers them, waiting or just started. That the count is of the paths that its
-  split released, and that the hold ends when they're satisfied, are only tested.
-- No route queues a path that wasn't asked for, or just running or held, unless its cost has been set
-  and it covers no hold. A split goes by a saved tally of the paths that were asked for, which is only
-  tested.
-- The function that merges jobs never raises what they cost in all, and promotes only if that lowers
-  it. That rests on each waiting job having its path's current cost, which no route can break. That a
-  merge or a promotion is made whenever it's due is only tested.
+  path while it lasts. The number of paths that it waits for never rises. If it has requests, it ends
+  only by leaving a job that covers them, waiting or just started. That it counts its requests and
+  those paths correctly, and that it ends when those paths are satisfied, are only tested.
+- A job is queued only for a path that was asked for, or was running or held just before, or for a
+  section whose cost has been set and that covers no hold.
+- The function that merges jobs never raises what they cost in all, at the current costs, and promotes
+  only if that lowers it. That no route promotes in any other way, and that a merge or a promotion is
+  made whenever it's due, are only tested.
 - A request is saved under its sender's name. A look-up finds just the requests under the name that
   it's given, and its refusal says nothing of anyone else's. That the route passes it the caller's
-  name is only tested. Jobs are shared, so their paths and times aren't private (see NOTES.md), and
-  one application can fill the queue for all.
+  name is only tested. Jobs are shared, so their paths, times and errors aren't private (see
+  NOTES.md), and one application can fill the queue for all.
 
-Checked at run time, on every change: the count of requests received is the sum of those in jobs,
-those held and those satisfied; only applications add requests, only workers claim and report, and
-only administrators set costs, stop jobs, or end a hold with no success inside it and no start above
-it. The proved rules about saved rows are checked then too.
+Checked at run time, on every change:
+- The count of requests received is the sum of those in jobs, those held and those satisfied.
+- Only applications add requests, only workers claim and report, and only administrators set costs or
+  stop jobs.
+- A hold ends only when an administrator ends it, a job inside it succeeds, or one above it starts.
+- The proved rules about saved rows are checked then too.
 
 Only tested:
 - Generated days of edits, changing costs and time limits, failures, stops and lapsed leases are
