@@ -12,6 +12,7 @@ import server/scenarios {
   set_disk_fault, start, wait,
 }
 import server/verbs { Verbs }
+import ./first_release
 import ./plain_queue { contains, overlap }
 import ./queue
 import ./state { State }
@@ -28,8 +29,12 @@ fn tokens(names: [Str]) -> Text { names.map(name => "{name}:{token(name)}").join
 
 fn with_server(scene: fn()) { with_program(main, scene) }
 
-fn with_program(program: concurrent fn() -> u8, scene: fn()) {
+fn with_program(program: concurrent fn() -> u8, scene: fn()) { with_version(program, "new", scene) }
+
+// Only `any_version` heeds the version.
+fn with_version(program: concurrent fn() -> u8, version: Str, scene: fn()) {
   settings = [
+    "VERSION={version}",
     "APP_TOKENS={tokens(["cms", "shop"])},{tokens(access_test.names)}",
     "WORKER_TOKENS={tokens(["builder", "helper"])}",
     "ADMIN_TOKENS={tokens(["root"])}",
@@ -1301,20 +1306,34 @@ fn drop_tallies() -> Int {
   }
 }
 
-fn either_version() -> u8 {
+fn any_version() -> u8 {
   if Env.args() == ["drop-tallies"] {
     Console.print("{drop_tallies() catch _ { return 1 }}")
     return 0
   }
 
-  if Env.get("VERSION") != "old" { return main() }
-  serve_undecoded() catch _ { return 1 }
+  if Env.args() == ["drop-shares"] {
+    drop_shares() catch _ { return 1 }
+    return 0
+  }
+
+  {
+    match Env.get("VERSION") else "" {
+      "first" => serve_old(has_tallies: false)
+      "undecoded" => serve_undecoded()
+      "tallies" => serve_old(has_tallies: true)
+      else => return main()
+    }
+  } catch _ {
+    return 1
+  }
+
   0
 }
 
 test "paths that were stored undecoded keep their spelling, and their requests are satisfied" {
-  with_program(either_version, () => {
-    start(["VERSION=old"])
+  with_program(any_version, () => {
+    start(["VERSION=undecoded"])
     asked = ["/caf%C3%A9", "/100%"].map(path => (path, submit(path)))
     start(["VERSION=new"])
     for (path, id) in asked {
@@ -1333,7 +1352,7 @@ fn stop_as_old_version() {
 
 test "requests from before there were tallies are split like any others, and tallied once" {
   set_time_limit(120s)
-  with_program(either_version, () => {
+  with_program(any_version, () => {
     start(["QUIET=0s"])
     _ = submit("/docs/done")
     finish_job(claim_now("/docs/done"))
@@ -1351,7 +1370,7 @@ test "requests from before there were tallies are split like any others, and tal
 }
 
 test "a split keeps the savings of such requests, though their costs have changed since" {
-  with_program(either_version, () => {
+  with_program(any_version, () => {
     start(["QUIET=0s", "SPLIT_AFTER=1"])
     _ = set_cost("/docs/b", 10)
     for path in ["/docs", "/docs/b", "/docs/c"] { _ = submit(path) }
@@ -1373,7 +1392,7 @@ test "a split keeps the savings of such requests, though their costs have change
 
 test "a large job's tallies are all swept away after its success, and later ones stay" {
   set_time_limit(120s)
-  with_program(either_version, () => {
+  with_program(any_version, () => {
     _ = submit("/docs")
     _ = tasks.map_index(1_100, 32, number => submit("/docs/{number}"))
     job = claim_when_quiet("/docs")
@@ -1382,5 +1401,126 @@ test "a large job's tallies are all swept away after its success, and later ones
     wait(1s)
     kill()
     expect run_command("drop-tallies").stdout == "1\n"
+  })
+}
+
+// Serves today's routes on data that's upgraded no further than an old version would have done it.
+fn serve_old(has_tallies: Bool) {
+  credentials = Credentials.from_settings()
+  with saved_state.Store = saved_state_disk.open(database),
+      settings.Given = settings.give(Timing.from_settings()) {
+    while has_tallies and database.state().upgrade is :from(_, _) {
+      database.change(rules.no_caller(), (state, _) => upgrade.tally_batch(edit state))
+    }
+
+    http.serve(
+      "127.0.0.1",
+      scenarios.port,
+      http.Config { staff_role: access.admin_role },
+      request => credentials.sign_in(request),
+      http.coded_errors,
+      router => {
+        add_routes(edit router)
+        router.write("POST /first-release/:id/failure", fail_as_first_release)
+      },
+      store: database.upkeep(),
+    )
+  }
+}
+
+fn fail_as_first_release(by: access.Worker, request: http.Request, id: Str) -> http.Response {
+  database.write(request, by.caller, (state, tx) => {
+    path = queue.leased_path(state, id, tx.user_id, tx.now) else return http.empty(404)
+    first_release.retry(edit state, path, settings.Given<Timing>.get(), tx.now)
+    http.empty(204)
+  })
+}
+
+fn drop_shares() {
+  with saved_state.Store = saved_state_disk.open(database),
+      settings.Given = settings.give(Timing {}) {
+    database.change(rules.no_caller(), (state, _) => first_release.drop_shares(edit state))
+  }
+}
+
+fn with_first_release(scene: fn()) {
+  with_version(any_version, "first", () => {
+    start(["QUIET=0s", "MAX_WAIT=2s", "LEASE=10s"])
+    scene()
+  })
+}
+
+fn upgrade_first_release(to: Str) {
+  stop_as_old_version()
+  expect run_command("drop-shares").exit_code == 0
+  start(["VERSION={to}"])
+}
+
+// Leaves "/" waiting, and counting a request that a job inside it has satisfied.
+fn miscount_on_first_release() -> List<Text> {
+  var ids = ["/a/x", "/a", "/slow"].map(path => submit(path))
+  (section, slow) = (claim_now("/a"), claim_now("/slow"))
+  for path in ["/a/x", "/"] { ids.push(submit(path)) }
+  expect client("builder").post("/first-release/{section}/failure", "").status() == 204
+  wait(2s)
+  for job in [claim_now("/a/x"), slow] { finish_job(job) }
+  expect_stats([("requests_satisfied", 2)])
+  ids
+}
+
+test "a job that the first release miscounted is put right, and is split as usual" {
+  with_first_release(() => {
+    ids = miscount_on_first_release()
+    upgrade_first_release(to: "new")
+    expect_counts(ids, satisfied: 3)
+    expect waiting_jobs() == ["/ 2 1"]
+    for _ in 0..4 { fail_job(claim_when_quiet("/")) }
+    expect held_sections() == ["/ 1 5"] and waiting_jobs() == ["/a 1 0"]
+
+    for path in ["/a", "/"] { finish_job(claim_now(path)) }
+    expect ids.all(id => status_of(id) == "satisfied")
+    expect_stats([("requests_satisfied", 5), ("unmerged_cost", 5)])
+  })
+}
+
+test "requests that joined a busy section on the first release go to the job that serves them" {
+  with_first_release(() => {
+    var ids: List<Text> = [submit("/slow")]
+    slow = claim_now("/slow")
+    ids.push(submit("/a"))
+    section = claim_now("/a")
+    for path in ["/a/x", "/", "/a/y", "/b"] { ids.push(submit(path)) }
+    upgrade_first_release(to: "new")
+    fail_job(section)
+    wait(2s)
+    for job in [claim_now("/a"), slow] { finish_job(job) }
+    expect_counts(ids, satisfied: 4)
+
+    _ = claim_now("/")
+    expect stop_job("/") == 204
+    wait(11s)
+    expect held_sections() == ["/ 1 1"] and waiting_jobs() == ["/b 1 0"]
+  })
+}
+
+test "a job that's stuck on such a count ends once the new version starts" {
+  with_first_release(() => {
+    ids = miscount_on_first_release()
+    upgrade_first_release(to: "tallies")
+    _ = claim_now("/")
+    expect stop_job("/") == 204
+    wait(12s)
+    expect running_jobs() == ["/ 3 1"]
+
+    start(["VERSION=new"])
+    wait(5s)
+    expect running_jobs().is_empty()
+    expect held_sections() == ["/ 1 2"] and first_error("/holds", "holds") == stop_error
+    expect_counts(ids, satisfied: 3)
+    _ = claim_now("/a")
+
+    stats = client("root").get("/stats").body
+    start([])
+    expect client("root").get("/stats").body == stats and running_jobs() == ["/a 1 0"]
   })
 }
