@@ -174,6 +174,7 @@ pub fn PlainQueue.record_failure(
   now: Moment,
   split_after: Int,
   is_out_of_time: Bool,
+  is_first_release: Bool,
 ) {
   failed = @running.remove(@running.find_where(job => job.path == path) else panic("it's running"))
   @move_requests(path, from: :running, to: :queued)
@@ -186,7 +187,7 @@ pub fn PlainQueue.record_failure(
 
   retry_at = now + min(1s * 2.pow(min(failed.failures, 10)), max_wait)
   job = Job { path, ready_at: retry_at, deadline: retry_at, failures: failed.failures + 1 }
-  if not @waiting.any(other => is_inside(path, other.path)) { return @add(job) }
+  if is_first_release or not @waiting.any(other => is_inside(path, other.path)) { return @add(job) }
   @waiting.push(job)
   @make_due_merges()
 }

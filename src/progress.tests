@@ -5,6 +5,7 @@ import random
 import settings
 import server/saved_state
 import ./callers { role_of }
+import ./first_release
 import ./plain_queue { PlainQueue, contains, is_inside, max_wait, overlap }
 import ./queue
 import ./state { Cost, Tally, Totals }
@@ -22,7 +23,8 @@ const workers: List<Text> = ["builder", "helper"]
 
 // `queued_in` is the job that it was shown when it arrived, or when its rebuild last failed or its
 // hold ended. Only the jobs that were waiting inside that one then may go ahead of it, and `ahead`
-// counts them down.
+// counts them down. If it came before there were tallies, `estimate` is its path's cost at the
+// upgrade.
 data Asked {
   path: SitePath,
   cost: Int,
@@ -30,6 +32,7 @@ data Asked {
   queued_at: Moment,
   ahead: Int = 0,
   is_held: Bool = false,
+  estimate: Int? = none,
 }
 
 type Outcome = running | succeeded | failed
@@ -49,6 +52,9 @@ fn Run.serves(self, number: Int, asked: Asked) -> Bool {
   number < @heard and contains(@path, asked.path)
 }
 
+// The first release could miscount, and the versions after it went on from what it had counted.
+type Version = first | between | latest
+
 type Day {
   state: State = State {},
   now: Moment = Moment.epoch(),
@@ -59,7 +65,7 @@ type Day {
   has_fixed_costs: Bool = true,
   max_run: Duration = 1h,
   split_after: Int = 5,
-  old_requests: Int = 0,
+  version: Version = :latest,
 }
 
 fn Day.timing(self) -> Timing { Timing { max_run: @max_run, split_after: @split_after } }
@@ -74,6 +80,7 @@ fn Day.lease_end(self, claimed_at: Moment) -> Moment {
 fn Day.change(edit self, user: Str, make_edit: fn(edit State)) {
   before = copy @state
   make_edit(edit @state)
+  if @version is :first { first_release.drop_shares(edit @state) }
   var tx = saved_state.fake_tx(user, @now, role_of(user))
   with settings.Given = settings.give(@timing()) { saved_state.run_rules(before, @state, edit tx) }
   expect tx.broken_rule is none
@@ -162,7 +169,7 @@ fn Day.claim_job(edit self, worker: Str) -> Bool {
   (id, served) = ("{@runs.size}", @unserved().count(asked => contains(path, asked.path)))
   @change(worker, state => _ = queue.start(edit state, path, id, worker, timing, now))
   @plain.start(path)
-  expect @state.running.get(path)?.work.requests == served
+  expect @state.running.get(path)?.work.requests == served or @version is not :latest
   @runs.push(Run { path, heard: @asked.size, worker, claimed_at: now, lease_end: @lease_end(now) })
   @note_overtaken(path)
   true
@@ -219,6 +226,10 @@ fn Day.report(edit self, at: Int, worker: Str, report: Report) {
       @merged_cost += @cost(run.path)
       @note_ended_holds()
     }
+    :failure if @version is :first => {
+      @change(worker, state => first_release.retry(edit state, run.path, timing, now))
+      @note_failed(at, is_out_of_time: false)
+    }
     :failure => {
       @change(worker, state => queue.record_failure(edit state, run.path, "it broke", timing, now))
       @note_failed(at, is_out_of_time: false)
@@ -235,6 +246,10 @@ fn Day.end_leases(edit self) {
   (timing, now) = (@timing(), @now)
   for at, run in copy @runs {
     if run.outcome is not :running { continue }
+    if @version is :first and run.lease_end <= now {
+      @change("", state => first_release.retry(edit state, run.path, timing, now))
+    }
+
     @change("", state => queue.end_lease(edit state, run.path, timing, now))
     if run.lease_end <= now {
       @note_failed(at, is_out_of_time: run.lease_end - run.claimed_at >= @max_run)
@@ -252,7 +267,7 @@ fn Day.sweep(edit self) {
 
 fn Day.note_failed(edit self, at: Int, is_out_of_time: Bool) {
   path = copy @runs[at].path
-  @plain.record_failure(path, @now, @split_after, is_out_of_time)
+  @plain.record_failure(path, @now, @split_after, is_out_of_time, @version is :first)
   @runs[at].outcome = :failed
   for number in 0..@asked.size {
     was_split = @is_held(path) and contains(path, @asked[number].path)
@@ -309,12 +324,20 @@ fn Day.check_counts(self) {
     if @first_run_for(number)?.outcome == :succeeded { satisfied.push(asked) }
   }
 
+  // Old data has only each job's cost in all. If costs change, just the day's total can be judged.
+  knows_costs =
+    @has_fixed_costs or @asked.all(asked => asked.estimate is none) or satisfied.size == @asked.size
+
   expect @state.totals == Totals {
     requests_received: @asked.size,
     requests_satisfied: satisfied.size,
     jobs_succeeded: @runs.count(run => run.outcome is :succeeded),
     jobs_failed: @runs.count(run => run.outcome is :failed),
-    unmerged_cost: satisfied.sum(asked => asked.cost),
+    unmerged_cost: if knows_costs {
+      satisfied.sum(asked => asked.cost)
+    } else {
+      @state.totals.unmerged_cost
+    },
     merged_cost: @merged_cost,
   }
 
@@ -335,8 +358,8 @@ fn Day.check_tallies(self) {
     first = @state.requests.get(("cms", "{number}"))?.arrived else panic("a request is lost")
     edit tally = expected.get_or_insert(asked.path, Tally { first, requests: 0, unmerged_cost: 0 })
     tally.requests += 1
-    if number < @old_requests {
-      tally.estimated_cost += asked.cost
+    if asked.estimate is some(estimate) {
+      tally.estimated_cost += estimate
     } else {
       tally.unmerged_cost += asked.cost
     }
@@ -390,6 +413,7 @@ fn Day.check(self) {
   @check_progress()
   @check_leases()
   @check_waiting()
+  if @version is not :latest { return }
   @check_holds()
   @check_counts()
   @check_tallies()
@@ -439,17 +463,21 @@ test "a day of edits, claims and reports keeps the spec's rules" (seed: u64) {
 }
 
 // An ordinary day seldom has jobs that run, fail and are promoted inside a section that's waiting.
+fn Day.wait_for_slow_page(edit self, edit rng: random.Rng) {
+  @ask(slow_page)
+  for _ in 0..2 { @ask(site[1 + rng.below(site.size - 1)]) }
+  @pass(max_wait)
+  while @claim_job("builder") {}
+
+  pages = site.filter(path => path.size > "/ab/".size)
+  for _ in 0..6 { @ask(pages[rng.below(pages.size)]) }
+  @ask("/")
+}
+
 test "so does a day on which the whole site waits for one slow page" (seed: u64) {
   set_time_limit(120s)
   var rng = random.new(seed), day = new_day(edit rng, has_fixed_costs: each(true, false))
-  day.ask(slow_page)
-  for _ in 0..2 { day.ask(site[1 + rng.below(site.size - 1)]) }
-  day.pass(max_wait)
-  while day.claim_job("builder") {}
-
-  pages = site.filter(path => path.size > "/ab/".size)
-  for _ in 0..6 { day.ask(pages[rng.below(pages.size)]) }
-  day.ask("/")
+  day.wait_for_slow_page(edit rng)
   day.play(edit rng, 60)
   day.finish()
 }
@@ -490,25 +518,50 @@ test "so does a day on which jobs are stopped" (seed: u64) {
   day.finish()
 }
 
-// Leaves the data as a version with no tallies would have, and upgrades it.
-fn Day.upgrade(edit self) {
+// Leaves the data as a version with no tallies would have, and tallies it.
+fn Day.tally(edit self) {
   @state.tallies = State {}.tallies
   @state.sweeps = State {}.sweeps
-  @old_requests = @asked.size
+  for edit asked in @asked { asked.estimate = @plain.cost(asked.path) }
   while @state.upgrade is not :done {
     @change("", state => upgrade.tally_batch(edit state, limit: 3))
   }
 }
 
-// An old request's own cost isn't known, so the diary can judge this only if costs never change.
+// From here on, every count has to be right.
+fn Day.upgrade(edit self) {
+  @version = :latest
+  @check()
+}
+
 test "so does a day that began before there were tallies" (seed: u64) {
   set_time_limit(120s)
   var rng = random.new(seed), day = new_day(edit rng, has_fixed_costs: true)
   day.split_after = Int.max_value()
   day.play(edit rng, 40)
+  day.tally()
   day.upgrade()
   day.split_after = 1
   day.play(edit rng, 40)
+  day.finish()
+}
+
+// Only a busy section was miscounted. The data may pass through a later version on the way.
+test "so does a day that began on the first release" (seed: u64) {
+  set_time_limit(120s)
+  var rng = random.new(seed), day = new_day(edit rng, has_fixed_costs: each(true, false))
+  day.version = :first
+  day.split_after = Int.max_value()
+  day.wait_for_slow_page(edit rng)
+  day.play(edit rng, rng.below(40))
+
+  day.tally()
+  day.version = :between
+  day.play(edit rng, [0, 20][rng.below(2)])
+
+  day.upgrade()
+  day.split_after = 1
+  day.play(edit rng, 30)
   day.finish()
 }
 
