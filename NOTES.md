@@ -21,7 +21,8 @@
 5. Siblings are promoted to their section only when that costs less than rebuilding each of them.
 6. Only I can see my request, only workers can claim and report jobs, and only administrators can
    see the savings, set costs, stop jobs, or list and end holds.
-7. The administrator's counts of requests always agree with what the requests themselves show.
+7. The administrator's counts of requests always agree with what the requests themselves show, after
+   any upgrade too.
 8. However often its worker renews, a rebuild can't hold up my request beyond its time limit, and
    it's never taken from the worker before the lease end that the worker was told.
 9. However callers escape a path, it's one path, so it's never rebuilt at the same time as itself or
@@ -30,6 +31,7 @@
     the queue has no room to split.
 11. A hold never waits for a request that arrived after its split to be satisfied.
 12. A worker can't keep a stopped job going by renewing it.
+13. A job always ends at its worker's report or the end of its lease, whichever version queued it.
 
 ## Other rules
 - These rules apply to a path once it's decoded, so an escape that stays counts as three bytes. It
@@ -92,8 +94,7 @@
 - Requests are kept for ever, with a record of each job that succeeded, and nobody has a quota.
 - The savings count only jobs that succeeded. `jobs_saved` is their requests less their number.
   `cost_saved` is each request's cost when it arrived, less each job's cost when it ended.
-  Before there were splits, only each job's total was saved. A split shares that out among such
-  requests by their paths' costs at the upgrade, so the total stays the same.
+  README.md says how that's judged for a request whose own cost wasn't saved.
 - A failure that splits counts once in `jobs_failed`. A hold is in `sections_held`, and not in
   `jobs_waiting`.
 - Waits, leases and time limits go by the machine's clock, and run on while the server is down.

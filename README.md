@@ -31,10 +31,6 @@ Give it 512 MB of memory or more. With less, merging a full queue of the longest
 refused, and the job that the merge was waiting for then can't end. Splitting a section into such a
 queue holds up other writes for about 3 s.
 
-The first start on data from before there were splits reads every stored request, unless the queue is
-empty. That takes about 2 s for each 100,000. The earlier version can't open the data afterward, and
-nor can a version from before there were stops.
-
 In another terminal, say that /docs costs as much as two pages, edit three, and rebuild them as one:
 
     app='Authorization: Bearer [REDACTED]'
@@ -51,6 +47,18 @@ In another terminal, say that /docs costs as much as two pages, edit three, and 
     curl -s 127.0.0.1:8080/jobs/$job/success -X POST -H "$worker"
     curl -s 127.0.0.1:8080/requests/$request -H "$app"    # "satisfied", by the job for /docs
     curl -s 127.0.0.1:8080/stats -H "$admin"              # "jobs_saved":2 and "cost_saved":1
+
+## Upgrading
+
+Data from any earlier version opens, even with jobs in the queue. The first start counts the
+unsatisfied requests again, and corrects each job's count and the stats before it serves anything. On
+data from before there were splits, it also reads every stored request, unless the queue is empty.
+That takes about 2 s for each 100,000. No earlier version can open the data afterward.
+
+That older data has each job's total cost, but not each request's. So **when such a total has to be
+divided, each request's share goes by its path's cost at the upgrade, and the total stays the same.**
+That happens at a split, and once among all the jobs whose counts were wrong. If some of their requests
+turn out to be satisfied already, those get what the others' costs leave over, and at least 1 each.
 
 ## Routes
 
@@ -145,7 +153,7 @@ The rules are:
   to make room. That's about the jobs that the queue has handed out: it can't stop a worker who goes
   on past the lease.
 - A lease is never shortened. While it lasts, only its worker can end or change the job, except that
-  the job can be marked as stopped. Once it's over, no report, renewal or stop takes effect, and the
+  it can be marked as stopped, and an upgrade can correct its counts. Once it's over, no report, renewal or stop takes effect, and the
   server can only queue the job again or split it. Workers that share a name are told apart by the
   job's id. The look-up of that id is proved, but that each route uses it is only tested.
 - Once a job is marked as stopped, it stays so until it ends, its lease never grows, and it's never

@@ -5,6 +5,7 @@
 // so a success is counted off without reading any request, however many have joined since.
 import ./paths { SitePath }
 import ./state { Hold, State, Tally, Work }
+import ./tallies
 
 // Holds a section whose job has failed, and returns that job's work divided among its paths.
 // `asked` has each path there that has unsatisfied requests.
@@ -30,33 +31,13 @@ pub fn begin(
   state.holds.insert(section, Hold { work, split: state.last_tick, awaited: released })
 
   holds = paths.lineage(section).reversed().map(above => state.holds.get(above))
-  costs = unmerged_costs(failed.unmerged_cost, asked.map(((_, tally)) => tally))
+  costs = tallies.divide_cost(failed.unmerged_cost, asked.map(((_, tally)) => tally))
   List.filled_by(asked.size, at => {
     (path, tally) = asked[at]
     awaited =
       holds.map(held => Size(if held is some(hold) and tally.first <= hold.split { 1 } else { 0 }))
     (path, Work { requests: tally.requests, unmerged_cost: costs[at], awaited })
   })
-}
-
-// Divides a job's unmerged cost among its tallies. What their known costs leave over belongs to
-// older requests, and goes to those in proportion to their estimates.
-fn unmerged_costs(total: Int, tallies: [Tally]) -> List<Int> {
-  var left = total - tallies.sum(tally => tally.unmerged_cost)
-  var estimated = tallies.sum(tally => tally.estimated_cost)
-  var costs = List<Int>()
-  for tally in tallies {
-    var part = 0
-    if tally.estimated_cost > 0 {
-      part = left.mul_div(tally.estimated_cost, estimated, :floor) else panic("a part fits")
-    }
-
-    costs.push(tally.unmerged_cost + part)
-    left -= part
-    estimated -= tally.estimated_cost
-  }
-
-  costs
 }
 
 // Adds work for this path to its hold. Returns false if it isn't held.

@@ -15,7 +15,7 @@ import server/verbs { Verbs }
 import ./first_release
 import ./plain_queue { contains, overlap }
 import ./queue
-import ./state { State }
+import ./state { Share, State }
 
 with scenarios
 
@@ -1313,7 +1313,12 @@ fn any_version() -> u8 {
   }
 
   if Env.args() == ["drop-shares"] {
-    drop_shares() catch _ { return 1 }
+    Console.print("{drop_shares() catch _ { return 1 }}")
+    return 0
+  }
+
+  if Env.args() == ["leave-share"] {
+    leave_share() catch _ { return 1 }
     return 0
   }
 
@@ -1436,10 +1441,15 @@ fn fail_as_first_release(by: access.Worker, request: http.Request, id: Str) -> h
   })
 }
 
-fn drop_shares() {
+// Returns how many there were.
+fn drop_shares() -> Int {
   with saved_state.Store = saved_state_disk.open(database),
       settings.Given = settings.give(Timing {}) {
-    database.change(rules.no_caller(), (state, _) => first_release.drop_shares(edit state))
+    database.change(rules.no_caller(), (state, _) => {
+      count = state.shares.size()
+      first_release.drop_shares(edit state)
+      count
+    })
   }
 }
 
@@ -1522,5 +1532,59 @@ test "a job that's stuck on such a count ends once the new version starts" {
     stats = client("root").get("/stats").body
     start([])
     expect client("root").get("/stats").body == stats and running_jobs() == ["/a 1 0"]
+  })
+}
+
+test "whatever fails during the upgrade, the counts are put right once" {
+  set_time_limit(120s)
+  with_first_release(() => {
+    ids = miscount_on_first_release()
+    stop_as_old_version()
+    simulate(() => start(["VERSION=new"]))
+    start([])
+    expect_counts(ids, satisfied: 3)
+  })
+}
+
+// Leaves a request of "/" in a share that no job can take, as cc23ef7 could without any limit.
+fn leave_share() {
+  with saved_state.Store = saved_state_disk.open(database),
+      settings.Given = settings.give(Timing {}) {
+    database.change(rules.no_caller(), (state, _) => {
+      _ = state.waiting.update("/", job => {
+        job.work.requests -= 1
+        job.work.unmerged_cost -= 1
+      })
+
+      state.shares.put("/a/", Share { host: "/", requests: 1, unmerged_cost: 1 })
+    })
+  }
+}
+
+test "an upgrade passes up the shares that an old version left behind" {
+  with_first_release(() => {
+    ids = ["/", "/a"].map(path => submit(path))
+    stop_as_old_version()
+    expect run_command("leave-share").exit_code == 0
+    start(["VERSION=new"])
+    expect_counts(ids, satisfied: 0)
+    kill()
+    expect run_command("drop-shares").stdout == "0\n"
+  })
+}
+
+test "a miscounted job's cost is divided by the costs at the upgrade, and its total stays" {
+  with_first_release(() => {
+    _ = miscount_on_first_release()
+    _ = set_cost("/b", 10)
+    _ = submit("/b")
+
+    // "/" has 13 for four requests, and one of those is satisfied.
+    (cost, unnoticed) = each((10, 1), (4, 7), (1_000_000_000, 1))
+    _ = set_cost("/b", cost)
+    upgrade_first_release(to: "new")
+    expect_stats([("unmerged_cost", 2 + unnoticed)])
+    finish_job(claim_now("/"))
+    expect_stats([("unmerged_cost", 2 + 13)])
   })
 }

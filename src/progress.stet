@@ -36,13 +36,18 @@ pub fn of(state: State, request: RebuildRequest) -> Progress {
     return :satisfied(path, rebuild)
   }
 
-  if state.running_job_for(request.path) is some((path, job)) and job.started > request.arrived {
+  of_unsatisfied(state, request.path, request.arrived)
+}
+
+// Returns the job or the hold that has an unsatisfied request.
+pub fn of_unsatisfied(state: State, asked: SitePath, arrived: Tick) -> Progress {
+  if state.running_job_for(asked) is some((path, job)) and job.started > arrived {
     return :running(path, job)
   }
 
-  if state.holds.get(request.path) is some(hold) { return :held(request.path, hold) }
+  if state.holds.get(asked) is some(hold) { return :held(asked, hold) }
 
-  (path, job) = state.waiting_job_for(request.path) else panic("a job covers every request")
+  (path, job) = state.waiting_job_for(asked) else panic("a job covers every request")
   :waiting(path, job)
 }
 

@@ -523,13 +523,14 @@ fn Day.tally(edit self) {
   @state.tallies = State {}.tallies
   @state.sweeps = State {}.sweeps
   for edit asked in @asked { asked.estimate = @plain.cost(asked.path) }
-  while @state.upgrade is not :done {
+  while @state.upgrade is :from(_, _) {
     @change("", state => upgrade.tally_batch(edit state, limit: 3))
   }
 }
 
 // From here on, every count has to be right.
 fn Day.upgrade(edit self) {
+  @change("", state => upgrade.finish(edit state))
   @version = :latest
   @check()
 }
@@ -562,6 +563,22 @@ test "so does a day that began on the first release" (seed: u64) {
   day.upgrade()
   day.split_after = 1
   day.play(edit rng, 30)
+  day.finish()
+}
+
+test "an upgrade changes nothing on a day whose counts were right" (seed: u64) {
+  set_time_limit(120s)
+  var rng = random.new(seed), day = new_day(edit rng, has_fixed_costs: false)
+  if each(true, false) { day.wait_for_slow_page(edit rng) }
+  for _ in 0..6 {
+    day.play(edit rng, 8)
+    (waiting, shared) = (day.state.waiting.all().to_list(), day.state.shares.all().to_list())
+    day.state.upgrade = :tallied
+    day.upgrade()
+    expect day.state.waiting.all().to_list() == waiting
+    expect day.state.shares.all().to_list() == shared
+  }
+
   day.finish()
 }
 

@@ -60,7 +60,7 @@ spec fn has_same_jobs(before: State, after: State) -> Bool {
 }
 
 // Returns the smallest section inside `host` that covers `path` and may yet become a job.
-fn smallest_future_job(state: State, host: SitePath, path: SitePath) -> SitePath? {
+pub fn smallest_future_job(state: State, host: SitePath, path: SitePath) -> SitePath? {
   for section in paths.lineage(path) {
     if section == host { break }
     if may_become_job(state, section) { return section }

@@ -94,6 +94,11 @@ pub data RunningJob {
   is_stopped: Bool = false,
 }
 
+fn RunningJob.differs_only_in_counts(self, later: RunningJob?) -> Bool {
+  Work { requests, unmerged_cost, .. } = later?.work else return false
+  later == RunningJob { ..self, work: Work { ..@work, requests, unmerged_cost } }
+}
+
 pub data RunningIndexes { id: store.Index<Text>, lease_ends_at: store.Due }
 
 pub RunningIndexes is store.Indexes<SitePath, RunningJob> {
@@ -116,8 +121,11 @@ pub data Rebuild { started_at: Moment, finished_at: Moment }
 // upgrade to `estimated_cost`, and nothing to `unmerged_cost`.
 pub data Tally { first: Tick, requests: Int, unmerged_cost: Int, estimated_cost: Int = 0 }
 
-// The first of the older requests that has yet to be tallied.
-pub type Upgrade = from(owner: Text, id: Text) | done
+// How far upgrade.stet has got. `from` has the first of the older requests that has yet to be
+// tallied.
+pub type Upgrade = from(owner: Text, id: Text) | tallied | recounted
+
+pub Upgrade is store.Row { tallied as "done" }
 
 // A section's rebuild, which started at this tick, has satisfied tallies that are still stored.
 // They have been removed for the paths before `from`.
@@ -353,7 +361,7 @@ pub State is saved_state.Stored {
       costs,
       tallies: _,
       sweeps: _,
-      upgrade: _,
+      upgrade,
     } = after
 
     kept_ticks = tx.keeps_rule("ticks never go back", before.last_tick <= last_tick)
@@ -424,8 +432,10 @@ pub State is saved_state.Stored {
     kept_running = tx.keeps_rule("running work is never dropped", end_accounted_for)
     proved require kept_running
 
+    is_recount = before.upgrade is :tallied and upgrade is :recounted
     by_holder = running.all_changes(before.running, (_, was, now) => {
       job = was else return true
+      if is_recount and job.differs_only_in_counts(now) { return true }
       is_only_stopped = now == RunningJob { ..job, is_stopped: true }
       if tx.now < job.lease_ends_at { return tx.user_id == job.worker or is_only_stopped }
       tx.user_id == "" and now is none  // The server's own changes have no user.
@@ -575,7 +585,7 @@ pub State is saved_state.Stored {
           return tx.role == access.admin_role
         }
 
-        tx.role == access.worker_role or (tx.user_id == "" and now is none)
+        tx.role == access.worker_role or (tx.user_id == "" and (now is none or is_recount))
       })
       and costs.all_changes(before.costs, (_, _, _) => tx.role == access.admin_role)
 

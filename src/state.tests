@@ -172,6 +172,25 @@ test "only its worker can change a job, until the lease ends it" {
   expect broken_as(each("builder", ""), lease_end, extend_lease) == rule
 }
 
+test "an upgrade may correct a running job's counts, but nothing else of it, and only once" {
+  rule = "but for a stop, only its worker can change a job, until the lease ends it"
+  for (stage, user, changes_more, broken) in [
+    (Upgrade.tallied, "", false, ""),
+    (Upgrade.tallied, "", true, rule),
+    (Upgrade.recounted, "", false, rule),
+    (Upgrade.tallied, "root", false, "requests, claims, stops and costs each need their own role"),
+  ] {
+    var before = sample()
+    before.upgrade = stage
+    expect broken_from(before, user, each(noon, lease_end), state => {
+      state.upgrade = :recounted
+      state.totals.requests_satisfied -= 1
+      edit_running(edit state, job => job.work = Work { requests: 1, unmerged_cost: 1 })
+      if changes_more { extend_lease(edit state) }
+    }) == broken
+  }
+}
+
 test "a job succeeds only while its lease lasts" {
   expect broken_as("", lease_end, state => end_running(edit state, "/blog/2027/", 2))
     == "a job succeeds only while its lease lasts"

@@ -35,6 +35,34 @@ pub fn list(state: State, section: SitePath, limit: Int) -> List<(SitePath, Tall
   found
 }
 
+// Visits every tally of unsatisfied requests. There may be too many to list.
+pub fn for_each(state: State, visit: fn(SitePath, Tally)) {
+  for row in state.tallies.all() {
+    path = row.key()
+    for tally in unsatisfied(state, path, row.value()) { visit(path, tally) }
+  }
+}
+
+// Divides an unmerged cost among tallies. What their known costs leave over belongs to
+// older requests, and goes to those in proportion to their estimates.
+pub fn divide_cost(total: Int, tallies: [Tally]) -> List<Int> {
+  var left = total - tallies.sum(tally => tally.unmerged_cost)
+  var estimated = tallies.sum(tally => tally.estimated_cost)
+  var costs = List<Int>()
+  for tally in tallies {
+    var part = 0
+    if tally.estimated_cost > 0 {
+      part = left.mul_div(tally.estimated_cost, estimated, :floor) else panic("a part fits")
+    }
+
+    costs.push(tally.unmerged_cost + part)
+    left -= part
+    estimated -= tally.estimated_cost
+  }
+
+  costs
+}
+
 fn total(tallies: [Tally]) -> Tally? {
   Tally {
     first: try tallies.map(tally => tally.first).min(),

@@ -1,19 +1,43 @@
 // Tallies the unsatisfied requests that were saved before there were tallies, so that their jobs
-// can be split. The saved data says how far that has got, so it happens once, whatever stops it.
+// can be split, and then corrects the jobs' counts by them. The saved data says how far that has
+// got, so it happens once, whatever stops it.
 import server/rules
 import ./progress
+import ./recount
+import ./shares
 import ./state { database, State, Tally }
 import ./tallies
 
+const batch_size = 1_000
+
 // Call this before serving anything, since a new request would be tallied twice.
 pub fn run() {
-  while database.state().upgrade is not :done {
+  while database.state().upgrade is :from(_, _) {
     database.change(rules.no_caller(), (state, _) => tally_batch(edit state))
   }
+
+  if database.state().upgrade is :recounted { return }
+
+  // One version never passed shares up, and may have left more than one change could remove.
+  sections = database.state().shares.all().keys()
+  for batch in sections.chunks(batch_size) {
+    database.change(rules.no_caller(), (state, _) => {
+      for section in batch { shares.pass_up(edit state, section) }
+    })
+  }
+
+  database.change(rules.no_caller(), (state, _) => finish(edit state))
 }
 
-pub fn tally_batch(edit state: State, limit: Size = 1_000) {
-  :from(owner, id) = replace(edit state.upgrade, :done) else return
+pub fn finish(edit state: State) {
+  if state.upgrade is not :tallied { return }
+  recount.run(edit state)
+  state.upgrade = :recounted
+}
+
+pub fn tally_batch(edit state: State, limit: Size = batch_size) {
+  :from(owner, id) = copy state.upgrade else return
+  state.upgrade = :tallied
 
   // Requests are kept for ever, and with an empty queue there's no need to read them.
   if state.totals.requests_satisfied == state.totals.requests_received { return }
