@@ -62,6 +62,22 @@ pub fn claim_job(builder: web.Client) -> Text? {
   if response.status == 204 { none } else { response.json().at("id").text() }
 }
 
+pub fn set_cost(root: web.Client, path: Str, cost: Int) {
+  _ = root.request("/costs", web.Request {
+    method: "PUT",
+    body: :json(json.object().put("path", path).put("cost", cost).finish()),
+  })
+}
+
+pub fn report_failure(builder: web.Client, job: Str) {
+  _ = builder.post(
+    "/jobs/{job}/failure",
+    :json(json.object().put("error", "e".repeat(1_000)).finish()),
+  )
+}
+
+pub fn stat(root: web.Client, name: Str) -> Int { root.get("/stats").json().at(name).int() }
+
 pub fn timed<T: Owned, E>(step: Literal, run: fn() -> T fails E) -> T fails E {
   began = Clock.monotonic()
   answer = run()

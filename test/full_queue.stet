@@ -1,10 +1,10 @@
 // Fills the built server's queue with the longest and deepest paths, and then uses each route.
 import exec
-import json
 import tasks
 import web
 import ./built_server {
-  check_that, claim_job, client, max_jobs, page, post_path, start, status_of, submit, timed,
+  check_that, claim_job, client, max_jobs, page, post_path, set_cost, start, status_of, submit,
+  timed,
 }
 
 // The longest spelling of a path, in which all but the slashes are escaped.
@@ -40,11 +40,7 @@ fn main() {
 
   // While one page is being rebuilt, the others are kept back for a promotion.
   one_page = claim_job(builder) else panic("no page is available")
-  _ = root.request("/costs", web.Request {
-    method: "PUT",
-    body: :json(json.object().put("path", escaped(page(0)[..992])).put("cost", 100).finish()),
-  })
-
+  set_cost(root, escaped(page(0)[..992]), 100)
   check_that(
     timed("a claim that finds all kept back", () => claim_job(builder)) is none,
     "a page wasn't kept back",

@@ -1,25 +1,16 @@
 // Splits a section into a full queue of the longest and deepest paths, and ends its hold. Then asks
 // for too many pages to split, and for more than one change could remove.
 import exec
-import json
 import tasks
 import web
 import ./built_server {
-  check_that, claim_job, client, max_jobs, page, post_path, start, status_of, submit, timed,
+  check_that, claim_job, client, max_jobs, page, post_path, report_failure, start, stat, status_of,
+  submit, timed,
 }
 
 fn submit_pages(cms: web.Client, from: Int, to: Int) {
   _ = tasks.map_index(to - from, 32, number => submit(cms, page(from + number)))
 }
-
-fn report_failure(builder: web.Client, job: Str) {
-  _ = builder.post(
-    "/jobs/{job}/failure",
-    :json(json.object().put("error", "e".repeat(1_000)).finish()),
-  )
-}
-
-fn stat(root: web.Client, name: Str) -> Int { root.get("/stats").json().at(name).int() }
 
 fn main() {
   var server = start(max_wait: "0s", split_after: "1")

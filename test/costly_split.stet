@@ -1,0 +1,46 @@
+// Splits a deep section into nearly a full queue, when it and every section around it have costs.
+import exec
+import tasks
+import ./built_server {
+  check_that, claim_job, client, report_failure, set_cost, start, stat, submit, timed,
+}
+
+const pairs = 4_965
+
+fn section_at(depth: Int) -> Text {
+  if depth == 0 { "" } else { "/{"s".repeat(950)}" + "/s".repeat(depth - 1) }
+}
+
+fn main() {
+  server = start(max_wait: "60s", split_after: "1")
+  (cms, builder, root) = (client("cms"), client("builder"), client("root"))
+  section = section_at(30)
+
+  _ = tasks.map_index(pairs, 32, number => set_cost(root, "{section}/{number.zero_pad(4)}", 1))
+  _ = submit(cms, section)
+  job = claim_job(builder) else panic("the section isn't available")
+  for depth in 0..30 {
+    for name in ["a", "b"] { _ = submit(cms, "{section_at(depth)}/{name}") }
+  }
+
+  for depth in 0..30 { set_cost(root, "{section_at(depth)}/", 1) }
+  set_cost(root, section, 1_000_000_000)
+  _ = tasks.map_index(2 * pairs, 32, at => submit(cms, "{section}/{(at / 2).zero_pad(4)}/{at % 2}"))
+
+  // The limit is loose, since other scripts run beside this one.
+  began = Clock.monotonic()
+  timed("splitting", () => report_failure(builder, job))
+  check_that(Clock.monotonic() - began < 9s, "the split had no time to spare")
+
+  hold = root.get("/holds").json()
+  check_that(
+    hold.at("holds").item(0).at("path").text() == section
+      and hold.at("holds").item(0).at("requests").int() == 1,
+    "the section isn't held",
+  )
+  check_that(
+    stat(root, "jobs_running") == 0 and stat(root, "jobs_waiting") == 5_025,
+    "the wrong jobs are queued",
+  )
+  check_that(exec.stop(server, :term, 10s) is :exited(0), "the server didn't stop cleanly")
+}
