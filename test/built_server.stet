@@ -14,7 +14,7 @@ pub fn check_that(holds: Bool, problem: Literal) {
 }
 
 // Starts the server with no quiet spell, and waits until it says that it's ready.
-pub fn start(max_wait: Setting, split_after: Setting = "5") -> exec.Child {
+pub fn start(max_wait: Setting, split_after: Setting = "5", lease: Setting = "1h") -> exec.Child {
   program = settings.program("PROGRAM") else panic("PROGRAM isn't set")
   options = exec.Start {
     output: :pipe,
@@ -25,7 +25,7 @@ pub fn start(max_wait: Setting, split_after: Setting = "5") -> exec.Child {
       exec.EnvVar { name: "ADMIN_TOKENS", value: "root:root-0123456789abcdef" },
       exec.EnvVar { name: "QUIET", value: "0s" },
       exec.EnvVar { name: "MAX_WAIT", value: max_wait },
-      exec.EnvVar { name: "LEASE", value: "1h" },
+      exec.EnvVar { name: "LEASE", value: lease },
       exec.EnvVar { name: "SPLIT_AFTER", value: split_after },
     ],
   }
