@@ -31,7 +31,8 @@
     the queue has no room to split.
 11. A hold never waits for a request that arrived after its split to be satisfied.
 12. A worker can't keep a stopped job going by renewing it.
-13. A job always ends at its worker's report or the end of its lease, whichever version queued it.
+13. A job always ends at its worker's report or the end of its lease, whichever version queued it and
+    however large its split.
 
 ## Other rules
 - These rules apply to a path once it's decoded, so an escape that stays counts as three bytes. It

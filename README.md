@@ -28,8 +28,11 @@ Set `MAX_RUN` above your longest honest rebuild. A job that reaches it fails, an
 again. It has the whole time for each new claim, so one that always needs longer never succeeds.
 
 Give it 512 MB of memory or more. With less, merging a full queue of the longest paths may be
-refused, and the job that the merge was waiting for then can't end. Splitting a section into such a
-queue holds up other writes for about 3 s.
+refused, and the job that the merge was waiting for then can't end.
+
+The slowest split takes about 3 s, and other writes wait for it. That's for a full queue of the
+longest paths, whatever their costs and however the job ended. Just after a very large job has
+succeeded in the same section, add up to 0.4 s for each 100,000 paths that it had. The server allows 30 s.
 
 In another terminal, say that /docs costs as much as two pages, edit three, and rebuild them as one:
 
@@ -208,9 +211,11 @@ Only tested:
   other just as their pages do.
 - Through the whole server: reading a path, who may read what, the routes' JSON, that a lapsed lease
   is noticed, several workers at once, splitting older requests, and surviving crashes and disk faults.
-- Scripts run a full queue of the longest paths through the built server, the largest split, a stop
-  that causes it, and a day of 101,000 edits with idempotency keys.
-- slow/nested_sections.stet builds up the largest merge, and takes about 90 s. After `stet build`:
+- Scripts run a full queue of the longest paths through the built server, the largest split with and
+  without costs, a stop that causes it, and a day of 101,000 edits with idempotency keys.
+- slow/nested_sections.stet builds up the largest merge, and takes about 90 s. slow/split_shapes.stet
+  times the largest splits, with drawn trees, costs and endings, and takes about 200 s. After
+  `stet build`, run either like this:
 
       DATA=$(mktemp -d) PROGRAM=$PWD/tmp/main PORT=8120 URL=http://127.0.0.1:8120 \
         stet run slow/nested_sections.stet

@@ -31,10 +31,10 @@ fn main() {
   timing = Timing.from_settings()
   http_config = http.Config {
     max_body: 16_384,
-    // Merging a full queue of the longest paths takes about a second. If that change were stopped,
-    // the job whose end calls for it could never end.
-    cpu: 10s,
-    max_background_slice: 10s,
+    // Splitting a section into a full queue of the longest paths takes up to 3 s, and more on a
+    // slow machine. If that change were stopped, the job whose end calls for it could never end.
+    cpu: 30s,
+    max_background_slice: 30s,
     staff_role: access.admin_role,
     logged_params: ["id"],
   }

@@ -115,7 +115,7 @@ spec fn saves_work(before: State, after: State) -> Bool {
 }
 
 // Adds work to the nearest waiting job that covers it, or else makes it a job of its own.
-fn enqueue(edit state: State, path: SitePath, job: WaitingJob) {
+fn enqueue(edit state: State, path: SitePath, job: WaitingJob, reach: Reach = :whole_path) {
   claim keeps_all(old state, state)
   claim is_due_by(state, path, job.schedule.deadline)
   claim spares_sections(old state, state)
@@ -131,14 +131,19 @@ fn enqueue(edit state: State, path: SitePath, job: WaitingJob) {
     state.waiting.insert(path, job)
   }
 
-  merge_upward(edit state, path)
+  merge_upward(edit state, path, reach)
 }
+
+// How far up to look for merges. The end of a rebuild or a hold can let any section above merge.
+// Inside a section that a split has just emptied, none was kept back, so the first section that
+// doesn't merge ends the search. That saves looking at every section above each of its paths.
+type Reach = whole_path | while_merging
 
 // Makes the merges that a change at this path calls for.
 //
 // A section with a rebuild running inside it has to wait for that to end. Jobs that were merged
 // into it would wait too, perhaps past their deadlines, so its merge is left until then.
-fn merge_upward(edit state: State, path: SitePath) {
+fn merge_upward(edit state: State, path: SitePath, reach: Reach = :whole_path) {
   claim keeps_all(old state, state)
   claim only_merges(old state, state)
   claim saves_work(old state, state)
@@ -159,7 +164,11 @@ fn merge_upward(edit state: State, path: SitePath) {
     }
 
     if state.has_running_inside(section) { return }
-    if should_absorb(state, section) { absorb(edit state, section) }
+    if should_absorb(state, section) {
+      absorb(edit state, section)
+    } else if reach is :while_merging {
+      return
+    }
   }
 }
 
@@ -492,7 +501,10 @@ fn hold_or_enqueue(edit state: State, parts: [(SitePath, Work)], now: Moment) {
     invariant only_adds(old state, state, parts)
 
     spec earlier = state
-    if not holds.join(edit state, path, work) { enqueue_at_once(edit state, path, work, now) }
+    if not holds.join(edit state, path, work) {
+      enqueue(edit state, path, job_at_once(state, path, work, now), :while_merging)
+    }
+
     proof harmless_in_turn(old state, earlier, state)
   }
 }
@@ -514,12 +526,8 @@ spec fn only_adds(before: State, after: State, parts: [(SitePath, Work)]) -> Boo
   }
 }
 
-fn enqueue_at_once(edit state: State, path: SitePath, work: Work, now: Moment) {
-  enqueue(edit state, path, WaitingJob {
-    work,
-    schedule: Schedule.at_once(now),
-    cost: state.cost_of(path),
-  })
+fn job_at_once(state: State, path: SitePath, work: Work, now: Moment) -> WaitingJob {
+  WaitingJob { work, schedule: Schedule.at_once(now), cost: state.cost_of(path) }
 }
 
 fn retry(edit state: State, path: SitePath, work: Work, timing: Timing, now: Moment) {
@@ -572,7 +580,7 @@ pub fn end_hold(edit state: State, path: SitePath, now: Moment) {
   work = state.holds.get(path)?.work else panic("the section is held")
   state.holds.remove(path)
   if work.requests == 0 { return merge_upward(edit state, path) }
-  enqueue_at_once(edit state, path, work, now)
+  enqueue(edit state, path, job_at_once(state, path, work, now))
 }
 
 fn take_running(edit state: State, path: SitePath) -> RunningJob {

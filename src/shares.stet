@@ -61,6 +61,8 @@ spec fn has_same_jobs(before: State, after: State) -> Bool {
 
 // Returns the smallest section inside `host` that covers `path` and may yet become a job.
 pub fn smallest_future_job(state: State, host: SitePath, path: SitePath) -> SitePath? {
+  // With no rebuild inside, the host absorbs every job there, so this needn't look at each section.
+  if not state.has_running_inside(host) { return none }
   for section in paths.lineage(path) {
     if section == host { break }
     if may_become_job(state, section) { return section }
