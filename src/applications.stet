@@ -36,8 +36,8 @@ fn submit(application: Application, request: Request, submission: Submission) ->
   path = paths.from_request(submission.path)
   database.write(request, application.caller, (state, tx) => {
     id = tx.new_id()
-    queue.submit(edit state, (tx.user_id, id), path, settings.Given<Timing>.get(), tx.now)
-    if queue.has_too_many_jobs(state) {
+    timing = settings.Given<Timing>.get()
+    queue.submit_if_room(edit state, (tx.user_id, id), path, timing, tx.now) catch _ {
       fail error.new(
         429,
         "The queue is full. Try again later, or ask for a whole section.",

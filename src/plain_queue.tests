@@ -36,6 +36,8 @@ data Request { path: Text, status: Status = :queued }
 pub data Hold { path: Text, failures: Int, released: List<Int> }
 
 pub type PlainQueue {
+  pub max_jobs: Int = 10_000,
+  pub spare_jobs: Int = 100,
   pub readonly waiting: List<Job> = [],
   pub readonly costs: Map<Text, Int> = Map(),
   pub readonly holds: List<Hold> = [],
@@ -95,6 +97,15 @@ pub fn PlainQueue.ask(edit self, path: Str, now: Moment) {
   @add(Job { path, ready_at: now + quiet, deadline: now + max_wait, failures: 0 })
 }
 
+fn PlainQueue.size(self) -> Int { @waiting.size + @running.size + @holds.size }
+
+pub fn PlainQueue.accepts(self, path: Str, now: Moment) -> Bool {
+  var after = copy self
+  after.ask(path, now)
+  if after.size() <= @size() or after.size() <= @max_jobs { return true }
+  @waiting.any(job => is_inside(path, job.path)) and after.size() <= @max_jobs + @spare_jobs
+}
+
 pub fn PlainQueue.set_cost(edit self, path: Str, cost: Int?) {
   if cost is some(known) { @costs[path] = known } else { _ = @costs.swap_remove(path) }
   @make_due_merges()
@@ -149,7 +160,7 @@ pub fn PlainQueue.end_hold(edit self, path: Str, now: Moment) {
   @make_due_merges()
 }
 
-// Returns false if the section can't be split. This queue always has room.
+// Returns false if the section can't be split.
 fn PlainQueue.split(edit self, section: Str, failures: Int, now: Moment) -> Bool {
   var released = List<Int>()
   for number, request in @requests {
@@ -157,6 +168,11 @@ fn PlainQueue.split(edit self, section: Str, failures: Int, now: Moment) -> Bool
   }
 
   if released.is_empty() or @waiting.any(job => is_inside(job.path, section)) { return false }
+  others = @size() - @waiting.count(job => contains(section, job.path))
+  if others + 1 + Set.of(released.map(number => @requests[number].path)).size > @max_jobs {
+    return false
+  }
+
   @waiting.retain(job => not contains(section, job.path))
   @holds.push(Hold { path: section, failures, released })
   for number in released {

@@ -68,7 +68,14 @@ type Day {
   version: Version = :latest,
 }
 
-fn Day.timing(self) -> Timing { Timing { max_run: @max_run, split_after: @split_after } }
+fn Day.timing(self) -> Timing {
+  Timing {
+    max_run: @max_run,
+    split_after: @split_after,
+    max_jobs: @plain.max_jobs,
+    spare_jobs: @plain.spare_jobs,
+  }
+}
 
 // Returns the end of a lease that's asked for now, on a job that was claimed at this time.
 fn Day.lease_end(self, claimed_at: Moment) -> Moment {
@@ -119,7 +126,17 @@ fn Day.end_hold(edit self, path: SitePath) {
 
 fn Day.ask(edit self, path: SitePath) {
   (number, timing, now) = (@asked.size, @timing(), @now)
-  @change("cms", state => queue.submit(edit state, ("cms", "{number}"), path, timing, now))
+  key = ("cms", "{number}")
+  if not @plain.accepts(path, now) {
+    var discarded = copy @state
+    expect queue.submit_if_room(edit discarded, key, path, timing, now) fails queue.QueueFull {}
+    return
+  }
+
+  @change("cms", state => {
+    expect queue.submit_if_room(edit state, key, path, timing, now) succeeds
+  })
+
   @plain.ask(path, now)
   @asked.push(Asked { path, cost: @cost(path), queued_in: path, queued_at: now })
   @note_queued(number)
@@ -479,6 +496,26 @@ test "so does a day on which the whole site waits for one slow page" (seed: u64)
   var rng = random.new(seed), day = new_day(edit rng, has_fixed_costs: each(true, false))
   day.wait_for_slow_page(edit rng)
   day.play(edit rng, 60)
+  day.finish()
+}
+
+// The queue is tiny, and its sections are often asked for while a rebuild is running inside.
+test "so does a day on which the queue is full" (seed: u64) {
+  set_time_limit(120s)
+  var rng = random.new(seed), day = new_day(edit rng, has_fixed_costs: false)
+  day.plain.max_jobs = 3 + rng.below(4)
+  day.plain.spare_jobs = 1 + rng.below(2)
+  for _ in 0..5 {
+    for _ in 0..4 { day.ask(site[1 + rng.below(site.size - 1)]) }
+    day.pass(5s)
+    for _ in 0..2 { _ = day.claim_job("builder") }
+    for path in site.sorted_by(path => -path.size) {
+      if rng.below(2) == 0 { day.ask(path) }
+    }
+
+    day.play(edit rng, 8)
+  }
+
   day.finish()
 }
 

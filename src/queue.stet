@@ -6,15 +6,22 @@ import ./state { Cost, Reason, Rebuild, RebuildRequest, RunningJob, State, Tally
 import ./tallies
 import ./timing { Schedule, Timing }
 
-// One change may have to merge every job, and other writers wait for it.
-const max_jobs = 10_000
+pub data QueueFull {}
 
-// A split looks for its own room, so only `submit` has to be followed by this test.
-pub fn has_too_many_jobs(state: State) -> Bool { job_count(state) > max_jobs }
+// Like `submit`, but fails if the queue has no room for the request, and the change then has to be
+// discarded. A split looks for its own room, and nothing else adds to the jobs.
+pub fn submit_if_room(
+  edit state: State,
+  key: (Text, Text),
+  path: SitePath,
+  timing: Timing,
+  now: Moment,
+) {
+  // A request that adds no job is never refused.
+  claim if fails { state.job_count() > (old state).job_count() }
 
-// A hold counts, since it may become a job.
-fn job_count(state: State) -> Int {
-  state.waiting.size() + state.running.size() + state.holds.size()
+  submit(edit state, key, path, timing, now)
+  if state.job_count() > timing.max_jobs { fail QueueFull {} }
 }
 
 // Saves a request, and makes sure that it's held or that a waiting job covers it.
@@ -423,7 +430,7 @@ pub fn record_failure(
   last_error = if job.is_stopped { stop_reason } else { reason }
   work = Work { ..job.work, failures: job.work.failures + 1, last_error }
   should_split = work.failures >= timing.split_after or is_out_of_time or job.is_stopped
-  if should_split and split_paths(state, path) is some(asked) {
+  if should_split and split_paths(state, path, timing) is some(asked) {
     split(edit state, path, work, asked, now)
   } else {
     retry(edit state, path, work, timing, now)
@@ -431,11 +438,11 @@ pub fn record_failure(
 }
 
 // Returns the paths that a failed section's requests are for, if it can be split into them.
-fn split_paths(state: State, section: SitePath) -> List<(SitePath, Tally)>? {
+fn split_paths(state: State, section: SitePath, timing: Timing) -> List<(SitePath, Tally)>? {
   if state.has_waiting_above(section) { return none }
 
   // The hold takes one place, and the jobs that are waiting in the section give theirs up.
-  room = max_jobs - job_count(state) - 1 + state.waiting.count_prefix(section)
+  room = timing.max_jobs - state.job_count() - 1 + state.waiting.count_prefix(section)
 
   // That's enough to find one too many, even if the section itself was asked for.
   asked = tallies.list(state, section, limit: room + 2)

@@ -379,9 +379,9 @@ test "a split needs room for its hold and each different path, in place of the s
   for path in ["/docs/a/", "/docs/a/", "/docs/a/1/", "/docs/"] { state.ask(path, 0) }
   _ = state.claim_at(5)
   state.ask("/docs/b/", 5)
-  others = each(max_jobs - 4, max_jobs - 3)
+  others = each(10_000 - 4, 10_000 - 3)
   for page in 0..others { state.ask("/{page}/", 5) }
   state.split_at("/docs/", 5)
-  expect state.holds.has("/docs/") == (others == max_jobs - 4)
+  expect state.holds.has("/docs/") == (others == 10_000 - 4)
   expect state.waiting.has("/docs/") != state.holds.has("/docs/")
 }

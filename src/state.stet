@@ -175,6 +175,9 @@ pub fn State.next_tick(edit self) -> Tick {
   @last_tick
 }
 
+// A hold counts, since it may become a job.
+pub fn State.job_count(self) -> Int { @waiting.size() + @running.size() + @holds.size() }
+
 // A path whose cost hasn't been set counts as an ordinary page.
 pub fn State.cost_of(self, path: SitePath) -> Cost { @costs.get(path) else 1 }
 
@@ -601,6 +604,10 @@ pub State is saved_state.Stored {
     })
 
     tx.guard_rule("only an administrator can end a hold early", ended_by_role)
+
+    timing = settings.Given<Timing>.get()
+    has_room = after.job_count() <= max(before.job_count(), timing.max_jobs + timing.spare_jobs)
+    tx.guard_rule("the queue never grows past its spare room", has_room)
 
     costs_agree = waiting.all_changes(before.waiting, (path, _, _) => after.has_current_cost(path))
       and costs.all_changes(before.costs, (path, _, _) => after.has_current_cost(path))

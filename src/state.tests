@@ -331,6 +331,19 @@ test "requests, claims and costs each need their own role" {
   }
 }
 
+test "the queue never grows past its spare room" {
+  for (max_jobs, broken) in [(2, ""), (1, "the queue never grows past its spare room")] {
+    var after = sample(), tx = saved_state.fake_tx("cms", noon, role_of("cms"))
+    add_request(edit after, "new", "/shop/", after.next_tick())
+    add_waiting(edit after, "/shop/", noon)
+    with settings.Given = settings.give(Timing { max_jobs, spare_jobs: 1 }) {
+      saved_state.run_rules(sample(), after, edit tx)
+    }
+
+    expect (tx.broken_rule.map(rule => "{rule.text()}") else "") == broken
+  }
+}
+
 test "a waiting job has its path's cost" {
   rule = "a waiting job has its path's cost"
   expect broken_as("root", noon, state => state.costs.put("/docs/", 9)) == ""

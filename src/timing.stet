@@ -1,4 +1,5 @@
-// How long jobs wait, how long a worker may hold one, and how soon one that fails is split.
+// How long jobs wait, how long a worker may hold one, how soon one that fails is split, and how many
+// there may be.
 import settings
 
 pub data Timing {
@@ -7,6 +8,9 @@ pub data Timing {
   lease: Duration = 60s,
   max_run: Duration = 1h,
   split_after: Int = 5,
+  // One change may have to merge every job, and other writers wait for it. Only tests change these.
+  max_jobs: Int = 10_000,
+  spare_jobs: Int = 100,
 }
 
 pub fn Timing.from_settings() -> Timing {
