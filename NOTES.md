@@ -33,6 +33,7 @@
 12. A worker can't keep a stopped job going by renewing it.
 13. A job always ends at its worker's report or the end of its lease, whichever version queued it and
     however large its split.
+14. A full queue never refuses a request that adds no job, and never holds more than 10,100.
 
 ## Other rules
 - These rules apply to a path once it's decoded, so an escape that stays counts as three bytes. It
@@ -60,9 +61,9 @@
   another rebuild. A lease that ends counts as a failure.
 - A job that fails is split instead if it now has `SPLIT_AFTER` failures or more, was stopped or has
   just reached its time limit, an unsatisfied request is for a path strictly inside it, no job is
-  waiting above it, and the queue has room. That's room for a hold and a job for each different path
-  among those requests, before they merge, and in place of the jobs that were running or waiting in
-  the section.
+  waiting above it, and the queue has room. That's room within 10,000 for a hold and a job for each
+  different path among those requests, before they merge, and in place of the jobs that were running
+  or waiting in the section.
 - A split releases every unsatisfied request strictly inside the section, even one that came during
   the rebuild. Each is queued under its own path, and they merge as usual. Their jobs have no failures
   or error, are ready at once, aren't put off by edits, and may be split in turn.
@@ -89,9 +90,9 @@
   place of any other. Its wait before a retry counts from that end.
 - Claims and renewals ignore `Idempotency-Key`. If a claim's response is lost, its job waits out the
   lease.
-- There are at most 10,000 jobs, counting those waiting, those running and holds. A request that would
-  make one more gets 429 `queue_full`, and one that joins a hold, or joins or merges jobs, is still
-  accepted.
+- The queue is full at 10,000 jobs, counting those waiting, those running and holds. A request that
+  would raise the count past that gets 429 `queue_full`, unless a job is waiting strictly inside its
+  path. Such a request may take it up to 10,100, and is treated as if there had been room.
 - Requests are kept for ever, with a record of each job that succeeded, and nobody has a quota.
 - The savings count only jobs that succeeded. `jobs_saved` is their requests less their number.
   `cost_saved` is each request's cost when it arrived, less each job's cost when it ended.

@@ -89,6 +89,8 @@ A list takes `limit`, up to 200, and `from`, which is the previous page's `next`
   404, since the job may then go to another worker.
 - **Siblings are promoted only to a section whose cost has been set.** A section with none counts as
   one page, so `cost_saved` is too high once such a section has been rebuilt.
+- **A queue of 10,000 jobs is full,** and a request that would add one gets 429. Ask for a section that
+  has jobs waiting inside it instead, which can take the queue up to 10,100.
 - **Applications can read what workers report.** A request shows its job's `last_error`, whoever
   asked for the page that failed. So keep secrets out of a failure's `error`.
 - NOTES.md has the finer rules and the limits.
@@ -111,7 +113,7 @@ Requests for just that path show `held`, with no maximum wait, and nothing is pr
 it. The hold ends once the requests that its split released are satisfied, or when a job for a section
 above starts.
 
-- **A split needs room in the queue,** which takes 10,000 jobs. The hold counts as one, and so does
+- **A split needs room in the queue,** within 10,000 jobs. The hold counts as one, and so does
   each different path that's released, before any merge. So a job with requests for 10,000 or more
   paths inside it is never split, and nor is a smaller one while the queue is too full. It's retried
   whole, and one broken page then holds up all its requests.
@@ -187,6 +189,8 @@ The rules are:
 - The function that merges jobs never raises what they cost in all, at the current costs, and promotes
   only if that lowers it. That no route promotes in any other way, and that a merge or a promotion is
   made whenever it's due, are only tested.
+- A request is refused as `queue_full` only if it would have raised the number of jobs. That's checked
+  on every call, by counting them. Which of those requests are refused is only tested.
 - A request is saved under its sender's name. A look-up finds just the requests under the name that
   it's given, and its refusal says nothing of anyone else's. That the route passes it the caller's
   name is only tested. Jobs are shared, so their paths, times and errors aren't private (see
@@ -194,6 +198,7 @@ The rules are:
 
 Checked at run time, on every change:
 - The count of requests received is the sum of those in jobs, those held and those satisfied.
+- The queue never grows past 10,100 jobs.
 - Only applications add requests, only workers claim and report, and only administrators set costs or
   stop jobs.
 - A hold ends only when an administrator ends it, a job inside it succeeds, or one above it starts.
@@ -204,7 +209,8 @@ Only tested:
   compared, after each step, with a diary and a plain version of the queue. That covers the quiet
   spell, when merges and splits are made, when holds end, the order in which jobs go out, the waits
   before retries, and that the administrator's counts and savings agree with what the requests show.
-  It also checks that no merge outgrows the job limit.
+  It also checks that no merge outgrows the job limit. Some days fill a tiny queue, and some begin on
+  the first release and are upgraded.
 - On generated days with broken pages and constant edits, each request that covers no broken page is
   satisfied.
 - Generated names, escaped at random, come back in one spelling that names them again, and cover each
@@ -212,7 +218,7 @@ Only tested:
 - Through the whole server: reading a path, who may read what, the routes' JSON, that a lapsed lease
   is noticed, several workers at once, splitting older requests, and surviving crashes and disk faults.
 - Scripts run a full queue of the longest paths through the built server, the largest split with and
-  without costs, a stop that causes it, and a day of 101,000 edits with idempotency keys.
+  without costs, a stop that causes it, requests for busy sections in a full queue, and a day of 101,000 edits with idempotency keys.
 - slow/nested_sections.stet builds up the largest merge, and takes about 90 s. slow/split_shapes.stet
   times the largest splits, with drawn trees, costs and endings, and takes about 200 s. After
   `stet build`, run either like this:

@@ -20,8 +20,12 @@ pub fn submit_if_room(
   // A request that adds no job is never refused.
   claim if fails { state.job_count() > (old state).job_count() }
 
+  // A section with a rebuild running inside can't absorb its jobs yet, so it's one more until then.
+  // It may use the spare room, since later requests inside it then add no jobs.
+  spare = if state.has_waiting_inside(path) { timing.spare_jobs } else { 0 }
+  limit = max(timing.max_jobs + spare, state.job_count())
   submit(edit state, key, path, timing, now)
-  if state.job_count() > timing.max_jobs { fail QueueFull {} }
+  if state.job_count() > limit { fail QueueFull {} }
 }
 
 // Saves a request, and makes sure that it's held or that a waiting job covers it.

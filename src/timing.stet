@@ -1,5 +1,5 @@
-// How long jobs wait, how long a worker may hold one, how soon one that fails is split, and how many
-// there may be.
+// How long jobs wait, how long a worker may hold one, how soon one that fails is split, and how
+// many there may be.
 import settings
 
 pub data Timing {
