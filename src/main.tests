@@ -463,6 +463,38 @@ test "a request shows its job's last error while it's waiting or running, if the
   })
 }
 
+fn fail_with(job: Str, error: Str) -> Int {
+  client("builder").post("/jobs/{job}/failure", json.object().put("error", error).finish()).status()
+}
+
+test "a failure is recorded however long its error is, or if that's empty" {
+  with_server(() => {
+    ids = ["/a", "/b", "/c", "/d"].map(path => submit(path))
+    jobs = ["/a", "/b", "/c", "/d"].map(path => claim_when_quiet(path))
+    expect client("builder").post("/jobs/{jobs[0]}/failure", `{}`).status() == 400
+    for at, (given, kept) in [
+      ("x".repeat(1_000), "x".repeat(1_000)),
+      ("x".repeat(15_000), "x".repeat(1_000)),
+      ("x".repeat(999) + "é!", "x".repeat(999)),
+      ("", "the worker gave no reason"),
+    ] {
+      expect fail_with(jobs[at], given) == 204
+      expect look_up(ids[at]).text_at("job.last_error") == kept
+    }
+
+    expect_stats([("jobs_failed", 4)])
+  })
+}
+
+test "a failure's body may have 16,384 bytes, and no more" {
+  with_server(() => {
+    _ = submit("/a")
+    job = claim_when_quiet("/a")
+    longest = "x".repeat(16_384 - `{"error":""}`.size)
+    expect fail_with(job, "{longest}x") == 413 and fail_with(job, longest) == 204
+  })
+}
+
 // Checks that the administrator's counts are what these requests show.
 fn expect_counts(ids: [Text], satisfied: Int) {
   stats = client("root").get("/stats")
