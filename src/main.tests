@@ -486,6 +486,32 @@ test "a failure is recorded however long its error is, or if that's empty" {
   })
 }
 
+// Even if it's all escaped, this fits in a body.
+type ShortText = Text where it.size <= 2_000
+
+// The padding puts the limit at each place in the text's first characters.
+test "a failure ends its job whatever its error is, and as much of that is kept as fits" (
+  text: ShortText,
+) {
+  set_time_limit(120s)
+  with_split_after(5, () => {
+    for padding in [0, 995, 996, 997, 998, 999, 1_000] {
+      id = submit("/{padding}")
+      error = "x".repeat(padding) + text
+      expect fail_with(claim_now("/{padding}"), error) == 204 and running_jobs().is_empty()
+
+      var kept = ""
+      for char in error.chars {
+        if kept.size + char.utf8_size() > 1_000 { break }
+        kept.push_char(char)
+      }
+
+      expect look_up(id).text_at("job.last_error")
+        == if error == "" { "the worker gave no reason" } else { kept }
+    }
+  })
+}
+
 test "a failure's body may have 16,384 bytes, and no more" {
   with_server(() => {
     _ = submit("/a")
