@@ -77,7 +77,7 @@
 - A section above a hold can be asked for. When its job starts, it takes over the held requests inside
   it, without their failures, and those holds end.
 - Each claim has a new id. Only the worker that claimed it may renew it or report on it, and only
-  before its lease ends. Anything else gets 404. A failure's `error` has 1 to 1,000 bytes.
+  before its lease ends. Anything else gets 404.
 - No claim or renewal sets a lease to end more than `MAX_RUN` after that claim. A renewal in time gets
   200 even if the lease's end can't move, unless the job was stopped. A lease that was given under a
   higher `MAX_RUN`, or before there was one, stands, and its job counts from its own start.

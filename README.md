@@ -82,7 +82,8 @@ turn out to be satisfied already, those get what the others' costs leave over, a
 | Admin | `GET /costs`, `DELETE /costs?path=` | Lists the costs, or forgets one |
 | Anyone | `GET /healthz` | Whether the server is up |
 
-A list takes `limit`, up to 200, and `from`, which is the previous page's `next`.
+A list takes `limit`, up to 200, and `from`, which is the previous page's `next`. A body of over
+16,384 bytes gets 413.
 
 - **A worker rebuilds its path and everything inside it.** It has to stop by the last
   `lease_ends_at` that it was given, which a renewal may not have moved, and at once if it gets a
@@ -91,6 +92,8 @@ A list takes `limit`, up to 200, and `from`, which is the previous page's `next`
   one page, so `cost_saved` is too high once such a section has been rebuilt.
 - **A queue of 10,000 jobs is full,** and a request that would add one gets 429. Ask for a section that
   has jobs waiting inside it instead, which can take the queue up to 10,100.
+- **A failure's `error` can be any text that fits in the body.** Its first 1,000 bytes are kept, less any
+  character that the cut would divide. An empty one is recorded as "the worker gave no reason".
 - **Applications can read what workers report.** A request shows its job's `last_error`, whoever
   asked for the page that failed. So keep secrets out of a failure's `error`.
 - NOTES.md has the finer rules and the limits.

@@ -86,12 +86,17 @@ fn end_if_stopped(worker: Worker, id: Str) {
   })
 }
 
-data Failure is Json { error: Reason }
+data Failure is Json { error: Text }
+
+// A report is never refused for its text, since its job would then wait out the lease.
+fn Failure.reason(self) -> Reason {
+  if @error.is_empty() { "the worker gave no reason" } else { @error.first_bytes(1_000) }
+}
 
 fn report_failure(worker: Worker, request: Request, id: Str, failure: Failure) -> Response {
   database.write(request, worker.caller, (state, tx) => {
     path = error.found(queue.leased_path(state, id, tx.user_id, tx.now))
-    queue.record_failure(edit state, path, failure.error, given_timing(), tx.now)
+    queue.record_failure(edit state, path, failure.reason(), given_timing(), tx.now)
     http.empty(204)
   })
 }
