@@ -1228,6 +1228,29 @@ test "a stop survives a crash" {
   })
 }
 
+// Returns each running job's path, and whether it's listed as stopped.
+fn listed_stops() -> List<Text> {
+  reply = client("root").get("/jobs/running")
+  List.filled_by(reply.int_at("jobs.size"), at => {
+    "{reply.text_at("jobs.{at}.path")} {reply.json_at("jobs.{at}.stopped")}"
+  })
+}
+
+test "a stopped job is listed as stopped, even after a crash, but its next claim isn't" {
+  with_split_after(5, () => {
+    for path in ["/a", "/b"] { _ = submit(path) }
+    jobs = ["/a", "/b"].map(path => claim_now(path))
+    expect stop_job("/a") == 204 and listed_stops() == ["/a true", "/b false"]
+    kill()
+    start([])
+    expect listed_stops() == ["/a true", "/b false"]
+
+    fail_job(jobs[0])
+    _ = claim_when_quiet("/a")
+    expect listed_stops() == ["/a false", "/b false"]
+  })
+}
+
 test "nothing that overlaps a stopped job starts while its worker may still be rebuilding" {
   with_server(() => {
     start(["QUIET=0s"])
