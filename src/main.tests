@@ -1251,6 +1251,29 @@ test "a stopped job is listed as stopped, even after a crash, but its next claim
   })
 }
 
+test "a job is listed as stopped exactly when its worker is told to stop" (seed: u64) {
+  set_time_limit(120s)
+  with_split_after(5, () => {
+    var rng = random.new(seed), jobs = Map<Text, Text>()
+    for _ in 0..10 {
+      path = "/{rng.below(3)}"
+      if not jobs.has(path) {
+        _ = submit(path)
+        jobs[path] = claim_when_quiet(path)
+      } else if rng.below(2) == 0 {
+        expect stop_job(path) == 204
+      } else {
+        _ = report_success("builder", jobs[path])
+        _ = submit(path)
+        jobs[path] = claim_when_quiet(path)
+      }
+
+      expect listed_stops()
+        == jobs.map((own, job) => "{own} {renew_as("builder", job).status() == 404}").sorted()
+    }
+  })
+}
+
 test "nothing that overlaps a stopped job starts while its worker may still be rebuilding" {
   with_server(() => {
     start(["QUIET=0s"])
