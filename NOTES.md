@@ -1,12 +1,7 @@
 # Notes
 
 ## Open questions about the spec
-- **May a stop free a path before its lease ends?** It doesn't, unless the worker reports. The ticket
-  wants the work behind a stopped job to go on straight away, but the worker may still be rebuilding,
-  so that would break rules 2 and 8. The wait is at most the rest of one lease, so lower `LEASE` to
-  shorten it. Meanwhile the job is listed as running, with nothing to show that it was stopped.
-- **Should a success count if it comes after a stop, but within the lease?** It doesn't, since a
-  stopped job fails. Its requests are rebuilt again.
+None.
 
 ## Rules that must always hold
 1. My request is satisfied only by a rebuild of my path, or of a section above it, that started after
@@ -85,7 +80,7 @@
   the limit then in force, and otherwise "the worker's lease ended".
 - A stop is for one claim, of exactly the path that's given, while its lease lasts. Stopping that claim
   again gets 204 and changes nothing. Its renewals get 404, and it goes on running until its lease
-  ends or its worker reports. A failure then gets 204, and a success gets 404.
+  ends or its worker reports. A failure then gets 204, and a success gets 404 and doesn't count.
 - However a stopped job ends, it fails once, and its `last_error` is "stopped by an administrator" in
   place of any other. Its wait before a retry counts from that end.
 - Claims and renewals ignore `Idempotency-Key`. If a claim's response is lost, its job waits out the

@@ -74,7 +74,7 @@ turn out to be satisfied already, those get what the others' costs leave over, a
 | Worker | `POST /jobs/:id/success` | 204. The job's requests are satisfied. 404 if it was stopped |
 | Worker | `POST /jobs/:id/failure` `{"error"}` | 204. The job is queued again, or split |
 | Admin | `GET /stats` | Counts of requests and jobs, with `sections_held`, `jobs_saved` and `cost_saved` |
-| Admin | `GET /jobs/waiting`, `GET /jobs/running` | The queue, with each job's failures and last error |
+| Admin | `GET /jobs/waiting`, `GET /jobs/running` | The queue, with each job's failures and last error, and whether a running one was `stopped` |
 | Admin | `DELETE /jobs/running?path=` | 204. The job is stopped. 404 if none is running for just that path |
 | Admin | `GET /holds` | The `holds`, each with its `path`, `requests`, `failures` and `last_error` |
 | Admin | `DELETE /holds?path=` | 204. The hold ends at once. 404 if that path isn't held |
@@ -105,8 +105,9 @@ split if it can be, or else retried. Its worker's next renewal gets 404, which t
 
 **The work behind it may still wait for up to one `LEASE`.** The server can't know that the worker has
 stopped, and a path is never rebuilt at the same time as its ancestor. So the job stays in
-`GET /jobs/running` until the `lease_ends_at` that's shown there, or until its worker reports, and
-only then counts as failed. A worker can end that wait by reporting a failure once it has stopped.
+`GET /jobs/running`, with `"stopped": true`, until the `lease_ends_at` that's shown there, or until its
+worker reports, and only then counts as failed. A worker can end that wait by reporting a failure once
+it has stopped.
 
 ## When a section keeps failing
 

@@ -88,6 +88,7 @@ data RunningView {
   worker: Text,
   started_at: Moment,
   lease_ends_at: Moment,
+  stopped: Bool,
 }
 
 data RunningJobs is Json { jobs: List<RunningView>, next: Text? }
@@ -102,6 +103,7 @@ fn list_running(_: Staff<Text>, request: Request, paging: Paging) -> RunningJobs
       worker: job.worker,
       started_at: job.started_at,
       lease_ends_at: job.lease_ends_at,
+      stopped: job.is_stopped,
     })
 
     RunningJobs { jobs: page.items, next: page.next }
