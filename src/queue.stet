@@ -31,6 +31,9 @@ pub fn submit_if_room(
 // Saves a request, and makes sure that it's held or that a waiting job covers it.
 pub fn submit(edit state: State, key: (Text, Text), path: SitePath, timing: Timing, now: Moment) {
   claim state.holds.row(path) is not none or is_due_by(state, path, now + timing.max_wait)
+  claim every other: SitePath {
+    if is_new_job(old state, state, other) { state.holds.row(other) is none }
+  }
 
   arrived = state.next_tick()
   state.requests.insert(key, RebuildRequest { path, arrived, arrived_at: now })

@@ -25,6 +25,8 @@ data Count {
 // as it is, and the others divide their cost. No hold awaits a request that was miscounted, since a
 // split counts afresh.
 pub fn run(edit state: State) {
+  claim changes_only_counts(old state, state)
+
   wrong =
     counts(state).entry_list().filter(each => each.value.requests != each.value.found.requests)
   found = wrong.map(each => each.value.found)
@@ -37,11 +39,26 @@ pub fn run(edit state: State) {
   left = if satisfied == 0 { total } else { min(expected, total - satisfied) }
   costs = tallies.divide_cost(left, found)
   for at, each in wrong {
+    invariant changes_only_counts(old state, state)
+
     set_count(edit state, each.key, found[at].requests, costs[at])
   }
 
   state.totals.requests_satisfied += satisfied
   state.totals.unmerged_cost += total - costs.sum()
+}
+
+// Whether there are the same jobs and holds, with the same schedules, leases and paths to await.
+spec fn changes_only_counts(before: State, after: State) -> Bool {
+  shares.has_same_jobs(before, after) and every path: SitePath {
+    after.holds.row(path)?.split == before.holds.row(path)?.split
+      and after.holds.row(path)?.awaited == before.holds.row(path)?.awaited
+      and if before.running.row(path) is some(job) {
+        job.differs_only_in_counts(after.running.row(path))
+      } else {
+        after.running.row(path) is none
+      }
+  }
 }
 
 fn counts(state: State) -> Map<Place, Count> {

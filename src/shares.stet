@@ -51,8 +51,14 @@ pub fn pass_up(edit state: State, path: SitePath) {
   }
 }
 
+pub fn pass_up_each(edit state: State, sections: [SitePath]) {
+  claim has_same_jobs(old state, state)
+
+  for section in sections { pass_up(edit state, section) }
+}
+
 // Whether the same jobs are waiting, with the same schedules and costs.
-spec fn has_same_jobs(before: State, after: State) -> Bool {
+pub spec fn has_same_jobs(before: State, after: State) -> Bool {
   every path: SitePath {
     after.waiting.row(path)?.schedule == before.waiting.row(path)?.schedule
       and after.waiting.row(path)?.cost == before.waiting.row(path)?.cost

@@ -94,7 +94,7 @@ pub data RunningJob {
   is_stopped: Bool = false,
 }
 
-fn RunningJob.differs_only_in_counts(self, later: RunningJob?) -> Bool {
+pub fn RunningJob.differs_only_in_counts(self, later: RunningJob?) -> Bool {
   Work { requests, unmerged_cost, .. } = later?.work else return false
   later == RunningJob { ..self, work: Work { ..@work, requests, unmerged_cost } }
 }

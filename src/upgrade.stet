@@ -21,9 +21,7 @@ pub fn run() {
   // One version never passed shares up, and may have left more than one change could remove.
   sections = database.state().shares.all().keys()
   for batch in sections.chunks(batch_size) {
-    database.change(rules.no_caller(), (state, _) => {
-      for section in batch { shares.pass_up(edit state, section) }
-    })
+    database.change(rules.no_caller(), (state, _) => shares.pass_up_each(edit state, batch))
   }
 
   database.change(rules.no_caller(), (state, _) => finish(edit state))
