@@ -56,7 +56,8 @@ In another terminal, say that /docs costs as much as two pages, edit three, and 
 Data from any earlier version opens, even with jobs in the queue. The first start counts the
 unsatisfied requests again, and corrects each job's count and the stats before it serves anything. On
 data from before there were splits, it also reads every stored request, unless the queue is empty.
-That takes about 2 s for each 100,000. No earlier version can open the data afterward.
+Each of those takes 1 or 2 s for each 100,000, or up to 20 s with the longest paths. If the queue is
+full of those, give that run 1 GB of memory. No earlier version can open the data afterward.
 
 That older data has each job's total cost, but not each request's. So **when such a total has to be
 divided, each request's share goes by its path's cost at the upgrade, and the total stays the same.**

@@ -2,6 +2,7 @@
 // can be split, and then corrects the jobs' counts by them. The saved data says how far that has
 // got, so it happens once, whatever stops it.
 import server/rules
+import ./paths { SitePath }
 import ./progress
 import ./recount
 import ./shares
@@ -12,19 +13,24 @@ const batch_size = 1_000
 
 // Call this before serving anything, since a new request would be tallied twice.
 pub fn run() {
+  if database.state().upgrade is :recounted { return }
+  pass_up_shares()
   while database.state().upgrade is :from(_, _) {
     database.change(rules.no_caller(), (state, _) => tally_batch(edit state))
   }
 
-  if database.state().upgrade is :recounted { return }
+  database.change(rules.no_caller(), (state, _) => finish(edit state))
+}
 
-  // One version never passed shares up, and may have left more than one change could remove.
-  sections = database.state().shares.all().keys()
-  for batch in sections.chunks(batch_size) {
+// One version never passed shares up, and may have left more than one change could remove. This
+// goes first, since it frees memory for the rest.
+fn pass_up_shares() {
+  var last: SitePath = "/"  // No share is for the root, since each is inside its host.
+  loop {
+    batch = database.state().shares.all().after(last).limit(batch_size).keys()
+    last = batch.last() else return
     database.change(rules.no_caller(), (state, _) => shares.pass_up_each(edit state, batch))
   }
-
-  database.change(rules.no_caller(), (state, _) => finish(edit state))
 }
 
 pub fn finish(edit state: State) {
