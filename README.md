@@ -32,7 +32,8 @@ refused, and the job that the merge was waiting for then can't end.
 
 The slowest split takes about 3 s, and other writes wait for it. That's for a full queue of the
 longest paths, whatever their costs and however the job ended. Just after a very large job has
-succeeded in the same section, add up to 0.4 s for each 100,000 paths that it had. The server allows 30 s.
+succeeded in the same section, add up to 0.4 s for each 100,000 paths that it had. The server allows
+a split 30 s.
 
 In another terminal, say that /docs costs as much as two pages, edit three, and rebuild them as one:
 
@@ -59,10 +60,11 @@ data from before there were splits, it also reads every stored request, unless t
 Each of those takes 1 or 2 s for each 100,000, or up to 20 s with the longest paths. If the queue is
 full of those, give that run 1 GB of memory. No earlier version can open the data afterward.
 
-That older data has each job's total cost, but not each request's. So **when such a total has to be
-divided, each request's share goes by its path's cost at the upgrade, and the total stays the same.**
-That happens at a split, and once among all the jobs whose counts were wrong. If some of their requests
-turn out to be satisfied already, those get what the others' costs leave over, and at least 1 each.
+That older data has each job's total cost, but not each request's. So **where such a total has to be
+divided, its requests share it in proportion to their paths' costs at the upgrade,** meaning the first
+upgrade to a version with splits. It's divided at a split, and once among the jobs whose counts were
+wrong. If those had counted requests that were already satisfied, the others take no more than their
+paths' costs, and the satisfied ones get the rest, which is at least 1 each. The total never changes.
 
 ## Routes
 
@@ -163,9 +165,10 @@ The rules are:
   to make room. That's about the jobs that the queue has handed out: it can't stop a worker who goes
   on past the lease.
 - A lease is never shortened. While it lasts, only its worker can end or change the job, except that
-  it can be marked as stopped, and an upgrade can correct its counts. Once it's over, no report, renewal or stop takes effect, and the
-  server can only queue the job again or split it. Workers that share a name are told apart by the
-  job's id. The look-up of that id is proved, but that each route uses it is only tested.
+  it can be marked as stopped. Once it's over, no report, renewal or stop takes effect, and the
+  server can only queue the job again or split it. At either time, an upgrade may change the job's
+  count of requests and their cost. Workers that share a name are told apart by the job's id. The
+  look-up of that id is proved, but that each route uses it is only tested.
 - Once a job is marked as stopped, it stays so until it ends, its lease never grows, and it's never
   recorded as a success. No claim begins as stopped. That the route marks the job, what its worker is
   then told, and its error, count and split are only tested.
@@ -221,9 +224,11 @@ Only tested:
 - Generated names, escaped at random, come back in one spelling that names them again, and cover each
   other just as their pages do.
 - Through the whole server: reading a path, who may read what, the routes' JSON, that a lapsed lease
-  is noticed, several workers at once, splitting older requests, and surviving crashes and disk faults.
+  is noticed, several workers at once, splitting older requests, correcting the first release's
+  counts, cutting long errors, and surviving crashes and disk faults.
 - Scripts run a full queue of the longest paths through the built server, the largest split with and
-  without costs, a stop that causes it, requests for busy sections in a full queue, and a day of 101,000 edits with idempotency keys.
+  without costs, a stop that causes it, requests for busy sections in a full queue, and a day of
+  101,000 edits with idempotency keys.
 - slow/nested_sections.stet builds up the largest merge, and takes about 90 s. slow/split_shapes.stet
   times the largest splits, with drawn trees, costs and endings, and takes about 200 s. After
   `stet build`, run either like this:
