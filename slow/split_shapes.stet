@@ -29,6 +29,17 @@ data Shape {
   ending: Ending,
 }
 
+// This is test/costly_split.stet's tree, with every section weighed for a promotion.
+const costliest = Shape {
+  tree: :pairs,
+  depth: 0,
+  trunk_costs: :high,
+  branch_costs: :low,
+  has_inner_section: false,
+  comes_during: true,
+  ending: :failure,
+}
+
 fn draw(edit rng: random.Rng) -> Shape {
   Shape {
     tree: Tree.all[rng.below(4)],
@@ -128,6 +139,7 @@ fn main() {
   Console.print("seed {seed}")
   var rng = random.new(u64(seed))
   server = start(max_wait: "0s", split_after: "1", lease: "5s")
-  for round in 0..rounds { play(round, draw(edit rng)) }
+  play(0, costliest)
+  for round in 1..rounds { play(round, draw(edit rng)) }
   check_that(exec.stop(server, :term, 10s) is :exited(0), "the server didn't stop cleanly")
 }

@@ -37,7 +37,11 @@ pub fn start(max_wait: Setting, split_after: Setting = "5", lease: Setting = "1h
 
 pub fn client(name: Str) -> web.Client {
   url = settings.url("URL") else panic("URL isn't set")
-  web.Client { site: web.site(url), auth: web.bearer_from_secret("{name}-0123456789abcdef", url) }
+  web.Client {
+    site: web.site(url),
+    auth: web.bearer_from_secret("{name}-0123456789abcdef", url),
+    timeout: 30s,  // The server allows a change this long.
+  }
 }
 
 pub fn post_path(cms: web.Client, path: Str) -> web.SendResult {

@@ -1,4 +1,5 @@
 // Splits a deep section into nearly a full queue, when it and every section around it have costs.
+// Other scripts run beside this one, so its time is judged by slow/split_shapes.stet.
 import exec
 import tasks
 import ./built_server {
@@ -27,11 +28,7 @@ fn main() {
   set_cost(root, section, 1_000_000_000)
   _ = tasks.map_index(2 * pairs, 32, at => submit(cms, "{section}/{(at / 2).zero_pad(4)}/{at % 2}"))
 
-  // The limit is loose, since other scripts run beside this one.
-  began = Clock.monotonic()
   timed("splitting", () => report_failure(builder, job))
-  check_that(Clock.monotonic() - began < 9s, "the split had no time to spare")
-
   hold = root.get("/holds").json()
   check_that(
     hold.at("holds").item(0).at("path").text() == section
