@@ -1,12 +1,17 @@
 # Merging rebuild requests
 
-An HTTP queue that folds bursts of rebuild requests into fewer jobs over a tree of paths.
-Applications submit paths. A job waits for a quiet spell, absorbs the pages inside its section, and
-replaces many siblings when their section costs less. Workers claim the jobs and report back.
-A section that keeps failing is split, so that its good pages get through. Applications can check
-each request, and administrators see the work saved.
+This is an HTTP queue for a large site, where every edit asks for a page or a section to be rebuilt
+and most of those requests overlap. It folds them into fewer jobs.
 
-## Running it
+Applications submit paths. Each job waits for a quiet spell, and absorbs the pages inside its
+section. When a section costs less to rebuild than the pages that are waiting in it, they're promoted
+to one job for that section. Workers claim the jobs and report back. Applications can check each of
+their requests, and administrators can see how much work was saved.
+
+## Trying it
+
+Build the server, and start it with one token for each kind of caller. It listens on port 8080, and
+keeps its data in the folder `data`.
 
     stet build
     APP_TOKENS=cms:[REDACTED] \
@@ -14,92 +19,93 @@ each request, and administrators see the work saved.
       ADMIN_TOKENS=root:[REDACTED] \
       tmp/main
 
-| Setting | Default | Meaning |
-|-|-|-|
-| `APP_TOKENS`, `WORKER_TOKENS`, `ADMIN_TOKENS` | required | `name:token` pairs with commas between. Use random tokens of 16 bytes or more |
-| `QUIET` | `5s` | How long a job has to go without an edit before it's ready |
-| `MAX_WAIT` | `60s` | How long edits can put a job off, counted from its oldest request |
-| `LEASE` | `60s` | How long a worker holds a job after claiming or renewing it. At least `1s` |
-| `MAX_RUN` | `1h` | How long after its claim a job's lease can last, however often it's renewed. At least `1s` |
-| `SPLIT_AFTER` | `5` | How many failures it takes to split a section's job. At least `1` |
-| `HOST`, `PORT`, `DATA` | `127.0.0.1`, `8080`, `data` | Where it listens, and the folder for its data |
-
-Set `MAX_RUN` above your longest honest rebuild. A job that reaches it fails, and is split or queued
-again. It has the whole time for each new claim, so one that always needs longer never succeeds.
-
-Give it 512 MB of memory or more. With less, merging a full queue of the longest paths may be
-refused, and the job that the merge was waiting for then can't end.
-
-The slowest split takes about 3 s, and other writes wait for it. That's for a full queue of the
-longest paths, whatever their costs and however the job ended. Just after a very large job has
-succeeded in the same section, add up to 0.4 s for each 100,000 paths that it had. The server allows
-a split 30 s.
-
 In another terminal, say that /docs costs as much as two pages, edit three, and rebuild them as one:
 
     app='Authorization: Bearer [REDACTED]'
     worker='Authorization: Bearer [REDACTED]'
     admin='Authorization: Bearer [REDACTED]'
+    call() { curl -s -w '\n' "127.0.0.1:8080$@"; }
     id() { cut -d '"' -f 4; }
 
-    curl -s 127.0.0.1:8080/costs -X PUT -H "$admin" --json '{"path": "/docs", "cost": 2}'
-    request=$(curl -s 127.0.0.1:8080/requests -H "$app" --json '{"path": "/docs/a"}' | id)
-    curl -s 127.0.0.1:8080/requests -H "$app" --json '{"path": "/docs/b"}'
-    curl -s 127.0.0.1:8080/requests -H "$app" --json '{"path": "/docs/c"}'
+    call /costs -X PUT -H "$admin" --json '{"path": "/docs", "cost": 2}'
+    for page in a b c; do
+      request=$(call /requests -H "$app" --json '{"path": "/docs/'$page'"}' | id)
+    done
     sleep 6
-    job=$(curl -s 127.0.0.1:8080/jobs/claim -X POST -H "$worker" | id)
-    curl -s 127.0.0.1:8080/jobs/$job/success -X POST -H "$worker"
-    curl -s 127.0.0.1:8080/requests/$request -H "$app"    # "satisfied", by the job for /docs
-    curl -s 127.0.0.1:8080/stats -H "$admin"              # "jobs_saved":2 and "cost_saved":1
+    job=$(call /jobs/claim -X POST -H "$worker" | id)
+    call /jobs/$job/success -X POST -H "$worker"
+    call /requests/$request -H "$app"
+    call /stats -H "$admin"
 
-## Upgrading
-
-Data from any earlier version opens, even with jobs in the queue. The first start counts the
-unsatisfied requests again, and corrects each job's count and the stats before it serves anything. On
-data from before there were splits, it also reads every stored request, unless the queue is empty.
-Each of those takes 1 or 2 s for each 100,000, or up to 20 s with the longest paths. If the queue is
-full of those, give that run 1 GB of memory. No earlier version can open the data afterward.
-
-That older data has each job's total cost, but not each request's. So **where such a total has to be
-divided, its requests share it in proportion to their paths' costs at the upgrade,** meaning the first
-upgrade to a version with splits. It's divided at a split, and once among the jobs whose counts were
-wrong. If those had counted requests that were already satisfied, the others take no more than their
-paths' costs, and the satisfied ones get the rest, which is at least 1 each. The total never changes.
+The pause lets the quiet spell of 5 s pass. The request for /docs/c then shows `"status":"satisfied"`,
+and its job is the one for /docs. The stats show `"jobs_saved":2` and `"cost_saved":1`.
 
 ## Routes
 
 | Who | Route | What it does |
 |-|-|-|
-| Application | `POST /requests` `{"path"}` | 201 with the request. Send an `Idempotency-Key` to retry safely for a day |
-| Application | `GET /requests/:id` | Its `status`, which is `waiting`, `running`, `held` or `satisfied`, and the `job` that covers it |
-| Worker | `POST /jobs/claim` | 200 with a job's `id`, `path`, `requests` and `lease_ends_at`, or 204 if none is available |
-| Worker | `POST /jobs/:id/renew` | The same job, with its lease extended as far as `MAX_RUN` allows. 404 if it was stopped |
-| Worker | `POST /jobs/:id/success` | 204. The job's requests are satisfied. 404 if it was stopped |
-| Worker | `POST /jobs/:id/failure` `{"error"}` | 204. The job is queued again, or split |
-| Admin | `GET /stats` | Counts of requests and jobs, with `sections_held`, `jobs_saved` and `cost_saved` |
-| Admin | `GET /jobs/waiting`, `GET /jobs/running` | The queue, with each job's failures and last error, and whether a running one was `stopped` |
-| Admin | `DELETE /jobs/running?path=` | 204. The job is stopped. 404 if none is running for just that path |
-| Admin | `GET /holds` | The `holds`, each with its `path`, `requests`, `failures` and `last_error` |
-| Admin | `DELETE /holds?path=` | 204. The hold ends at once. 404 if that path isn't held |
-| Admin | `PUT /costs` `{"path", "cost"}` | Sets what a path costs to rebuild, counted in ordinary pages |
+| Application | `POST /requests` `{"path"}` | Asks for a rebuild, and returns the request with 201. Send an `Idempotency-Key` to retry safely for a day |
+| Application | `GET /requests/:id` | Shows the request's `status`, which is `waiting`, `running`, `held` or `satisfied`, and the `job` that covers it |
+| Worker | `POST /jobs/claim` | Returns a job's `id`, `path`, `requests` and `lease_ends_at`, or 204 if none is available |
+| Worker | `POST /jobs/:id/renew` | Extends the lease as far as `MAX_RUN` allows, and returns the same job. A stopped job gets 404 |
+| Worker | `POST /jobs/:id/success` | Satisfies the job's requests, and returns 204. A stopped job gets 404 |
+| Worker | `POST /jobs/:id/failure` `{"error"}` | Queues the job again or splits it, and returns 204 |
+| Admin | `GET /stats` | Counts the requests and jobs, with `sections_held`, `jobs_saved` and `cost_saved` |
+| Admin | `GET /jobs/waiting`, `GET /jobs/running` | Lists the jobs, with each one's failures and last error, and whether a running one was `stopped` |
+| Admin | `DELETE /jobs/running?path=` | Stops the job, and returns 204, or 404 if none is running for just that path |
+| Admin | `GET /holds` | Lists the `holds`, each with its `path`, `requests`, `failures` and `last_error` |
+| Admin | `DELETE /holds?path=` | Ends the hold at once, and returns 204, or 404 if that path isn't held |
+| Admin | `PUT /costs` `{"path", "cost"}` | Sets what a path costs to rebuild, counted in ordinary pages, from 1 to 1,000,000,000 |
 | Admin | `GET /costs`, `DELETE /costs?path=` | Lists the costs, or forgets one |
-| Anyone | `GET /healthz` | Whether the server is up |
+| Anyone | `GET /healthz` | Says whether the server is up |
 
-A list takes `limit`, up to 200, and `from`, which is the previous page's `next`. A body of over
-16,384 bytes gets 413.
+A list has 50 rows unless you set `limit`, which can be up to 200. To get the next page, pass this
+one's `next` as `from`. A body of over 16,384 bytes gets 413.
 
 - **A worker rebuilds its path and everything inside it.** It has to stop by the last
   `lease_ends_at` that it was given, which a renewal may not have moved, and at once if it gets a
   404, since the job may then go to another worker.
-- **Siblings are promoted only to a section whose cost has been set.** A section with none counts as
+- **Siblings are promoted only to a section whose cost has been set.** A path with no cost counts as
   one page, so `cost_saved` is too high once such a section has been rebuilt.
-- **A queue of 10,000 jobs is full,** and a request that would add one gets 429. Ask for a section that
-  has jobs waiting inside it instead, which can take the queue up to 10,100.
+- **The queue is full at 10,000 jobs,** counting those that are waiting, running or held. A request
+  that would add one more gets 429 `queue_full`. Ask instead for a section that has a job waiting
+  strictly inside it. That's treated as if there were room, until the queue has 10,100.
 - **A failure's `error` can be any text that fits in the body.** Its first 1,000 bytes are kept, less any
-  character that the cut would divide. An empty one is recorded as "the worker gave no reason".
-- **Applications can read what workers report.** A request shows its job's `last_error`, whoever
-  asked for the page that failed. So keep secrets out of a failure's `error`.
-- NOTES.md has the finer rules and the limits.
+  character that the cut would divide. An empty one is recorded as "the worker gave no reason". An
+  `error` that isn't valid Unicode gets 400, and its job goes on running.
+- **Applications can read what workers report.** Until it's satisfied, a request shows its job's
+  `last_error`, whoever asked for the page that failed. So keep secrets out of a failure's `error`.
+
+NOTES.md has the finer rules.
+
+## How a path is spelled
+
+In a request or a cost, each escape is decoded once, so `/caf%C3%A9` is `/café`. Only `%23`, `%25` and
+`%3F` stay, in capitals, and stand for a `#`, `%` or `?` in a page's name. A worker turns just those
+three back, once, to get the name. A `+` is just a `+`. A `%` that begins no escape, an escaped slash
+and a result that isn't UTF-8 get 400. Answers show the result, and sending it back names the same
+path.
+
+- **Letter case and Unicode's different forms of a letter make different paths.** If your site takes
+  `/Docs` for `/docs`, applications have to agree on one, or both may be rebuilt at once.
+- **A query has its own escapes, which come off first,** and there a `+` is a space. So encode the
+  path in `DELETE /costs`, `DELETE /holds` or `DELETE /jobs/running` like any query's value. Write
+  `/a%2Bb` for `/a+b`, and `/100%2525` for `/100%25`.
+
+## When a section keeps failing
+
+A job is split once it has `SPLIT_AFTER` failures, reaches its time limit or is stopped, so that its
+good pages get through. Each unsatisfied request inside the section is queued again under its own
+path, and the section is held. Requests for just that path, old or new, show `held` and have no
+maximum wait, and nothing is promoted to it or above it. The hold ends once the requests that its
+split released are satisfied, or when a job for a section above starts.
+
+- **A split needs room in the queue,** within 10,000 jobs. The hold counts as one, and so does each
+  different path that's released, before any merge. They take the place of the section's own jobs. So
+  a job with requests for 10,000 or more paths inside it is never split, and nor is a smaller one
+  while the queue is too full. It's retried whole, and one broken page then holds up all its requests.
+- **A job isn't split while one is waiting above it.** It merges into that one, which may be split.
+- **If a page fails by itself but its section would succeed,** end the hold with `DELETE /holds`.
 
 ## When a rebuild hangs
 
@@ -112,39 +118,56 @@ stopped, and a path is never rebuilt at the same time as its ancestor. So the jo
 worker reports, and only then counts as failed. A worker can end that wait by reporting a failure once
 it has stopped.
 
-## When a section keeps failing
+## Settings
 
-A job is split once it has `SPLIT_AFTER` failures, reaches its time limit or is stopped. Each
-unsatisfied request inside the section is queued again under its own path, and the section is held.
-Requests for just that path show `held`, with no maximum wait, and nothing is promoted to it or above
-it. The hold ends once the requests that its split released are satisfied, or when a job for a section
-above starts.
+| Variable | Default | Meaning |
+|-|-|-|
+| `APP_TOKENS`, `WORKER_TOKENS`, `ADMIN_TOKENS` | required | `name:token` pairs with commas between. Use random tokens of 16 bytes or more |
+| `QUIET` | `5s` | How long a job has to go without an edit before it's ready |
+| `MAX_WAIT` | `60s` | How long edits can put a job off, counted from its oldest request |
+| `LEASE` | `60s` | How long a worker has a job after claiming or renewing it, which is at least `1s` |
+| `MAX_RUN` | `1h` | How long after its claim a job's lease can last, however often it's renewed, which is at least `1s` |
+| `SPLIT_AFTER` | `5` | How many failures it takes to split a section's job, which is at least `1` |
+| `HOST`, `PORT`, `DATA` | `127.0.0.1`, `8080`, `data` | Where the server listens, and the folder for its data |
 
-- **A split needs room in the queue,** within 10,000 jobs. The hold counts as one, and so does
-  each different path that's released, before any merge. So a job with requests for 10,000 or more
-  paths inside it is never split, and nor is a smaller one while the queue is too full. It's retried
-  whole, and one broken page then holds up all its requests.
-- **A job isn't split while one is waiting above it.** It merges into that one, which may be split.
-- **If a page fails by itself but its section would succeed,** end the hold with `DELETE /holds`.
+Set `MAX_RUN` above your longest honest rebuild. A job that reaches it fails, and is split or queued
+again. It has the whole time for each new claim, so one that always needs longer never succeeds.
 
-## How a path is spelled
+## Memory and speed
 
-In a request or a cost, each escape is decoded once, so `/caf%C3%A9` is `/café`. Only `%23`, `%25` and
-`%3F` stay, in capitals, and stand for a `#`, `%` or `?` in a page's name. A worker turns just those
-three back, once, to get the name. A `+` is just a `+`. A `%` that begins no escape, an escaped slash
-and a result that isn't UTF-8 get 400. Answers show the result, and sending it back names the same
-path.
+Give the server 512 MB of memory or more. With less, merging a full queue of the longest paths may be
+refused, and the job that the merge was waiting for then can't end.
 
-- **Letter case and Unicode's different forms of a letter make different paths.** If your site takes
-  `/Docs` for `/docs`, applications have to agree on one, or both may be rebuilt at once.
-- **Paths that an earlier version stored keep their spelling,** and their requests are still
-  satisfied. So an old job for `/caf%C3%A9` may run beside a new one for `/café`, unless you let the
-  queue empty before you upgrade. An old cost for `/caf%C3%A9` stays listed, but doesn't apply to
-  `/café` and can no longer be named. Delete such costs before you upgrade, and set them again after.
-  Nor can a job with such a path be named to stop it.
-- **A query has its own escapes, which come off first,** and there a `+` is a space. So encode the
-  path in `DELETE /costs`, `DELETE /holds` or `DELETE /jobs/running` like any query's value: `/a%2Bb`
-  for `/a+b`, `/100%2525` for `/100%25`.
+The slowest split takes about 3 s, and other writes wait for it. That's for a full queue of the
+longest paths, whatever their costs and however the job ended. Just after a very large job has
+succeeded in the same section, add up to 0.4 s for each 100,000 paths that it had. The server allows
+a split 30 s.
+
+A claim looks at each ready job that's held up ahead of the one that it gets. With 8,000 of those,
+about 35 jobs go out a second in place of 1,600, or 8 with the longest paths.
+
+## Upgrading
+
+Data from any earlier version opens, even with jobs in the queue. If it's from before jobs were
+recounted, the first start counts the unsatisfied requests again, and corrects each job's count and
+the stats before it serves anything. On data from before there were splits, it also reads every stored
+request, unless the queue is empty. Each of those takes 1 or 2 s for each 100,000 requests, or up to
+20 s with the longest paths. If the queue is full of those, give that run 1 GB of memory. The version
+that wrote such data can't open it afterward.
+
+Data from before there were splits has each job's total cost, but not each request's. So **where such
+a total has to be divided, its requests share it in proportion to their paths' costs at the upgrade,**
+meaning the first upgrade to a version with splits. It's divided at a split, and once among the jobs
+whose counts were wrong. If those had counted requests that were already satisfied, the others take no
+more than their paths' costs, and the satisfied ones get the rest, which is at least 1 each. The total
+never changes.
+
+**Paths that were stored before escapes were decoded keep their old spelling,** and their requests are
+still satisfied. So an old job for `/caf%C3%A9` may run beside a new one for `/café`. No call can name
+the old spelling, so such a job can't be stopped, and a hold under it can't be ended by
+`DELETE /holds`. To avoid all that, let the queue empty before you upgrade. An old cost for
+`/caf%C3%A9` stays listed, but doesn't apply to `/café` and can't be removed. Delete such costs before
+you upgrade, and set them again afterward.
 
 ## What's proved, and what's only tested
 
@@ -229,7 +252,7 @@ Only tested:
 - Scripts run a full queue of the longest paths through the built server, the largest split with and
   without costs, a stop that causes it, requests for busy sections in a full queue, and a day of
   101,000 edits with idempotency keys.
-- slow/nested_sections.stet builds up the largest merge, and takes about 90 s. slow/split_shapes.stet
+- slow/nested_sections.stet builds up the largest merge, and takes about 135 s. slow/split_shapes.stet
   times the largest splits, with drawn trees, costs and endings, and takes about 200 s. After
   `stet build`, run either like this:
 
