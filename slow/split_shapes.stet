@@ -5,7 +5,7 @@ import random
 import tasks
 import web
 import /test/built_server {
-  check_that, claim_job, client, report_failure, set_cost, start, stat, submit,
+  check_that, claim_job, client, patient, report_failure, set_cost, start, stat, submit,
 }
 
 const rounds = 16
@@ -94,10 +94,10 @@ fn end_job(job: Str, section: Str, ending: Ending) -> Duration {
   _ = builder.post("/jobs/{job}/renew", :empty)
   due = Clock.monotonic() + if ending is :lapse { 5s } else { 0s }
   match ending {
-    :failure => report_failure(builder, job)
+    :failure => report_failure(patient(builder), job)
     :stop => {
       _ = root.request("/jobs/running?path={section}/", web.Request { method: "DELETE" })
-      _ = builder.send("/jobs/{job}/success", web.Request { method: "POST" })
+      _ = patient(builder).send("/jobs/{job}/success", web.Request { method: "POST" })
     }
     :lapse => while stat(root, "jobs_running") > 0 and Clock.monotonic() - due < time_allowed {
       _ = tasks.sleep(20ms)

@@ -40,9 +40,13 @@ pub fn client(name: Str) -> web.Client {
   web.Client {
     site: web.site(url),
     auth: web.bearer_from_secret("{name}-0123456789abcdef", url),
-    timeout: 30s,  // The server allows a change this long.
+    timeout: 10s,
   }
 }
+
+// Use this only for a call that makes a large split. It waits as long as the server allows a
+// change, since a split of 3 s takes several times that while other scripts are running.
+pub fn patient(usual: web.Client) -> web.Client { web.Client { ..usual, timeout: 30s } }
 
 pub fn post_path(cms: web.Client, path: Str) -> web.SendResult {
   cms.send("/requests", web.Request {

@@ -3,7 +3,7 @@
 import exec
 import tasks
 import ./built_server {
-  check_that, claim_job, client, report_failure, set_cost, start, stat, submit, timed,
+  check_that, claim_job, client, patient, report_failure, set_cost, start, stat, submit, timed,
 }
 
 const pairs = 4_965
@@ -28,7 +28,7 @@ fn main() {
   set_cost(root, section, 1_000_000_000)
   _ = tasks.map_index(2 * pairs, 32, at => submit(cms, "{section}/{(at / 2).zero_pad(4)}/{at % 2}"))
 
-  timed("splitting", () => report_failure(builder, job))
+  timed("splitting", () => report_failure(patient(builder), job))
   hold = root.get("/holds").json()
   check_that(
     hold.at("holds").item(0).at("path").text() == section

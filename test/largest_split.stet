@@ -4,8 +4,8 @@ import exec
 import tasks
 import web
 import ./built_server {
-  check_that, claim_job, client, max_jobs, page, post_path, report_failure, start, stat, status_of,
-  submit, timed,
+  check_that, claim_job, client, max_jobs, page, patient, post_path, report_failure, start, stat,
+  status_of, submit, timed,
 }
 
 fn submit_pages(cms: web.Client, from: Int, to: Int) {
@@ -21,7 +21,7 @@ fn main() {
   first = submit(cms, section)
   job = claim_job(builder) else panic("the section isn't available")
   submit_pages(cms, 0, max_jobs - 1)
-  timed("splitting", () => report_failure(builder, job))
+  timed("splitting", () => report_failure(patient(builder), job))
   _ = exec.stop(server, :kill, 0s)
   server = timed("restarting", () => start(max_wait: "0s", split_after: "1"))
   check_that(

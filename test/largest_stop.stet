@@ -3,7 +3,9 @@
 import exec
 import tasks
 import web
-import ./built_server { check_that, claim_job, client, max_jobs, page, start, submit, timed }
+import ./built_server {
+  check_that, claim_job, client, max_jobs, page, patient, start, submit, timed,
+}
 
 fn main() {
   var server = start(max_wait: "0s")
@@ -24,8 +26,8 @@ fn main() {
   server = start(max_wait: "0s")
   check_that(claim_job(builder) is none, "a page started while its section's lease lasted")
 
-  report =
-    timed("splitting", () => builder.send("/jobs/{job}/success", web.Request { method: "POST" }))
+  report = timed("splitting", () => patient(builder)
+    .send("/jobs/{job}/success", web.Request { method: "POST" }))
 
   check_that(report.status() == some(404), "a stopped job's success wasn't refused")
   stats = root.get("/stats").json()
