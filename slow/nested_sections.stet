@@ -1,9 +1,10 @@
 // Builds up the largest merge that one job's end can call for. Nested sections wait for one slow
 // page, and each is sent a full queue of long paths, with more requests for all that's around them.
-import exec
 import tasks
 import web
-import /test/built_server { check_that, claim_job, client, max_jobs, start, submit, timed }
+import /test/built_server {
+  check_that, claim_job, client, max_jobs, shut_down, start, submit, submit_many, timed,
+}
 
 const depth = 5
 const pages = max_jobs - depth - 1
@@ -17,9 +18,9 @@ fn node(top: Str, number: Int) -> Text {
 
 // The section has to wait, so the requests for its forks join it while its pages stay apart.
 fn fill(cms: web.Client, top: Str) {
-  _ = tasks.map_index(pages, 32, number => submit(cms, node(top, pages + number)))
+  _ = submit_many(cms, pages, number => node(top, pages + number))
   _ = submit(cms, top)
-  _ = tasks.map_index(pages - 1, 32, number => submit(cms, node(top, 1 + number)))
+  _ = submit_many(cms, pages - 1, number => node(top, 1 + number))
 }
 
 // Rebuilds every page, and edits each one again while it's running.
@@ -51,5 +52,5 @@ fn main() {
     stats.at("requests_satisfied").int() == stats.at("requests_received").int(),
     "a request isn't counted as satisfied",
   )
-  check_that(exec.stop(server, :term, 10s) is :exited(0), "the server didn't stop cleanly")
+  shut_down(server)
 }

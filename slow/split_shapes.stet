@@ -1,11 +1,11 @@
 // Draws splits of nearly a full queue of the longest paths, with every kind of tree, cost and
 // ending. Each has to go through at the first try, with time to spare.
-import exec
 import random
 import tasks
 import web
 import /test/built_server {
-  check_that, claim_job, client, patient, report_failure, set_cost, start, stat, submit,
+  check_that, claim_job, client, patient, report_failure, set_cost, shut_down, start, stat,
+  submit_many,
 }
 
 const rounds = 16
@@ -83,7 +83,7 @@ fn set_costs(root: web.Client, sections: [Text], costs: Costs) {
 fn submit_all(paths: [Text], renewing: Str?) {
   (cms, builder) = (client("cms"), client("builder"))
   for batch in paths.chunks(500) {
-    _ = tasks.map_index(batch.size, 32, at => submit(cms, "{batch[at]}/"))
+    _ = submit_many(cms, batch.size, at => "{batch[at]}/")
     if renewing is some(job) { _ = builder.post("/jobs/{job}/renew", :empty) }
   }
 }
@@ -141,5 +141,5 @@ fn main() {
   server = start(max_wait: "0s", split_after: "1", lease: "5s")
   play(0, costliest)
   for round in 1..rounds { play(round, draw(edit rng)) }
-  check_that(exec.stop(server, :term, 10s) is :exited(0), "the server didn't stop cleanly")
+  shut_down(server)
 }

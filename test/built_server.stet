@@ -2,12 +2,20 @@
 import exec
 import json
 import settings
+import tasks
 import web
 
 pub const max_jobs = 10_000
 
-// 32 segments and 1,024 bytes. Pages differ only at the end, so they're the slowest to compare.
-pub fn page(number: Int) -> Text { "/{"s".repeat(31)}".repeat(31) + "/{number.zero_pad(31)}" }
+// This leaves room in a path for just one more segment, of 31 bytes.
+pub const deepest_section = "/{"s".repeat(31)}".repeat(31)
+
+// Returns a page in that section, which has the most that a path may: 32 segments and 1,024 bytes.
+// Pages differ only at the end, so they're the slowest to compare.
+pub fn page(number: Int) -> Text { "{deepest_section}/{number.zero_pad(31)}" }
+
+// Returns a path's longest spelling, in which all but the slashes are escaped.
+pub fn escaped(path: Str) -> Text { path.percent_encode(keep: "/") }
 
 pub fn check_that(holds: Bool, problem: Literal) {
   if not holds { panic(problem) }
@@ -35,6 +43,12 @@ pub fn start(max_wait: Setting, split_after: Setting = "5", lease: Setting = "1h
   server
 }
 
+pub fn kill(server: exec.Child) { _ = exec.stop(server, :kill, 0s) }
+
+pub fn shut_down(server: exec.Child) {
+  check_that(exec.stop(server, :term, 10s) is :exited(0), "the server didn't stop cleanly")
+}
+
 pub fn client(name: Str) -> web.Client {
   url = settings.url("URL") else panic("URL isn't set")
   web.Client {
@@ -58,6 +72,11 @@ pub fn post_path(cms: web.Client, path: Str) -> web.SendResult {
 pub fn submit(cms: web.Client, path: Str) -> Text {
   :response(response) = post_path(cms, path) else panic("the server didn't respond")
   response.json().at("id").text()
+}
+
+// Asks for a path for each number below `count`, several at a time. Returns the requests' ids.
+pub fn submit_many(cms: web.Client, count: Int, path: concurrent fn(Int) -> Text) -> List<Text> {
+  tasks.map_index(count, 32, number => submit(cms, path(number)))
 }
 
 pub fn status_of(cms: web.Client, id: Str) -> Text {

@@ -1,10 +1,9 @@
 // Sends the built server more requests, each with its own idempotency key, than the library would
 // take from one caller in a day by default.
-import exec
 import json
 import tasks
 import web
-import ./built_server { check_that, client, start, timed }
+import ./built_server { check_that, client, shut_down, start, timed }
 
 const edits = 101_000
 
@@ -29,5 +28,5 @@ fn main() {
     check_that(submit_edit(cms, number) == ids[number], "a retry made a new request")
   }
 
-  check_that(exec.stop(server, :term, 10s) is :exited(0), "the server didn't stop cleanly")
+  shut_down(server)
 }

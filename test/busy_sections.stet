@@ -1,19 +1,13 @@
 // Asks a full queue for sections that have a rebuild running inside them, and so can't merge yet.
-import exec
-import tasks
 import ./built_server {
-  check_that, claim_job, client, max_jobs, post_path, set_cost, start, stat, submit,
+  check_that, claim_job, client, kill, max_jobs, post_path, set_cost, shut_down, start, stat,
+  submit, submit_many,
 }
 
 fn check_status(path: Str, expected: Int) {
   status = post_path(client("cms"), path).status() else panic("the server didn't respond")
   if status != expected { Console.print("{path} got {status}") }
   check_that(status == expected, "a request got the wrong status")
-}
-
-fn submit_pages(section: Str, count: Int) {
-  cms = client("cms")
-  _ = tasks.map_index(count, 32, number => submit(cms, "{section}/{number}"))
 }
 
 fn start_page(path: Str) -> Text {
@@ -30,7 +24,7 @@ fn ask_for_one_section() {
   (cms, builder, root) = (client("cms"), client("builder"), client("root"))
   set_cost(root, "/docs", 100)
   slow = start_page("/docs/slow")
-  submit_pages("/docs", max_jobs - 1)
+  _ = submit_many(cms, max_jobs - 1, number => "/docs/{number}")
   check_status("/docs/more", 429)
   check_status("/docs", 201)
   check_waiting(10_000)
@@ -54,11 +48,11 @@ fn main() {
 
   for number in 0..=100 { _ = start_page("/s{number}/slow") }
   for number in 0..=100 { check_status("/s{number}/a", 201) }
-  submit_pages("/p", 9_798)
+  _ = submit_many(client("cms"), 9_798, number => "/p/{number}")
   for number in 0..100 { check_status("/s{number}", 201) }
   check_status("/s100", 429)
 
-  _ = exec.stop(server, :kill, 0s)
+  kill(server)
   server = start(max_wait: "60s")
   for (path, status) in [("/s0/b", 201), ("/p/7", 201), ("/q", 429), ("/p", 201)] {
     check_status(path, status)
@@ -66,5 +60,5 @@ fn main() {
 
   check_waiting(202)
   check_status("/s100", 201)
-  check_that(exec.stop(server, :term, 10s) is :exited(0), "the server didn't stop cleanly")
+  shut_down(server)
 }

@@ -1,9 +1,9 @@
 // Splits a deep section into nearly a full queue, when it and every section around it have costs.
 // Other scripts run beside this one, so its time is judged by slow/split_shapes.stet.
-import exec
 import tasks
 import ./built_server {
-  check_that, claim_job, client, patient, report_failure, set_cost, start, stat, submit, timed,
+  check_that, claim_job, client, patient, report_failure, set_cost, shut_down, start, stat, submit,
+  submit_many, timed,
 }
 
 const pairs = 4_965
@@ -26,7 +26,7 @@ fn main() {
 
   for depth in 0..30 { set_cost(root, "{section_at(depth)}/", 1) }
   set_cost(root, section, 1_000_000_000)
-  _ = tasks.map_index(2 * pairs, 32, at => submit(cms, "{section}/{(at / 2).zero_pad(4)}/{at % 2}"))
+  _ = submit_many(cms, 2 * pairs, at => "{section}/{(at / 2).zero_pad(4)}/{at % 2}")
 
   timed("splitting", () => report_failure(patient(builder), job))
   hold = root.get("/holds").json()
@@ -39,5 +39,5 @@ fn main() {
     stat(root, "jobs_running") == 0 and stat(root, "jobs_waiting") == 5_025,
     "the wrong jobs are queued",
   )
-  check_that(exec.stop(server, :term, 10s) is :exited(0), "the server didn't stop cleanly")
+  shut_down(server)
 }

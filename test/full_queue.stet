@@ -1,14 +1,10 @@
 // Fills the built server's queue with the longest and deepest paths, and then uses each route.
-import exec
 import tasks
 import web
 import ./built_server {
-  check_that, claim_job, client, max_jobs, page, post_path, set_cost, start, status_of, submit,
-  timed,
+  check_that, claim_job, client, deepest_section, escaped, kill, max_jobs, page, post_path,
+  set_cost, shut_down, start, status_of, submit, submit_many, timed,
 }
-
-// The longest spelling of a path, in which all but the slashes are escaped.
-fn escaped(path: Str) -> Text { path.percent_encode(keep: "/") }
 
 fn main() {
   var server = start(max_wait: "1h")
@@ -17,10 +13,7 @@ fn main() {
   // While the whole site is being rebuilt, every other job is ready but blocked.
   _ = submit(cms, "/")
   whole_site = claim_job(builder) else panic("the first job isn't available")
-  ids = timed(
-    "filling the queue",
-    () => tasks.map_index(max_jobs - 1, 32, number => submit(cms, page(number))),
-  )
+  ids = timed("filling the queue", () => submit_many(cms, max_jobs - 1, page))
   check_that(post_path(cms, "/one-more").status() == some(429), "a full queue took a new job")
   _ = submit(cms, escaped(page(0)))  // A request that joins a job needs no room.
   check_that(
@@ -32,7 +25,7 @@ fn main() {
     "a page is short",
   )
 
-  _ = exec.stop(server, :kill, 0s)
+  kill(server)
   server = timed("restarting", () => start(max_wait: "1h"))
   _ = builder.post("/jobs/{whole_site}/renew", :empty)
   _ = builder.post("/jobs/{whole_site}/success", :empty)
@@ -40,7 +33,7 @@ fn main() {
 
   // While one page is being rebuilt, the others are kept back for a promotion.
   one_page = claim_job(builder) else panic("no page is available")
-  set_cost(root, escaped(page(0)[..992]), 100)
+  set_cost(root, escaped(deepest_section), 100)
   check_that(
     timed("a claim that finds all kept back", () => claim_job(builder)) is none,
     "a page wasn't kept back",
@@ -49,7 +42,7 @@ fn main() {
   section = claim_job(builder) else panic("the section isn't available")
   _ = builder.post("/jobs/{section}/success", :empty)
 
-  _ = root.request("/costs?path={escaped(page(0)[..992])}", web.Request { method: "DELETE" })
+  _ = root.request("/costs?path={escaped(deepest_section)}", web.Request { method: "DELETE" })
   check_that(root.get("/costs").json().at("costs").items().count() == 0, "a cost wasn't forgotten")
 
   statuses = timed(
@@ -61,5 +54,5 @@ fn main() {
     root.get("/stats").json().at("jobs_saved").int() == max_jobs - 2,
     "the savings are wrong",
   )
-  check_that(exec.stop(server, :term, 10s) is :exited(0), "the server didn't stop cleanly")
+  shut_down(server)
 }
