@@ -2,7 +2,6 @@
 import json
 import random
 import tasks
-import time
 import server/access_test { Customer }
 import server/request_search
 import server/rules
@@ -15,62 +14,31 @@ import server/verbs { Verbs }
 import ./first_release
 import ./plain_queue { contains, overlap }
 import ./queue
+import ./scenes/actions {
+  claim_job, claim_now, claim_when_quiet, client, end_hold, expect_counts, expect_stats,
+  first_error, forget_cost, held_sections, listed, look_up, post_path, renew, report_failure,
+  report_success, running_jobs, set_cost, status_of, stop_error, stop_job, submit, time_in, token,
+  waiting_jobs,
+}
 import ./state { Share, State }
 
 with scenarios
 
-fn token(name: Str) -> Text { "{name}-0123456789abcdef" }
-
-fn client(name: Str) -> TestClient {
-  as_user(name).with_header("authorization", "Bearer {token(name)}")
-}
-
 fn tokens(names: [Str]) -> Text { names.map(name => "{name}:{token(name)}").join(",") }
 
-fn with_server(scene: fn()) { with_program(main, scene) }
+fn with_server(scene: fn()) { with_settings([], scene) }
 
-fn with_program(program: concurrent fn() -> u8, scene: fn()) { with_version(program, "new", scene) }
+fn with_settings(settings: [Str], scene: fn()) { with_program(main, settings, scene) }
 
-// Only `any_version` heeds the version.
-fn with_version(program: concurrent fn() -> u8, version: Str, scene: fn()) {
-  settings = [
-    "VERSION={version}",
+fn with_program(program: concurrent fn() -> u8, settings: [Str], scene: fn()) {
+  callers = [
     "APP_TOKENS={tokens(["cms", "shop"])},{tokens(access_test.names)}",
     "WORKER_TOKENS={tokens(["builder", "helper"])}",
     "ADMIN_TOKENS={tokens(["root"])}",
   ]
 
-  scenarios.run(program, settings: settings.map(setting => setting[..]), scene)
+  scenarios.run(program, settings: callers.map(setting => setting[..]) + settings, scene)
 }
-
-fn post_path(sender: TestClient, path: Str) -> Reply {
-  sender.post("/requests", json.object().put("path", path).finish())
-}
-
-// Returns the new request's id.
-fn submit(path: Str) -> Text { post_path(client("cms"), path).text_at("id") }
-
-fn look_up(id: Str) -> Reply { client("cms").get("/requests/{id}") }
-
-fn claim_as(worker: Str) -> Reply { client(worker).post("/jobs/claim", "") }
-
-// Waits out the quiet spell, and returns the id of the job that the builder then gets.
-fn claim_when_quiet(path: Str) -> Text {
-  wait(5s)
-  reply = claim_as("builder")
-  expect reply.text_at("path") == path
-  reply.text_at("id")
-}
-
-fn report_success(worker: Str, job: Str) -> Int {
-  client(worker).post("/jobs/{job}/success", "").status()
-}
-
-fn set_cost(path: Str, cost: Int) -> Int {
-  client("root").put("/costs", json.object().put("path", path).put("cost", cost).finish()).status()
-}
-
-fn status_of(id: Str) -> Text { look_up(id).text_at("status") }
 
 test "a request is saved once for each idempotency key, and survives a crash" {
   with_server(() => {
@@ -96,10 +64,10 @@ test "a bad escape is refused, in a request and in a cost" {
     for path in ["/docs/%2e%2e", "/docs%2Fa", "/a%5Cb", "/a%00", "/a%FF", "/100%", "/a%4"] {
       expect post_path(client("cms"), path).status() == 400
       expect set_cost(path, 2) == 400
-      expect client("root").delete("/costs?path={path.percent_encode()}").status() == 400
+      expect forget_cost(path.percent_encode()) == 400
     }
 
-    expect client("root").get("/stats").int_at("requests_received") == 0
+    expect_stats([("requests_received", 0)])
   })
 }
 
@@ -116,12 +84,8 @@ test "a path is shown in its one spelling, and its other spellings join its job"
       expect post_path(client("cms"), given).text_at("path") == shown
     }
 
-    waiting = client("root").get("/jobs/waiting")
-    jobs = List.filled_by(waiting.int_at("jobs.size"), at => {
-      "{waiting.text_at("jobs.{at}.path")}={waiting.int_at("jobs.{at}.requests")}"
-    })
-
-    expect jobs == ["/%2541=1", "/100%25=1", "/a b=2", "/a+b=1", "/what%3F=1"]
+    expect listed("/jobs/waiting", "jobs", ["path", "requests"])
+      == ["/%2541 1", "/100%25 1", "/a b 2", "/a+b 1", "/what%3F 1"]
     expect post_path(client("cms"), "/" + "%61".repeat(1_023)).status() == 201
     expect post_path(client("cms"), "/" + "%61".repeat(1_024)).status() == 400
   })
@@ -157,9 +121,9 @@ test "an application sees only its own requests" {
 test "a worker claims a job once it's quiet, and only earlier requests are in it" {
   with_server(() => {
     early = submit("/docs")
-    expect claim_as("builder").status() == 204
+    expect claim_job().status() == 204
     wait(5s)
-    expect claim_as("builder").text_at("path") == "/docs"
+    expect claim_job().text_at("path") == "/docs"
     late = submit("/docs")
     expect status_of(early) == "running"
     expect status_of(late) == "waiting"
@@ -171,29 +135,29 @@ test "when two workers claim overlapping jobs at once, only one gets a job" {
     for path in ["/docs/a", "/docs"] { _ = submit(path) }
     wait(5s)
     names = ["builder", "helper"]
-    statuses = simulate(only: [], () => tasks.map_index(2, i => claim_as(names[i]).status()))
+    statuses =
+      simulate(only: [], () => tasks.map_index(2, i => claim_job(by: client(names[i])).status()))
     expect statuses.sorted() == [200, 204]
   })
 }
 
 test "a page waits for its section's rebuild, though the two were spelled differently" {
-  with_server(() => {
-    start(["QUIET=0s"])
+  with_settings(["QUIET=0s"], () => {
     _ = submit("/café")
-    section = claim_as("builder").text_at("id")
+    section = claim_job().text_at("id")
     page = post_path(client("cms"), "/caf%C3%A9/menu")
-    expect claim_as("helper").status() == 204
+    expect claim_job(by: client("helper")).status() == 204
     expect page.status() == 201 and page.text_at("path") == "/café/menu"
 
-    expect report_success("builder", section) == 204
+    expect report_success(section) == 204
     expect status_of(page.text_at("id")) == "waiting"
-    expect claim_as("helper").text_at("path") == "/café/menu"
+    expect claim_job(by: client("helper")).text_at("path") == "/café/menu"
   })
 }
 
 test "only a worker may claim" {
   with_server(() => {
-    for name in ["cms", "root"] { expect claim_as(name).status() == 403 }
+    for name in ["cms", "root"] { expect claim_job(by: client(name)).status() == 403 }
   })
 }
 
@@ -205,7 +169,7 @@ test "a job satisfies the requests that it covers and that came before its start
     job = claim_when_quiet("/docs")
     move_clock(-30s)  // The order of events counts, and not their times.
     late = submit("/docs/intro")
-    expect report_success("builder", job) == 204
+    expect report_success(job) == 204
     expect [section, page].all(id => status_of(id) == "satisfied")
     expect [neighbor, late].all(id => status_of(id) == "waiting")
   })
@@ -214,11 +178,11 @@ test "a job satisfies the requests that it covers and that came before its start
 test "a request goes on showing the first job that satisfied it" {
   with_server(() => {
     id = submit("/docs/a")
-    expect report_success("builder", claim_when_quiet("/docs/a")) == 204
+    expect report_success(claim_when_quiet("/docs/a")) == 204
     first = look_up(id).body
     for path in ["/", "/docs/a"] {
       _ = submit(path)
-      expect report_success("builder", claim_when_quiet(path)) == 204
+      expect report_success(claim_when_quiet(path)) == 204
       expect look_up(id).body == first
     }
   })
@@ -228,9 +192,10 @@ test "only the worker that holds a job can report on it, and only once" {
   with_server(() => {
     _ = submit("/docs")
     job = claim_when_quiet("/docs")
-    expect report_success("cms", job) == 403 and report_success("helper", job) == 404
-    expect report_success("builder", job) == 204
-    expect report_success("builder", job) == 404
+    expect report_success(job, by: client("cms")) == 403
+      and report_success(job, by: client("helper")) == 404
+    expect report_success(job) == 204
+    expect report_success(job) == 404
   })
 }
 
@@ -238,13 +203,13 @@ test "a failed job satisfies nothing, and is tried again under a new id" {
   with_server(() => {
     id = submit("/docs")
     first = claim_when_quiet("/docs")
-    expect client("helper").post("/jobs/{first}/failure", `{"error":"no"}`).status() == 404
-    expect client("builder").post("/jobs/{first}/failure", `{"error":"no"}`).status() == 204
+    expect report_failure(first, by: client("helper")) == 404
+    expect report_failure(first) == 204
     expect status_of(id) == "waiting" and look_up(id).int_at("job.failures") == 1
 
     second = claim_when_quiet("/docs")
-    expect report_success("builder", first) == 404
-    expect report_success("builder", second) == 204
+    expect report_success(first) == 404
+    expect report_success(second) == 204
     expect status_of(id) == "satisfied"
   })
 }
@@ -256,12 +221,12 @@ test "a silent worker loses its job, even across a restart, and its late report 
     kill()
     start([])
     wait(55s)
-    expect claim_as("helper").status() == 204
+    expect claim_job(by: client("helper")).status() == 204
     wait(10s)
-    job = claim_as("helper").text_at("id")
-    expect client("builder").post("/jobs/{lost}/renew", "").status() == 404
-    expect report_success("builder", lost) == 404 and status_of(id) == "running"
-    expect report_success("helper", job) == 204 and status_of(id) == "satisfied"
+    job = claim_job(by: client("helper")).text_at("id")
+    expect renew(lost).status() == 404
+    expect report_success(lost) == 404 and status_of(id) == "running"
+    expect report_success(job, by: client("helper")) == 204 and status_of(id) == "satisfied"
   })
 }
 
@@ -272,23 +237,21 @@ test "a worker keeps its job by renewing the lease" {
     builder = client("builder").with_header("idempotency-key", "the same each time")
     for _ in 0..3 {
       wait(45s)
-      expect builder.post("/jobs/{job}/renew", "").is_time_near("lease_ends_at", 60s)
-      expect client("helper").post("/jobs/{job}/renew", "").status() == 404
-      expect claim_as("helper").status() == 204
+      expect renew(job, by: builder).is_time_near("lease_ends_at", 60s)
+      expect renew(job, by: client("helper")).status() == 404
+      expect claim_job(by: client("helper")).status() == 204
     }
 
-    expect report_success("builder", job) == 204
+    expect report_success(job) == 204
   })
 }
-
-fn renew_as(worker: Str, job: Str) -> Reply { client(worker).post("/jobs/{job}/renew", "") }
 
 // The tests of the time limit count whole seconds from their first claim.
 data Stopwatch { began: Moment }
 
 // Claims the only job. Returns its id, and a stopwatch that began with it.
 fn begin_rebuild() -> (Text, Stopwatch) {
-  job = claim_as("builder").text_at("id")
+  job = claim_job().text_at("id")
   (job, Stopwatch { began: time_in(client("root").get("/jobs/running"), "jobs.0.started_at") })
 }
 
@@ -301,35 +264,33 @@ fn Stopwatch.lease_end(self, reply: Reply) -> Int {
 }
 
 test "a hung page holds up the site only until its time limit, though its worker renews" {
-  with_server(() => {
-    start(["QUIET=0s", "LEASE=10s", "MAX_RUN=25s"])
+  with_settings(["QUIET=0s", "LEASE=10s", "MAX_RUN=25s"], () => {
     _ = submit("/docs/hung")
     (hung, watch) = begin_rebuild()
     watch.wait_until(1)
     for path in ["/", "/shop/a"] { _ = submit(path) }
     for (second, lease_end) in [(8, 18), (16, 25), (24, 25)] {
       watch.wait_until(second)
-      expect watch.lease_end(renew_as("builder", hung)) == lease_end
+      expect watch.lease_end(renew(hung)) == lease_end
     }
 
-    expect claim_as("helper").status() == 204
+    expect claim_job(by: client("helper")).status() == 204
 
     watch.wait_until(26)
-    expect report_success("builder", hung) == 404
-    expect client("root").get("/stats").int_at("jobs_failed") == 1
+    expect report_success(hung) == 404
+    expect_stats([("jobs_failed", 1)])
     waiting = client("root").get("/jobs/waiting")
     expect waiting.int_at("jobs.size") == 1 and waiting.text_at("jobs.0.path") == "/"
     expect waiting.int_at("jobs.0.requests") == 3 and waiting.int_at("jobs.0.failures") == 1
     expect waiting.text_at("jobs.0.last_error") == "the rebuild reached its time limit"
 
     watch.wait_until(27)
-    expect claim_as("helper").text_at("path") == "/"
+    expect claim_job(by: client("helper")).text_at("path") == "/"
   })
 }
 
 test "each claim has the whole time again" {
-  with_server(() => {
-    start(["QUIET=0s", "LEASE=10s", "MAX_RUN=25s"])
+  with_settings(["QUIET=0s", "LEASE=10s", "MAX_RUN=25s"], () => {
     id = submit("/a")
     (_, watch) = begin_rebuild()
     watch.wait_until(11)
@@ -337,42 +298,40 @@ test "each claim has the whole time again" {
       == "the worker's lease ended"
 
     watch.wait_until(12)
-    job = claim_as("builder").text_at("id")
+    job = claim_job().text_at("id")
     for (second, lease_end) in [(20, 30), (28, 37)] {
       watch.wait_until(second)
-      expect watch.lease_end(renew_as("builder", job)) == lease_end
+      expect watch.lease_end(renew(job)) == lease_end
     }
 
     watch.wait_until(36)
-    expect report_success("builder", job) == 204 and status_of(id) == "satisfied"
+    expect report_success(job) == 204 and status_of(id) == "satisfied"
   })
 }
 
 test "a lower time limit shortens no lease that was given, and applies to the next claim" {
-  with_server(() => {
-    start(["QUIET=0s"])
+  with_settings(["QUIET=0s"], () => {
     _ = submit("/a")
     (job, watch) = begin_rebuild()
     watch.wait_until(5)
     start(["MAX_RUN=10s"])
     watch.wait_until(20)
-    expect watch.lease_end(renew_as("builder", job)) == 60
+    expect watch.lease_end(renew(job)) == 60
     watch.wait_until(50)
-    expect report_success("builder", job) == 204
+    expect report_success(job) == 204
 
     _ = submit("/b")
     watch.wait_until(55)
-    expect watch.lease_end(claim_as("builder")) == 65
+    expect watch.lease_end(claim_job()) == 65
   })
 }
 
 test "the time limit is an hour unless it's set, and may be as short as a second" {
-  with_server(() => {
-    start(["QUIET=0s", "LEASE=2h"])
+  with_settings(["QUIET=0s", "LEASE=2h"], () => {
     for path in ["/a", "/b"] { _ = submit(path) }
-    expect claim_as("builder").is_time_near("lease_ends_at", 1h)
+    expect claim_job().is_time_near("lease_ends_at", 1h)
     start(["MAX_RUN=1s"])
-    expect claim_as("builder").is_time_near("lease_ends_at", 1s)
+    expect claim_job().is_time_near("lease_ends_at", 1s)
   })
 }
 
@@ -380,7 +339,7 @@ test "an administrator's costs decide when siblings are promoted" {
   with_server(() => {
     expect set_cost("/docs", 0) == 400 and set_cost("docs", 2) == 400
     expect set_cost("/docs", 2) == 204 and set_cost("/blog", 2) == 204
-    expect client("root").delete("/costs?path=/blog").status() == 204
+    expect forget_cost("/blog") == 204
     expect client("root").get("/costs").json_at("costs") == `[{"path":"/docs","cost":2}]`
     for page in ["a", "b", "c"] {
       expect look_up(submit("/blog/{page}")).text_at("job.path") == "/blog/{page}"
@@ -399,7 +358,7 @@ test "a cost belongs to its section, however either is spelled" {
     waiting = root.get("/jobs/waiting")
     expect waiting.int_at("jobs.size") == 1 and waiting.text_at("jobs.0.path") == "/café"
     expect waiting.int_at("jobs.0.requests") == 3
-    expect root.delete("/costs?path=/caf%25C3%25A9").status() == 204
+    expect forget_cost("/caf%25C3%25A9") == 204
     expect root.get("/costs").int_at("costs.size") == 0
   })
 }
@@ -407,10 +366,10 @@ test "a cost belongs to its section, however either is spelled" {
 test "the query that names a cost to forget has its own escapes, in which + is a space" {
   with_server(() => {
     root = client("root")
-    for path in ["/a b", "/a+b", "/100%25"] { _ = set_cost(path, 2) }
-    for query in ["/a+b", "/100%2525"] { _ = root.delete("/costs?path={query}") }
+    for path in ["/a b", "/a+b", "/100%25"] { expect set_cost(path, 2) == 204 }
+    for query in ["/a+b", "/100%2525"] { expect forget_cost(query) == 204 }
     expect root.get("/costs").json_at("costs") == `[{"path":"/a+b","cost":2}]`
-    _ = root.delete("/costs?path=/a%2Bb")
+    expect forget_cost("/a%2Bb") == 204
     expect root.get("/costs").int_at("costs.size") == 0
   })
 }
@@ -418,17 +377,16 @@ test "the query that names a cost to forget has its own escapes, in which + is a
 test "an administrator sees the queue, and the work that was saved" {
   with_server(() => {
     root = client("root")
-    _ = set_cost("/docs", 2)
+    expect set_cost("/docs", 2) == 204
     for path in ["/docs/a", "/docs/a", "/docs/b", "/docs/c", "/docs"] { _ = submit(path) }
     failed = claim_when_quiet("/docs")
     expect root.get("/jobs/running").text_at("jobs.0.worker") == "builder"
-    _ = client("builder").post("/jobs/{failed}/failure", `{"error":"out of memory"}`)
+    expect report_failure(failed, "out of memory") == 204
     expect root.get("/jobs/waiting").text_at("jobs.0.last_error") == "out of memory"
-    _ = report_success("builder", claim_when_quiet("/docs"))
+    expect report_success(claim_when_quiet("/docs")) == 204
     _ = submit("/blog")
 
-    stats = root.get("/stats")
-    for (name, count) in [
+    expect_stats([
       ("requests_received", 6),
       ("requests_satisfied", 5),
       ("jobs_waiting", 1),
@@ -439,14 +397,8 @@ test "an administrator sees the queue, and the work that was saved" {
       ("unmerged_cost", 6),
       ("merged_cost", 2),
       ("cost_saved", 4),
-    ] {
-      expect stats.int_at(name) == count
-    }
+    ])
   })
-}
-
-fn report_failure(worker: Str, job: Str) -> Int {
-  client(worker).post("/jobs/{job}/failure", `{"error":"it broke"}`).status()
 }
 
 test "a request shows its job's last error while it's waiting or running, if there is one" {
@@ -454,17 +406,13 @@ test "a request shows its job's last error while it's waiting or running, if the
     id = submit("/docs")
     job = claim_when_quiet("/docs")
     expect not look_up(id).contains("last_error")
-    _ = report_failure("builder", job)
-    expect status_of(id) == "waiting" and look_up(id).text_at("job.last_error") == "it broke"
+    expect report_failure(job) == 204
+    expect status_of(id) == "waiting" and look_up(id).text_at("job.last_error") == "bad template"
     retried = claim_when_quiet("/docs")
-    expect status_of(id) == "running" and look_up(id).text_at("job.last_error") == "it broke"
-    _ = report_success("builder", retried)
+    expect status_of(id) == "running" and look_up(id).text_at("job.last_error") == "bad template"
+    expect report_success(retried) == 204
     expect not look_up(id).contains("last_error")
   })
-}
-
-fn fail_with(job: Str, error: Str) -> Int {
-  client("builder").post("/jobs/{job}/failure", json.object().put("error", error).finish()).status()
 }
 
 test "a failure is recorded however long its error is, or if that's empty" {
@@ -478,7 +426,7 @@ test "a failure is recorded however long its error is, or if that's empty" {
       ("x".repeat(999) + "é!", "x".repeat(999)),
       ("", "the worker gave no reason"),
     ] {
-      expect fail_with(jobs[at], given) == 204
+      expect report_failure(jobs[at], given) == 204
       expect look_up(ids[at]).text_at("job.last_error") == kept
     }
 
@@ -494,11 +442,11 @@ test "a failure ends its job whatever its error is, and as much of that is kept 
   text: ShortText,
 ) {
   set_time_limit(120s)
-  with_split_after(5, () => {
+  with_settings(["QUIET=0s"], () => {
     for padding in [0, 995, 996, 997, 998, 999, 1_000] {
       id = submit("/{padding}")
       error = "x".repeat(padding) + text
-      expect fail_with(claim_now("/{padding}"), error) == 204 and running_jobs().is_empty()
+      expect report_failure(claim_now("/{padding}"), error) == 204 and running_jobs().is_empty()
 
       var kept = ""
       for char in error.chars {
@@ -517,18 +465,8 @@ test "a failure's body may have 16,384 bytes, and no more" {
     _ = submit("/a")
     job = claim_when_quiet("/a")
     longest = "x".repeat(16_384 - `{"error":""}`.size)
-    expect fail_with(job, "{longest}x") == 413 and fail_with(job, longest) == 204
+    expect report_failure(job, "{longest}x") == 413 and report_failure(job, longest) == 204
   })
-}
-
-// Checks that the administrator's counts are what these requests show.
-fn expect_counts(ids: [Text], satisfied: Int) {
-  stats = client("root").get("/stats")
-  expect ids.count(id => status_of(id) == "satisfied") == satisfied
-  expect stats.int_at("requests_satisfied") == satisfied
-  expect stats.int_at("unmerged_cost") == satisfied
-  expect client("root").get("/jobs/waiting").int_at("jobs.0.requests")
-    == ids.count(id => status_of(id) == "waiting")
 }
 
 test "the counts are right when a job fails inside a busy section, with a page waiting inside it" {
@@ -537,8 +475,8 @@ test "the counts are right when a job fails inside a busy section, with a page w
     failed = claim_when_quiet("/a")
     _ = claim_when_quiet("/slow")
     for path in ["/a/x", "/", "/a/y", "/b"] { ids.push(submit(path)) }
-    expect report_failure("builder", failed) == 204
-    expect report_success("builder", claim_when_quiet("/a")) == 204
+    expect report_failure(failed) == 204
+    expect report_success(claim_when_quiet("/a")) == 204
     expect_counts(ids, satisfied: 4)
   })
 }
@@ -552,11 +490,11 @@ test "the counts are right when pages are promoted inside a busy section, across
 
     kill()
     start([])
-    _ = set_cost("/a", 1)
+    expect set_cost("/a", 1) == 204
     wait(30s)
-    _ = client("builder").post("/jobs/{slow}/renew", "")
+    _ = renew(slow)
     wait(25s)
-    expect report_success("builder", claim_when_quiet("/a")) == 204
+    expect report_success(claim_when_quiet("/a")) == 204
     expect_counts(ids, satisfied: 3)
   })
 }
@@ -578,9 +516,9 @@ test "only an administrator may see the savings and the queue, set costs or end 
         expect other.get(path).status() == 403
       }
 
-      expect other.put("/costs", `{"path":"/","cost":1}`).status() == 403
-      expect other.delete("/costs?path=/").status() == 403
-      expect other.delete("/holds?path=/").status() == 403
+      expect set_cost("/", 1, by: other) == 403
+      expect forget_cost("/", by: other) == 403
+      expect end_hold("/", by: other) == 403
     }
   })
 }
@@ -589,19 +527,14 @@ test "a request that races with a claim is satisfied only if that job has it" {
   with_server(() => {
     _ = submit("/docs")
     move_clock(60s)
-    (id, job) =
-      simulate(only: [], () => tasks.all(() => submit("/docs/a"), () => claim_as("builder")))
-    expect report_success("builder", job.text_at("id")) == 204
+    (id, job) = simulate(only: [], () => tasks.all(() => submit("/docs/a"), () => claim_job()))
+    expect report_success(job.text_at("id")) == 204
     expect status_of(id) == if job.int_at("requests") == 2 { "satisfied" } else { "waiting" }
   })
 }
 
 // A stretch of time in which a worker had been told that a job was its own.
 data Shift { path: Text, from: Moment, until: Moment, has_succeeded: Bool = false }
-
-fn time_in(reply: Reply, field: Str) -> Moment {
-  time.parse(reply.text_at(field)) else panic("it's a time")
-}
 
 // Works on a job for a while, perhaps past its lease, and then reports or falls silent.
 fn work_on(job: Reply, worker: Str, edit rng: random.Rng) -> Shift {
@@ -610,27 +543,32 @@ fn work_on(job: Reply, worker: Str, edit rng: random.Rng) -> Shift {
   for _ in 0..rng.below(3) {
     wait([3s, 41s, 67s][rng.below(3)])
     is_in_time = Clock.now() < lease_end
-    renewal = client(worker).post("/jobs/{id}/renew", "")
+    renewal = renew(id, by: client(worker))
     expect renewal.status() == if is_in_time { 200 } else { 404 }
     if is_in_time { lease_end = time_in(renewal, "lease_ends_at") }
   }
 
   wait([3s, 67s][rng.below(2)])
   shift = Shift { path: job.text_at("path"), from, until: min(Clock.now(), lease_end) }
-  is_held = Clock.now() < lease_end
+  has_lease = Clock.now() < lease_end
   if rng.below(4) == 0 { return Shift { ..shift, until: lease_end } }
 
   has_succeeded = rng.below(3) > 0
-  status = if has_succeeded { report_success(worker, id) } else { report_failure(worker, id) }
-  expect status == if is_held { 204 } else { 404 }
-  Shift { ..shift, has_succeeded: has_succeeded and is_held }
+  status = if has_succeeded {
+    report_success(id, by: client(worker))
+  } else {
+    report_failure(id, by: client(worker))
+  }
+
+  expect status == if has_lease { 204 } else { 404 }
+  Shift { ..shift, has_succeeded: has_succeeded and has_lease }
 }
 
 fn work(worker: Str, seed: u64) -> List<Shift> {
   var rng = random.new(seed), shifts = List<Shift>()
   for _ in 0..6 {
     wait(7s)
-    job = claim_as(worker)
+    job = claim_job(by: client(worker))
     if job.status() == 200 { shifts.push(work_on(job, worker, edit rng)) }
   }
 
@@ -698,7 +636,7 @@ fn post_page(number: Int) -> Reply {
 test "whatever fails, an accepted request is kept, and a retry doesn't count it twice" {
   set_time_limit(120s)
   with_server(() => {
-    _ = set_cost("/docs", 2)
+    expect set_cost("/docs", 2) == 204
     replies = simulate(() => tasks.map_index(3, i => post_page(i)))
     for reply in replies {
       if reply.end is :status(201) { expect status_of(reply.text_at("id")) == "waiting" }
@@ -706,9 +644,9 @@ test "whatever fails, an accepted request is kept, and a retry doesn't count it 
 
     ids = tasks.map_index(3, i => post_page(i).text_at("id"))
     wait(55s)  // A fault may set the clock back, which stretches the quiet spell.
-    expect report_success("builder", claim_when_quiet("/docs")) == 204
+    expect report_success(claim_when_quiet("/docs")) == 204
     expect ids.all(id => status_of(id) == "satisfied")
-    expect client("root").get("/stats").int_at("requests_satisfied") == 3
+    expect_stats([("requests_satisfied", 3)])
   })
 }
 
@@ -718,8 +656,8 @@ test "whatever fails, a job that was handed out isn't handed out again while its
     _ = submit("/docs")
     wait(5s)
     began = checkpoint().at
-    first = simulate(() => claim_as("builder"))
-    second = claim_as("helper")
+    first = simulate(() => claim_job())
+    second = claim_job(by: client("helper"))
     if first.end is :status(200) and checkpoint().at - began < 60_000 {
       expect second.status() == 204
     }
@@ -727,20 +665,20 @@ test "whatever fails, a job that was handed out isn't handed out again while its
 }
 
 // Checks a job for "/docs" whose report of success met with faults.
-fn expect_satisfied_once(id: Str, report: Reply) {
-  if report.end is :status(204) { expect status_of(id) == "satisfied" }
+fn expect_satisfied_once(id: Str, report: Int?) {
+  if report == 204 { expect status_of(id) == "satisfied" }
 
   // A report that was cut off may still be on its way to the disk, so this waits before it looks.
   move_clock(60s)
   wait(5s)
   if status_of(id) != "satisfied" {
-    retried = claim_as("builder")
+    retried = claim_job()
     expect retried.text_at("path") == "/docs"
-    expect report_success("builder", retried.text_at("id")) == 204
+    expect report_success(retried.text_at("id")) == 204
   }
 
   expect status_of(id) == "satisfied"
-  expect client("root").get("/stats").int_at("jobs_succeeded") == 1
+  expect_stats([("jobs_succeeded", 1)])
 }
 
 test "whatever fails, a reported job either satisfies its request or is tried again" {
@@ -748,7 +686,7 @@ test "whatever fails, a reported job either satisfies its request or is tried ag
   with_server(() => {
     id = submit("/docs")
     job = claim_when_quiet("/docs")
-    expect_satisfied_once(id, simulate(() => client("builder").post("/jobs/{job}/success", "")))
+    expect_satisfied_once(id, simulate(() => report_success(job)))
   })
 }
 
@@ -757,35 +695,36 @@ test "a report counts once if its connection is lost while it's being saved" {
     id = submit("/docs")
     job = claim_when_quiet("/docs")
     set_disk_fault(:slow(2s))
-    report = client("builder").with_timeout(500ms).post("/jobs/{job}/success", "")
-    expect report.end is not :status(_) and status_of(id) == "running"
+    report = report_success(job, by: client("builder").with_timeout(500ms))
+    expect report is none and status_of(id) == "running"
 
     set_disk_fault(:ok)
     expect_satisfied_once(id, report)
-    expect client("root").get("/stats").int_at("jobs_failed") == 0
+    expect_stats([("jobs_failed", 0)])
   })
 }
 
-// A customer is an application. This passes through each state that a job can be in.
+// A customer is an application. This passes through each state that a job can be in, unless the
+// test has left other jobs in the queue, which the builder then gets.
 fn set_up_customer(name: Str) -> Customer {
   (application, builder) = (client(name), client("builder"))
-  _ = set_cost("/{name}", 1)
+  expect set_cost("/{name}", 1) == 204
   for page in ["a", "b"] { _ = post_path(application, "/{name}/{page}") }
   for _ in 0..5 {
     wait(8s)
-    failed = claim_as("builder").text_at("id")
-    _ = builder.post("/jobs/{failed}/renew", "")
-    _ = builder.post("/jobs/{failed}/failure", `{"error":"out of memory"}`)
+    failed = claim_job().text_at("id")
+    _ = renew(failed)
+    expect report_failure(failed, "out of memory") == 204
   }
 
   _ = post_path(application, "/{name}")
-  _ = client("root").delete("/holds?path=/{name}")
-  stopped = claim_as("builder").text_at("id")
+  _ = end_hold("/{name}")
+  stopped = claim_job().text_at("id")
   _ = stop_job("/{name}")
-  fail_job(stopped)
-  _ = client("root").delete("/holds?path=/{name}")
-  _ = report_success("builder", claim_as("builder").text_at("id"))
-  _ = client("root").delete("/costs?path=/{name}")
+  expect report_failure(stopped) == 204
+  _ = end_hold("/{name}")
+  expect report_success(claim_job().text_at("id")) == 204
+  expect forget_cost("/{name}") == 204
   Customer {
     people: [application],
     staff: [builder, client("root")],
@@ -828,17 +767,15 @@ test "no sequence of requests breaks a rule" (seed: request_search.Seed) {
 }
 
 test "the waits and the lease can be set" {
-  with_server(() => {
-    kill()
-    start(["QUIET=20s", "MAX_WAIT=30s", "LEASE=10m"])
+  with_settings(["QUIET=20s", "MAX_WAIT=30s", "LEASE=10m"], () => {
     id = submit("/docs")
     expect look_up(id).is_time_near("job.ready_at", 20s)
     wait(19s)
     _ = submit("/docs")
     wait(10s)
-    expect claim_as("builder").status() == 204
+    expect claim_job().status() == 204
     wait(1s)
-    expect claim_as("builder").is_time_near("lease_ends_at", 10m)
+    expect claim_job().is_time_near("lease_ends_at", 10m)
   })
 }
 
@@ -847,7 +784,7 @@ test "a job is still offered after the clock is set back, by a little or a lot" 
     _ = submit("/docs")
     move_clock(each(-30s, -1h))
     wait(60s)
-    expect claim_as("builder").text_at("path") == "/docs"
+    expect claim_job().text_at("path") == "/docs"
   })
 }
 
@@ -870,57 +807,17 @@ test "the server won't start with a name or a token in two roles, or a setting o
   })
 }
 
-// Starts the server with no quiet spell.
-fn with_split_after(failures: Int, scene: fn()) {
-  with_server(() => {
-    start(["QUIET=0s", "SPLIT_AFTER={failures}"])
-    scene()
-  })
-}
-
-// Returns the id of the next job, which has to be for this path.
-fn claim_now(path: Str) -> Text {
-  reply = claim_as("builder")
-  expect reply.text_at("path") == path
-  reply.text_at("id")
-}
-
-fn fail_job(job: Str) {
-  expect client("builder").post("/jobs/{job}/failure", `{"error":"bad template"}`).status() == 204
-}
-
-fn finish_job(job: Str) { expect report_success("builder", job) == 204 }
-
-// Returns each row of one of the administrator's lists as its path, requests and failures.
-fn listed(route: Str, name: Str) -> List<Text> {
-  reply = client("root").get(route)
-  List.filled_by(reply.int_at("{name}.size"), at => {
-    ["path", "requests", "failures"].map(field => reply.text_at("{name}.{at}.{field}")).join(" ")
-  })
-}
-
-fn waiting_jobs() -> List<Text> { listed("/jobs/waiting", "jobs") }
-
-fn held_sections() -> List<Text> { listed("/holds", "holds") }
-
-fn expect_stats(counts: [(Str, Int)]) {
-  stats = client("root").get("/stats")
-  for (name, count) in counts { expect (name, stats.int_at(name)) == (name, count) }
-}
-
-fn end_hold(path: Str) -> Int { client("root").delete("/holds?path={path}").status() }
-
 test "good pages get past a broken one, and their section's hold outlasts a crash" {
-  with_split_after(2, () => {
+  with_settings(["QUIET=0s", "SPLIT_AFTER=2"], () => {
     ids = ["/docs/bad", "/docs", "/docs/a", "/docs/a"].map(path => submit(path))
-    fail_job(claim_now("/docs"))
+    expect report_failure(claim_now("/docs")) == 204
     for id in ids {
       reply = look_up(id)
       expect reply.text_at("status") == "waiting" and reply.text_at("job.path") == "/docs"
       expect reply.int_at("job.failures") == 1 and reply.text_at("job.last_error") == "bad template"
     }
 
-    fail_job(claim_when_quiet("/docs"))
+    expect report_failure(claim_when_quiet("/docs")) == 204
     expect waiting_jobs() == ["/docs/a 2 0", "/docs/bad 1 0"]
     expect not client("root").get("/jobs/waiting").contains("last_error")
     expect status_of(ids[1]) == "held"
@@ -929,9 +826,9 @@ test "good pages get past a broken one, and their section's hold outlasts a cras
     expect client("root").get("/holds").json_at("holds")
       == `[{"path":"/docs","requests":1,"failures":2,"last_error":"bad template"}]`
 
-    finish_job(claim_now("/docs/a"))
+    expect report_success(claim_now("/docs/a")) == 204
     expect ids[2..].all(id => status_of(id) == "satisfied")
-    for _ in 0..2 { fail_job(claim_when_quiet("/docs/bad")) }
+    for _ in 0..2 { expect report_failure(claim_when_quiet("/docs/bad")) == 204 }
     expect waiting_jobs() == ["/docs/bad 1 2"] and held_sections() == ["/docs 1 2"]
     expect_stats([
       ("requests_satisfied", 2),
@@ -947,26 +844,25 @@ test "good pages get past a broken one, and their section's hold outlasts a cras
     wait(2s)
     _ = submit("/docs/new")
     (bad, new) = (claim_now("/docs/bad"), claim_now("/docs/new"))
-    finish_job(bad)
+    expect report_success(bad) == 204
     expect held_sections().is_empty() and waiting_jobs() == ["/docs 2 2"]
-    expect claim_as("builder").status() == 204
-    finish_job(new)
-    finish_job(claim_now("/docs"))
+    expect claim_job().status() == 204
+    expect report_success(new) == 204
+    expect report_success(claim_now("/docs")) == 204
     expect_stats([("requests_satisfied", 6), ("jobs_succeeded", 4), ("jobs_saved", 2)])
   })
 }
 
 test "a hold keeps promotions back until an administrator ends it" {
-  with_split_after(1, () => {
+  with_settings(["QUIET=0s", "SPLIT_AFTER=1"], () => {
     expect set_cost("/docs", 2) == 204 and set_cost("/", 3) == 204
     for path in ["/docs/a", "/docs/b", "/docs/c"] { _ = submit(path) }
-    fail_job(claim_now("/docs"))
+    expect report_failure(claim_now("/docs")) == 204
     expect waiting_jobs().size == 3 and held_sections() == ["/docs 0 1"]
     for path in ["/w", "/x", "/y", "/z"] { _ = submit(path) }
     expect waiting_jobs().size == 7
     for other in [client("cms"), client("builder")] {
-      expect other.get("/holds").status() == 403
-        and other.delete("/holds?path=/docs").status() == 403
+      expect other.get("/holds").status() == 403 and end_hold("/docs", by: other) == 403
     }
 
     expect end_hold("/docs") == 204 and waiting_jobs() == ["/ 7 0"]
@@ -975,18 +871,18 @@ test "a hold keeps promotions back until an administrator ends it" {
 }
 
 test "a released section is split in turn, and both holds end with its last page" {
-  with_split_after(1, () => {
-    _ = set_cost("/docs", 2)
+  with_settings(["QUIET=0s", "SPLIT_AFTER=1"], () => {
+    expect set_cost("/docs", 2) == 204
     for path in ["/", "/docs/a", "/docs/b", "/docs/bad", "/shop", "/shop/x"] { _ = submit(path) }
-    fail_job(claim_now("/"))
+    expect report_failure(claim_now("/")) == 204
     expect held_sections() == ["/ 1 1"] and waiting_jobs() == ["/docs 3 0", "/shop 2 0"]
     docs = claim_now("/docs")
-    finish_job(claim_now("/shop"))
-    fail_job(docs)
+    expect report_success(claim_now("/shop")) == 204
+    expect report_failure(docs) == 204
     expect waiting_jobs() == ["/docs/a 1 0", "/docs/b 1 0", "/docs/bad 1 0"]
     for path in ["/docs/a", "/docs/b", "/docs/bad"] {
       expect held_sections() == ["/ 1 1", "/docs 0 1"]
-      finish_job(claim_now(path))
+      expect report_success(claim_now(path)) == 204
     }
 
     expect held_sections().is_empty() and waiting_jobs() == ["/ 1 1"]
@@ -994,36 +890,35 @@ test "a released section is split in turn, and both holds end with its last page
 }
 
 test "a split takes in what came during the rebuild, and a section above takes over its hold" {
-  with_split_after(1, () => {
+  with_settings(["QUIET=0s", "SPLIT_AFTER=1"], () => {
     var ids = ["/docs", "/docs/a"].map(path => submit(path))
     job = claim_now("/docs")
     for path in ["/docs", "/docs/b"] { ids.push(submit(path)) }
-    fail_job(job)
+    expect report_failure(job) == 204
     expect held_sections() == ["/docs 2 1"] and waiting_jobs() == ["/docs/a 1 0", "/docs/b 1 0"]
     ids.push(submit("/"))
     expect held_sections() == ["/docs 2 1"] and waiting_jobs() == ["/ 3 0"]
 
-    site = claim_as("builder")
+    site = claim_job()
     expect site.text_at("path") == "/" and site.int_at("requests") == 5
     expect ids.all(id => status_of(id) == "running") and held_sections().is_empty()
-    finish_job(site.text_at("id"))
+    expect report_success(site.text_at("id")) == 204
     expect ids.all(id => status_of(id) == "satisfied")
   })
 }
 
 test "a job isn't split while one is waiting above it" {
-  with_split_after(1, () => {
+  with_settings(["QUIET=0s", "SPLIT_AFTER=1"], () => {
     for path in ["/docs", "/docs/a"] { _ = submit(path) }
     job = claim_now("/docs")
     _ = submit("/")
-    fail_job(job)
+    expect report_failure(job) == 204
     expect waiting_jobs() == ["/ 3 1"] and held_sections().is_empty()
   })
 }
 
 test "a job is split as soon as it reaches its time limit" {
-  with_server(() => {
-    start(["QUIET=0s", "MAX_RUN=2s"])
+  with_settings(["QUIET=0s", "MAX_RUN=2s"], () => {
     for path in ["/docs", "/docs/a"] { _ = submit(path) }
     _ = claim_now("/docs")
     wait(2100ms)
@@ -1035,18 +930,14 @@ test "a job is split as soon as it reaches its time limit" {
 }
 
 test "otherwise it's split at its fifth failure, whatever its worker says" {
-  with_server(() => {
-    start(["QUIET=0s", "LEASE=2s"])
+  with_settings(["QUIET=0s", "LEASE=2s"], () => {
     for path in ["/docs", "/docs/a"] { _ = submit(path) }
     _ = claim_now("/docs")
     wait(2100ms)
     for failures in 1..5 {
       expect waiting_jobs() == ["/docs 2 {failures}"] and held_sections().is_empty()
       wait(8s)
-      _ = client("builder").post(
-        "/jobs/{claim_now("/docs")}/failure",
-        `{"error":"the rebuild reached its time limit"}`,
-      )
+      expect report_failure(claim_now("/docs"), "the rebuild reached its time limit") == 204
     }
 
     expect held_sections() == ["/docs 1 5"]
@@ -1054,12 +945,15 @@ test "otherwise it's split at its fifth failure, whatever its worker says" {
 }
 
 test "holds are listed in pages, and the query that ends one is read as it is for a cost" {
-  with_split_after(1, () => {
+  with_settings(["QUIET=0s", "SPLIT_AFTER=1"], () => {
     for section in ["/café", "/a+b", "/a b"] {
       for path in [section, "{section}/page"] { _ = submit(path) }
     }
 
-    for job in ["/café", "/a+b", "/a b"].map(section => claim_when_quiet(section)) { fail_job(job) }
+    for job in ["/café", "/a+b", "/a b"].map(section => claim_when_quiet(section)) {
+      expect report_failure(job) == 204
+    }
+
     expect listed("/holds?limit=2", "holds") == ["/a b 1 1", "/a+b 1 1"]
     next = client("root").get("/holds?limit=2").text_at("next")
     expect listed("/holds?from={next}", "holds") == ["/café 1 1"]
@@ -1071,24 +965,29 @@ test "holds are listed in pages, and the query that ends one is read as it is fo
 }
 
 test "requests that race with a split, or with the end of its hold, are each counted once" {
-  with_split_after(1, () => {
+  with_settings(["QUIET=0s", "SPLIT_AFTER=1"], () => {
     var ids = ["/docs", "/docs/a"].map(path => submit(path))
     job = claim_now("/docs")
     during = simulate(
       only: [],
-      () => tasks.all(() => ["/docs", "/docs/b"].map(path => submit(path)), () => fail_job(job)),
+      () => tasks.all(
+        () => ["/docs", "/docs/b"].map(path => submit(path)),
+        () => report_failure(job),
+      ),
     )
     ids.extend(during.0)
+    expect during.1 == 204
     expect held_sections() == ["/docs 2 1"] and waiting_jobs() == ["/docs/a 1 0", "/docs/b 1 0"]
 
     pages = [claim_now("/docs/a"), claim_now("/docs/b")]
-    (id, _, _) = tasks.all(
+    (id, ended, reports) = tasks.all(
       () => submit("/docs"),
       () => end_hold("/docs"),
-      () => tasks.map_index(2, at => report_success("builder", pages[at])),
+      () => tasks.map_index(2, at => report_success(pages[at])),
     )
+    expect ended is 204 | 404 and reports.all(status => status == 204)
     expect held_sections().is_empty() and waiting_jobs() == ["/docs 3 1"]
-    finish_job(claim_now("/docs"))
+    expect report_success(claim_now("/docs")) == 204
     expect (ids + [id]).all(each_id => status_of(each_id) == "satisfied")
     expect_stats([("requests_satisfied", 5), ("jobs_saved", 2)])
   })
@@ -1096,50 +995,33 @@ test "requests that race with a split, or with the end of its hold, are each cou
 
 test "whatever fails, a split is made once and loses no request" {
   set_time_limit(120s)
-  with_split_after(1, () => {
+  with_settings(["QUIET=0s", "SPLIT_AFTER=1"], () => {
     ids = ["/docs", "/docs/a"].map(path => submit(path))
     job = claim_now("/docs")
-    report = simulate(() => client("builder").post("/jobs/{job}/failure", `{"error":"no"}`))
-    if report.end is :status(204) { expect status_of(ids[0]) == "held" }
+    report = simulate(() => report_failure(job))
+    if report == 204 { expect status_of(ids[0]) == "held" }
 
     // If the report was lost, the lease's end splits the job.
     move_clock(60s)
     wait(65s)
     expect held_sections() == ["/docs 1 1"] and waiting_jobs() == ["/docs/a 1 0"]
-    for path in ["/docs/a", "/docs"] { finish_job(claim_now(path)) }
+    for path in ["/docs/a", "/docs"] { expect report_success(claim_now(path)) == 204 }
     expect ids.all(id => status_of(id) == "satisfied")
     expect_stats([("requests_satisfied", 2), ("jobs_failed", 1)])
   })
 }
 
-fn with_short_lease(scene: fn()) {
-  with_server(() => {
-    start(["QUIET=0s", "LEASE=2s"])
-    scene()
-  })
-}
-
-fn stop_job(path: Str) -> Int { client("root").delete("/jobs/running?path={path}").status() }
-
-const stop_error = "stopped by an administrator"
-
-fn first_error(route: Str, name: Str) -> Text {
-  client("root").get(route).text_at("{name}.0.last_error")
-}
-
-fn running_jobs() -> List<Text> { listed("/jobs/running", "jobs") }
-
 // Lets 4 s pass, in which the builder tries to renew each of these jobs every half second.
 fn renew_until_later(stopped: [Text], others: [Text] = []) {
   for _ in 0..8 {
     wait(500ms)
-    for job in stopped { expect renew_as("builder", job).status() == 404 }
-    for job in others { expect renew_as("builder", job).status() == 200 }
+    for job in stopped { expect renew(job).status() == 404 }
+    for job in others { expect renew(job).status() == 200 }
   }
 }
 
 test "a stopped page is retried, and neither another job nor its next claim is stopped" {
-  with_short_lease(() => {
+  with_settings(["QUIET=0s", "LEASE=2s"], () => {
     id = submit("/docs/slow")
     hung = claim_now("/docs/slow")
     _ = submit("/shop")
@@ -1149,30 +1031,30 @@ test "a stopped page is retried, and neither another job nor its next claim is s
     expect waiting_jobs() == ["/docs/slow 1 1"] and running_jobs() == ["/shop 1 0"]
     expect first_error("/jobs/waiting", "jobs") == stop_error
     expect status_of(id) == "waiting" and look_up(id).text_at("job.last_error") == stop_error
-    finish_job(shop)
+    expect report_success(shop) == 204
     expect_stats([("jobs_failed", 1), ("jobs_succeeded", 1)])
 
     expect stop_job("/docs/slow") == 404
-    retried = claim_as("builder")
+    retried = claim_job()
     job = retried.text_at("id")
     expect retried.text_at("path") == "/docs/slow" and job != hung
-    expect report_success("builder", hung) == 404
+    expect report_success(hung) == 404
     var lease_end = time_in(retried, "lease_ends_at")
     for _ in 0..10 {
       wait(500ms)
-      renewal = renew_as("builder", job)
+      renewal = renew(job)
       expect renewal.status() == 200 and time_in(renewal, "lease_ends_at") > lease_end
       lease_end = time_in(renewal, "lease_ends_at")
     }
 
-    finish_job(job)
+    expect report_success(job) == 204
     expect status_of(id) == "satisfied"
     expect_stats([("jobs_failed", 1), ("jobs_succeeded", 2)])
   })
 }
 
 test "a section is stopped only by its own path, and is split at that first failure" {
-  with_short_lease(() => {
+  with_settings(["QUIET=0s", "LEASE=2s"], () => {
     for path in ["/docs", "/docs/a", "/docs/slow"] { _ = submit(path) }
     hung = claim_now("/docs")
     expect stop_job("/docs/slow") == 404 and stop_job("/") == 404 and stop_job("/docs") == 204
@@ -1183,26 +1065,25 @@ test "a section is stopped only by its own path, and is split at that first fail
 }
 
 test "a stopped page joins the section that it was holding up" {
-  with_short_lease(() => {
+  with_settings(["QUIET=0s", "LEASE=2s"], () => {
     page = submit("/docs/slow")
     hung = claim_now("/docs/slow")
     section = submit("/docs")
-    expect claim_as("helper").status() == 204
+    expect claim_job(by: client("helper")).status() == 204
     expect stop_job("/docs/slow") == 204
     renew_until_later([hung])
     expect waiting_jobs() == ["/docs 2 1"] and running_jobs().is_empty()
-    finish_job(claim_now("/docs"))
+    expect report_success(claim_now("/docs")) == 204
     expect [page, section].all(id => status_of(id) == "satisfied")
   })
 }
 
 test "only an administrator may stop a job, and its query is read as it is for a hold" {
-  with_short_lease(() => {
+  with_settings(["QUIET=0s", "LEASE=2s"], () => {
     _ = submit("/café")
     hung = claim_now("/café")
-    route = "/jobs/running?path=/caf%C3%A9"
-    for name in ["cms", "builder"] { expect client(name).delete(route).status() == 403 }
-    expect anonymous().delete(route).status() == 401
+    for name in ["cms", "builder"] { expect stop_job("/caf%C3%A9", by: client(name)) == 403 }
+    expect stop_job("/caf%C3%A9", by: anonymous()) == 401
     expect client("root").delete("/jobs/running").status() == 400 and stop_job("/a/../b") == 400
     renew_until_later([], others: [hung])
     expect running_jobs() == ["/café 1 0"]
@@ -1214,7 +1095,7 @@ test "only an administrator may stop a job, and its query is read as it is for a
 }
 
 test "a stop survives a crash" {
-  with_short_lease(() => {
+  with_settings(["QUIET=0s", "LEASE=2s"], () => {
     _ = submit("/docs/slow")
     hung = claim_now("/docs/slow")
     expect stop_job("/docs/slow") == 204
@@ -1237,7 +1118,7 @@ fn listed_stops() -> List<Text> {
 }
 
 test "a stopped job is listed as stopped, even after a crash, but its next claim isn't" {
-  with_split_after(5, () => {
+  with_settings(["QUIET=0s"], () => {
     for path in ["/a", "/b"] { _ = submit(path) }
     jobs = ["/a", "/b"].map(path => claim_now(path))
     expect stop_job("/a") == 204 and listed_stops() == ["/a true", "/b false"]
@@ -1245,7 +1126,7 @@ test "a stopped job is listed as stopped, even after a crash, but its next claim
     start([])
     expect listed_stops() == ["/a true", "/b false"]
 
-    fail_job(jobs[0])
+    expect report_failure(jobs[0]) == 204
     _ = claim_when_quiet("/a")
     expect listed_stops() == ["/a false", "/b false"]
   })
@@ -1253,7 +1134,7 @@ test "a stopped job is listed as stopped, even after a crash, but its next claim
 
 test "a job is listed as stopped exactly when its worker is told to stop" (seed: u64) {
   set_time_limit(120s)
-  with_split_after(5, () => {
+  with_settings(["QUIET=0s"], () => {
     var rng = random.new(seed), jobs = Map<Text, Text>()
     for _ in 0..10 {
       path = "/{rng.below(3)}"
@@ -1263,71 +1144,71 @@ test "a job is listed as stopped exactly when its worker is told to stop" (seed:
       } else if rng.below(2) == 0 {
         expect stop_job(path) == 204
       } else {
-        _ = report_success("builder", jobs[path])
+        expect report_success(jobs[path]) is 204 | 404
         _ = submit(path)
         jobs[path] = claim_when_quiet(path)
       }
 
-      expect listed_stops()
-        == jobs.map((own, job) => "{own} {renew_as("builder", job).status() == 404}").sorted()
+      expect listed_stops() == jobs.map((own, job) => "{own} {renew(job).status() == 404}").sorted()
     }
   })
 }
 
 test "nothing that overlaps a stopped job starts while its worker may still be rebuilding" {
-  with_server(() => {
-    start(["QUIET=0s"])
+  with_settings(["QUIET=0s"], () => {
     for path in ["/docs", "/docs/a"] { _ = submit(path) }
     (hung, watch) = begin_rebuild()
     next = each("/", "/docs/a")
     _ = submit(next)
     watch.wait_until(10)
-    expect watch.lease_end(renew_as("builder", hung)) == 70
+    expect watch.lease_end(renew(hung)) == 70
 
     // The worker may never hear of a refusal, so that frees nothing either.
     for second in [11, 40, 69] {
       watch.wait_until(second)
-      expect stop_job("/docs") == 204 and renew_as("builder", hung).status() == 404
-      expect claim_as("helper").status() == 204
+      expect stop_job("/docs") == 204 and renew(hung).status() == 404
+      expect claim_job(by: client("helper")).status() == 204
     }
 
     watch.wait_until(72)
-    expect claim_as("helper").text_at("path") == next
+    expect claim_job(by: client("helper")).text_at("path") == next
     expect_stats([("jobs_failed", 1)])
   })
 }
 
 test "a stopped job fails as soon as its own worker reports, whatever the report says" {
-  with_split_after(5, () => {
+  with_settings(["QUIET=0s"], () => {
     ids = ["/docs", "/docs/a"].map(path => submit(path))
     job = claim_now("/docs")
     expect stop_job("/docs") == 204
-    expect report_success("helper", job) == 404 and report_failure("helper", job) == 404
+    expect report_success(job, by: client("helper")) == 404
+      and report_failure(job, by: client("helper")) == 404
     expect running_jobs() == ["/docs 2 0"]
 
-    if each(true, false) { expect report_success("builder", job) == 404 } else { fail_job(job) }
+    if each(true, false) {
+      expect report_success(job) == 404
+    } else {
+      expect report_failure(job) == 204
+    }
+
     expect held_sections() == ["/docs 1 1"] and first_error("/holds", "holds") == stop_error
     _ = claim_now("/docs/a")
-    expect report_success("builder", job) == 404 and report_failure("builder", job) == 404
+    expect report_success(job) == 404 and report_failure(job) == 404
     expect ids.map(id => status_of(id)) == ["held", "running"]
     expect_stats([("jobs_failed", 1), ("jobs_succeeded", 0)])
   })
 }
 
 test "if a stop races with a renewal and a success, either the stop or the success is refused" {
-  with_split_after(5, () => {
+  with_settings(["QUIET=0s"], () => {
     id = submit("/a")
     job = claim_now("/a")
     (stop, _, success) = simulate(
       only: [],
-      () => tasks.all(
-        () => stop_job("/a"),
-        () => renew_as("builder", job),
-        () => report_success("builder", job),
-      ),
+      () => tasks.all(() => stop_job("/a"), () => renew(job), () => report_success(job)),
     )
 
-    expect [stop, success].sorted() == [204, 404] and running_jobs().is_empty()
+    expect (stop, success) is (204, 404) | (404, 204) and running_jobs().is_empty()
     expect status_of(id) == if stop == 204 { "waiting" } else { "satisfied" }
     expect_stats([("jobs_failed", if stop == 204 { 1 } else { 0 })])
   })
@@ -1335,36 +1216,36 @@ test "if a stop races with a renewal and a success, either the stop or the succe
 
 test "whatever fails, a stop that was accepted takes effect once, and loses no request" {
   set_time_limit(120s)
-  with_split_after(1, () => {
+  with_settings(["QUIET=0s", "SPLIT_AFTER=1"], () => {
     ids = ["/docs", "/docs/a"].map(path => submit(path))
     job = claim_now("/docs")
     stop = simulate(() => {
-      reply = client("root").delete("/jobs/running?path=/docs")
-      if reply.end is :status(204) { _ = client("builder").post("/jobs/{job}/success", "") }
-      reply
+      status = stop_job("/docs")
+      if status == 204 { _ = report_success(job) }
+      status
     })
 
     // If the stop was lost, the lease's end splits the job.
     move_clock(60s)
     wait(65s)
     expect held_sections() == ["/docs 1 1"] and waiting_jobs() == ["/docs/a 1 0"]
-    if stop.end is :status(204) { expect first_error("/holds", "holds") == stop_error }
-    for path in ["/docs/a", "/docs"] { finish_job(claim_now(path)) }
+    if stop == 204 { expect first_error("/holds", "holds") == stop_error }
+    for path in ["/docs/a", "/docs"] { expect report_success(claim_now(path)) == 204 }
     expect ids.all(id => status_of(id) == "satisfied")
     expect_stats([("requests_satisfied", 2), ("jobs_failed", 1)])
   })
 }
 
 test "a stop that's repeated with its idempotency key doesn't stop the next claim" {
-  with_short_lease(() => {
+  with_settings(["QUIET=0s", "LEASE=2s"], () => {
     root = client("root").with_header("idempotency-key", "stop-1")
     _ = submit("/a")
     hung = claim_now("/a")
-    expect root.delete("/jobs/running?path=/a").status() == 204
+    expect stop_job("/a", by: root) == 204
     renew_until_later([hung])
     job = claim_now("/a")
-    expect root.delete("/jobs/running?path=/a").status() == 204
-    finish_job(job)
+    expect stop_job("/a", by: root) == 204
+    expect report_success(job) == 204
   })
 }
 
@@ -1441,13 +1322,13 @@ fn any_version() -> u8 {
 }
 
 test "paths that were stored undecoded keep their spelling, and their requests are satisfied" {
-  with_program(any_version, () => {
+  with_program(any_version, [], () => {
     start(["VERSION=undecoded"])
     asked = ["/caf%C3%A9", "/100%"].map(path => (path, submit(path)))
     start(["VERSION=new"])
     for (path, id) in asked {
       expect look_up(id).text_at("path") == path and status_of(id) == "waiting"
-      expect report_success("builder", claim_when_quiet(path)) == 204
+      expect report_success(claim_when_quiet(path)) == 204
       expect status_of(id) == "satisfied"
     }
   })
@@ -1461,52 +1342,50 @@ fn stop_as_old_version() {
 
 test "requests from before there were tallies are split like any others, and tallied once" {
   set_time_limit(120s)
-  with_program(any_version, () => {
-    start(["QUIET=0s"])
+  with_program(any_version, ["QUIET=0s"], () => {
     _ = submit("/docs/done")
-    finish_job(claim_now("/docs/done"))
+    expect report_success(claim_now("/docs/done")) == 204
     for path in ["/docs", "/docs/a", "/docs/bad"] { _ = submit(path) }
-    for _ in 0..2 { fail_job(claim_when_quiet("/docs")) }
+    for _ in 0..2 { expect report_failure(claim_when_quiet("/docs")) == 204 }
     stop_as_old_version()
 
     simulate(() => start(["SPLIT_AFTER=3"]))
     start([])
-    fail_job(claim_when_quiet("/docs"))
+    expect report_failure(claim_when_quiet("/docs")) == 204
     expect held_sections() == ["/docs 1 3"] and waiting_jobs() == ["/docs/a 1 0", "/docs/bad 1 0"]
-    finish_job(claim_now("/docs/a"))
+    expect report_success(claim_now("/docs/a")) == 204
     expect_stats([("requests_satisfied", 2), ("unmerged_cost", 2)])
   })
 }
 
 test "a split keeps the savings of such requests, though their costs have changed since" {
-  with_program(any_version, () => {
-    start(["QUIET=0s", "SPLIT_AFTER=1"])
-    _ = set_cost("/docs/b", 10)
+  with_program(any_version, ["QUIET=0s", "SPLIT_AFTER=1"], () => {
+    expect set_cost("/docs/b", 10) == 204
     for path in ["/docs", "/docs/b", "/docs/c"] { _ = submit(path) }
     for (path, cost) in [("/docs/a", 7), ("/docs/b", 1), ("/docs/c", 1_000_000_000)] {
-      _ = set_cost(path, cost)
+      expect set_cost(path, cost) == 204
     }
 
     stop_as_old_version()
 
     start([])
     _ = submit("/docs/a")
-    fail_job(claim_now("/docs"))
-    finish_job(claim_now("/docs/a"))
+    expect report_failure(claim_now("/docs")) == 204
+    expect report_success(claim_now("/docs/a")) == 204
     expect_stats([("unmerged_cost", 7)])
-    for path in ["/docs/b", "/docs/c", "/docs"] { finish_job(claim_now(path)) }
+    for path in ["/docs/b", "/docs/c", "/docs"] { expect report_success(claim_now(path)) == 204 }
     expect_stats([("unmerged_cost", 7 + 1 + 10 + 1)])
   })
 }
 
 test "a large job's tallies are all swept away after its success, and later ones stay" {
   set_time_limit(120s)
-  with_program(any_version, () => {
+  with_program(any_version, [], () => {
     _ = submit("/docs")
     _ = tasks.map_index(1_100, 32, number => submit("/docs/{number}"))
     job = claim_when_quiet("/docs")
     _ = submit("/docs/999")
-    finish_job(job)
+    expect report_success(job) == 204
     wait(1s)
     kill()
     expect run_command("drop-tallies").stdout == "1\n"
@@ -1558,10 +1437,7 @@ fn drop_shares() -> Int {
 }
 
 fn with_first_release(scene: fn()) {
-  with_version(any_version, "first", () => {
-    start(["QUIET=0s", "MAX_WAIT=2s", "LEASE=10s"])
-    scene()
-  })
+  with_program(any_version, ["VERSION=first", "QUIET=0s", "MAX_WAIT=2s", "LEASE=10s"], scene)
 }
 
 fn upgrade_first_release(to: Str) {
@@ -1577,7 +1453,7 @@ fn miscount_on_first_release() -> List<Text> {
   for path in ["/a/x", "/"] { ids.push(submit(path)) }
   expect client("builder").post("/first-release/{section}/failure", "").status() == 204
   wait(2s)
-  for job in [claim_now("/a/x"), slow] { finish_job(job) }
+  for job in [claim_now("/a/x"), slow] { expect report_success(job) == 204 }
   expect_stats([("requests_satisfied", 2)])
   ids
 }
@@ -1588,10 +1464,10 @@ test "a job that the first release miscounted is put right, and is split as usua
     upgrade_first_release(to: "new")
     expect_counts(ids, satisfied: 3)
     expect waiting_jobs() == ["/ 2 1"]
-    for _ in 0..4 { fail_job(claim_when_quiet("/")) }
+    for _ in 0..4 { expect report_failure(claim_when_quiet("/")) == 204 }
     expect held_sections() == ["/ 1 5"] and waiting_jobs() == ["/a 1 0"]
 
-    for path in ["/a", "/"] { finish_job(claim_now(path)) }
+    for path in ["/a", "/"] { expect report_success(claim_now(path)) == 204 }
     expect ids.all(id => status_of(id) == "satisfied")
     expect_stats([("requests_satisfied", 5), ("unmerged_cost", 5)])
   })
@@ -1605,9 +1481,9 @@ test "requests that joined a busy section on the first release go to the job tha
     section = claim_now("/a")
     for path in ["/a/x", "/", "/a/y", "/b"] { ids.push(submit(path)) }
     upgrade_first_release(to: "new")
-    fail_job(section)
+    expect report_failure(section) == 204
     wait(2s)
-    for job in [claim_now("/a"), slow] { finish_job(job) }
+    for job in [claim_now("/a"), slow] { expect report_success(job) == 204 }
     expect_counts(ids, satisfied: 4)
 
     _ = claim_now("/")
@@ -1680,15 +1556,15 @@ test "an upgrade passes up the shares that an old version left behind" {
 test "a miscounted job's cost is divided by the costs at the upgrade, and its total stays" {
   with_first_release(() => {
     _ = miscount_on_first_release()
-    _ = set_cost("/b", 10)
+    expect set_cost("/b", 10) == 204
     _ = submit("/b")
 
     // "/" has 13 for four requests, and one of those is satisfied.
     (cost, unnoticed) = each((10, 1), (4, 7), (1_000_000_000, 1))
-    _ = set_cost("/b", cost)
+    expect set_cost("/b", cost) == 204
     upgrade_first_release(to: "new")
     expect_stats([("unmerged_cost", 2 + unnoticed)])
-    finish_job(claim_now("/"))
+    expect report_success(claim_now("/")) == 204
     expect_stats([("unmerged_cost", 2 + 13)])
   })
 }
