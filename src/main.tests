@@ -1,36 +1,35 @@
 // These tests run the real server on a simulated network, disk and clock.
-import json
 import random
 import tasks
 import server/access_test { Customer }
 import server/request_search
-import server/rules
-import server/two_worlds
 import server/scenarios {
-  Reply, TestClient, anonymous, as_user, checkpoint, kill, move_clock, power_loss, run_command,
-  set_disk_fault, start, wait,
+  Reply, anonymous, checkpoint, kill, move_clock, power_loss, set_disk_fault, start, wait,
 }
-import server/verbs { Verbs }
-import ./first_release
+import server/two_worlds
 import ./plain_queue { contains, overlap }
-import ./queue
 import ./scenes/actions {
   claim_job, claim_now, claim_when_quiet, client, end_hold, expect_counts, expect_stats,
   first_error, forget_cost, held_sections, listed, look_up, post_path, renew, report_failure,
   report_success, running_jobs, set_cost, status_of, stop_error, stop_job, submit, time_in, token,
   waiting_jobs,
 }
-import ./state { Share, State }
+import ./scenes/old_servers { run_on_data, with_version }
 
 with scenarios
 
+// Other test modules can't name `main` or its routes.
+pub fn run_latest() -> u8 { main() }
+
+pub fn add_latest_routes(edit router: http.Router<Text>) { add_routes(edit router) }
+
 fn tokens(names: [Str]) -> Text { names.map(name => "{name}:{token(name)}").join(",") }
 
-fn with_server(scene: fn()) { with_settings([], scene) }
+pub fn with_server(scene: fn()) { with_settings([], scene) }
 
-fn with_settings(settings: [Str], scene: fn()) { with_program(main, settings, scene) }
+pub fn with_settings(settings: [Str], scene: fn()) { with_program(main, settings, scene) }
 
-fn with_program(program: concurrent fn() -> u8, settings: [Str], scene: fn()) {
+pub fn with_program(program: concurrent fn() -> u8, settings: [Str], scene: fn()) {
   callers = [
     "APP_TOKENS={tokens(["cms", "shop"])},{tokens(access_test.names)}",
     "WORKER_TOKENS={tokens(["builder", "helper"])}",
@@ -1249,138 +1248,9 @@ test "a stop that's repeated with its idempotency key doesn't stop the next clai
   })
 }
 
-// Takes requests as the server did before it decoded their paths. The saved types are the same.
-fn serve_undecoded() {
-  credentials = Credentials.from_settings()
-  with saved_state.Store = saved_state_disk.open(database),
-      settings.Given = settings.give(Timing {}) {
-    http.serve(
-      "127.0.0.1",
-      scenarios.port,
-      http.Config {},
-      request => credentials.sign_in(request),
-      http.coded_errors,
-      router => router.write("POST /requests", submit_undecoded),
-      store: database.upkeep(),
-    )
-  }
-}
-
-data Undecoded is json.Json { path: Text }
-
-fn submit_undecoded(
-  by: access.Application,
-  request: http.Request,
-  given: Undecoded,
-) -> http.Response {
-  database.write(request, by.caller, (state, tx) => {
-    id = tx.new_id()
-    queue.submit(edit state, (tx.user_id, id), "{given.path}/", Timing {}, tx.now)
-    http.json(201, json.object().put("id", id).finish())
-  })
-}
-
-// Leaves the data as a version with no tallies would have written it. Returns how many it had.
-fn drop_tallies() -> Int {
-  with saved_state.Store = saved_state_disk.open(database),
-      settings.Given = settings.give(Timing {}) {
-    database.change(rules.no_caller(), (state, _) => {
-      state.upgrade = State {}.upgrade
-      state.tallies.remove_range(:all).size
-    })
-  }
-}
-
-fn any_version() -> u8 {
-  if Env.args() == ["drop-tallies"] {
-    Console.print("{drop_tallies() catch _ { return 1 }}")
-    return 0
-  }
-
-  if Env.args() == ["drop-shares"] {
-    Console.print("{drop_shares() catch _ { return 1 }}")
-    return 0
-  }
-
-  if Env.args() == ["leave-share"] {
-    leave_share() catch _ { return 1 }
-    return 0
-  }
-
-  {
-    match Env.get("VERSION") else "" {
-      "first" => serve_old(has_tallies: false)
-      "undecoded" => serve_undecoded()
-      "tallies" => serve_old(has_tallies: true)
-      else => return main()
-    }
-  } catch _ {
-    return 1
-  }
-
-  0
-}
-
-test "paths that were stored undecoded keep their spelling, and their requests are satisfied" {
-  with_program(any_version, [], () => {
-    start(["VERSION=undecoded"])
-    asked = ["/caf%C3%A9", "/100%"].map(path => (path, submit(path)))
-    start(["VERSION=new"])
-    for (path, id) in asked {
-      expect look_up(id).text_at("path") == path and status_of(id) == "waiting"
-      expect report_success(claim_when_quiet(path)) == 204
-      expect status_of(id) == "satisfied"
-    }
-  })
-}
-
-// The next start has to upgrade the data.
-fn stop_as_old_version() {
-  kill()
-  expect run_command("drop-tallies").exit_code == 0
-}
-
-test "requests from before there were tallies are split like any others, and tallied once" {
-  set_time_limit(120s)
-  with_program(any_version, ["QUIET=0s"], () => {
-    _ = submit("/docs/done")
-    expect report_success(claim_now("/docs/done")) == 204
-    for path in ["/docs", "/docs/a", "/docs/bad"] { _ = submit(path) }
-    for _ in 0..2 { expect report_failure(claim_when_quiet("/docs")) == 204 }
-    stop_as_old_version()
-
-    simulate(() => start(["SPLIT_AFTER=3"]))
-    start([])
-    expect report_failure(claim_when_quiet("/docs")) == 204
-    expect held_sections() == ["/docs 1 3"] and waiting_jobs() == ["/docs/a 1 0", "/docs/bad 1 0"]
-    expect report_success(claim_now("/docs/a")) == 204
-    expect_stats([("requests_satisfied", 2), ("unmerged_cost", 2)])
-  })
-}
-
-test "a split keeps the savings of such requests, though their costs have changed since" {
-  with_program(any_version, ["QUIET=0s", "SPLIT_AFTER=1"], () => {
-    expect set_cost("/docs/b", 10) == 204
-    for path in ["/docs", "/docs/b", "/docs/c"] { _ = submit(path) }
-    for (path, cost) in [("/docs/a", 7), ("/docs/b", 1), ("/docs/c", 1_000_000_000)] {
-      expect set_cost(path, cost) == 204
-    }
-
-    stop_as_old_version()
-
-    start([])
-    _ = submit("/docs/a")
-    expect report_failure(claim_now("/docs")) == 204
-    expect report_success(claim_now("/docs/a")) == 204
-    expect_stats([("unmerged_cost", 7)])
-    for path in ["/docs/b", "/docs/c", "/docs"] { expect report_success(claim_now(path)) == 204 }
-    expect_stats([("unmerged_cost", 7 + 1 + 10 + 1)])
-  })
-}
-
 test "a large job's tallies are all swept away after its success, and later ones stay" {
   set_time_limit(120s)
-  with_program(any_version, [], () => {
+  with_version(:latest, [], () => {
     _ = submit("/docs")
     _ = tasks.map_index(1_100, 32, number => submit("/docs/{number}"))
     job = claim_when_quiet("/docs")
@@ -1388,183 +1258,6 @@ test "a large job's tallies are all swept away after its success, and later ones
     expect report_success(job) == 204
     wait(1s)
     kill()
-    expect run_command("drop-tallies").stdout == "1\n"
-  })
-}
-
-// Serves today's routes on data that's upgraded no further than an old version would have done it.
-fn serve_old(has_tallies: Bool) {
-  credentials = Credentials.from_settings()
-  with saved_state.Store = saved_state_disk.open(database),
-      settings.Given = settings.give(Timing.from_settings()) {
-    while has_tallies and database.state().upgrade is :from(_, _) {
-      database.change(rules.no_caller(), (state, _) => upgrade.tally_batch(edit state))
-    }
-
-    http.serve(
-      "127.0.0.1",
-      scenarios.port,
-      http.Config { staff_role: access.admin_role },
-      request => credentials.sign_in(request),
-      http.coded_errors,
-      router => {
-        add_routes(edit router)
-        router.write("POST /first-release/:id/failure", fail_as_first_release)
-      },
-      store: database.upkeep(),
-    )
-  }
-}
-
-fn fail_as_first_release(by: access.Worker, request: http.Request, id: Str) -> http.Response {
-  database.write(request, by.caller, (state, tx) => {
-    path = queue.leased_path(state, id, tx.user_id, tx.now) else return http.empty(404)
-    first_release.retry(edit state, path, settings.Given<Timing>.get(), tx.now)
-    http.empty(204)
-  })
-}
-
-// Returns how many there were.
-fn drop_shares() -> Int {
-  with saved_state.Store = saved_state_disk.open(database),
-      settings.Given = settings.give(Timing {}) {
-    database.change(rules.no_caller(), (state, _) => {
-      count = state.shares.size()
-      first_release.drop_shares(edit state)
-      count
-    })
-  }
-}
-
-fn with_first_release(scene: fn()) {
-  with_program(any_version, ["VERSION=first", "QUIET=0s", "MAX_WAIT=2s", "LEASE=10s"], scene)
-}
-
-fn upgrade_first_release(to: Str) {
-  stop_as_old_version()
-  expect run_command("drop-shares").exit_code == 0
-  start(["VERSION={to}"])
-}
-
-// Leaves "/" waiting, and counting a request that a job inside it has satisfied.
-fn miscount_on_first_release() -> List<Text> {
-  var ids = ["/a/x", "/a", "/slow"].map(path => submit(path))
-  (section, slow) = (claim_now("/a"), claim_now("/slow"))
-  for path in ["/a/x", "/"] { ids.push(submit(path)) }
-  expect client("builder").post("/first-release/{section}/failure", "").status() == 204
-  wait(2s)
-  for job in [claim_now("/a/x"), slow] { expect report_success(job) == 204 }
-  expect_stats([("requests_satisfied", 2)])
-  ids
-}
-
-test "a job that the first release miscounted is put right, and is split as usual" {
-  with_first_release(() => {
-    ids = miscount_on_first_release()
-    upgrade_first_release(to: "new")
-    expect_counts(ids, satisfied: 3)
-    expect waiting_jobs() == ["/ 2 1"]
-    for _ in 0..4 { expect report_failure(claim_when_quiet("/")) == 204 }
-    expect held_sections() == ["/ 1 5"] and waiting_jobs() == ["/a 1 0"]
-
-    for path in ["/a", "/"] { expect report_success(claim_now(path)) == 204 }
-    expect ids.all(id => status_of(id) == "satisfied")
-    expect_stats([("requests_satisfied", 5), ("unmerged_cost", 5)])
-  })
-}
-
-test "requests that joined a busy section on the first release go to the job that serves them" {
-  with_first_release(() => {
-    var ids: List<Text> = [submit("/slow")]
-    slow = claim_now("/slow")
-    ids.push(submit("/a"))
-    section = claim_now("/a")
-    for path in ["/a/x", "/", "/a/y", "/b"] { ids.push(submit(path)) }
-    upgrade_first_release(to: "new")
-    expect report_failure(section) == 204
-    wait(2s)
-    for job in [claim_now("/a"), slow] { expect report_success(job) == 204 }
-    expect_counts(ids, satisfied: 4)
-
-    _ = claim_now("/")
-    expect stop_job("/") == 204
-    wait(11s)
-    expect held_sections() == ["/ 1 1"] and waiting_jobs() == ["/b 1 0"]
-  })
-}
-
-test "a job that's stuck on such a count ends once the new version starts" {
-  with_first_release(() => {
-    ids = miscount_on_first_release()
-    upgrade_first_release(to: "tallies")
-    _ = claim_now("/")
-    expect stop_job("/") == 204
-    wait(12s)
-    expect running_jobs() == ["/ 3 1"]
-
-    start(["VERSION=new"])
-    wait(5s)
-    expect running_jobs().is_empty()
-    expect held_sections() == ["/ 1 2"] and first_error("/holds", "holds") == stop_error
-    expect_counts(ids, satisfied: 3)
-    _ = claim_now("/a")
-
-    stats = client("root").get("/stats").body
-    start([])
-    expect client("root").get("/stats").body == stats and running_jobs() == ["/a 1 0"]
-  })
-}
-
-test "whatever fails during the upgrade, the counts are put right once" {
-  set_time_limit(120s)
-  with_first_release(() => {
-    ids = miscount_on_first_release()
-    stop_as_old_version()
-    simulate(() => start(["VERSION=new"]))
-    start([])
-    expect_counts(ids, satisfied: 3)
-  })
-}
-
-// Leaves a request of "/" in a share that no job can take, as cc23ef7 could without any limit.
-fn leave_share() {
-  with saved_state.Store = saved_state_disk.open(database),
-      settings.Given = settings.give(Timing {}) {
-    database.change(rules.no_caller(), (state, _) => {
-      _ = state.waiting.update("/", job => {
-        job.work.requests -= 1
-        job.work.unmerged_cost -= 1
-      })
-
-      state.shares.put("/a/", Share { host: "/", requests: 1, unmerged_cost: 1 })
-    })
-  }
-}
-
-test "an upgrade passes up the shares that an old version left behind" {
-  with_first_release(() => {
-    ids = ["/", "/a"].map(path => submit(path))
-    stop_as_old_version()
-    expect run_command("leave-share").exit_code == 0
-    start(["VERSION=new"])
-    expect_counts(ids, satisfied: 0)
-    kill()
-    expect run_command("drop-shares").stdout == "0\n"
-  })
-}
-
-test "a miscounted job's cost is divided by the costs at the upgrade, and its total stays" {
-  with_first_release(() => {
-    _ = miscount_on_first_release()
-    expect set_cost("/b", 10) == 204
-    _ = submit("/b")
-
-    // "/" has 13 for four requests, and one of those is satisfied.
-    (cost, unnoticed) = each((10, 1), (4, 7), (1_000_000_000, 1))
-    expect set_cost("/b", cost) == 204
-    upgrade_first_release(to: "new")
-    expect_stats([("unmerged_cost", 2 + unnoticed)])
-    expect report_success(claim_now("/")) == 204
-    expect_stats([("unmerged_cost", 2 + 13)])
+    expect run_on_data(:count_tallies) == "1\n"
   })
 }

@@ -6,7 +6,7 @@ pub const max_depth = 32
 
 // A path has one spelling, with a slash at each end, as in "/docs/intro/". The last slash makes a
 // section's path a prefix of just the paths inside it, so that "/doc/" doesn't cover "/docs/".
-// Old data has paths with any escapes, so this type can't require those that `parse` gives.
+// Old data has any escapes (see upgrade.stet), so this can't require those that `parse` gives.
 pub type SitePath = Text where it.starts_with("/") and it.ends_with("/")
 
 // Reads a path as a caller writes it, with or without escapes and the last slash.

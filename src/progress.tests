@@ -5,7 +5,7 @@ import random
 import settings
 import server/saved_state
 import ./callers { role_of }
-import ./first_release
+import ./old_versions { Version }
 import ./plain_queue { PlainQueue, contains, is_inside, max_wait, overlap }
 import ./queue
 import ./state { Cost, Tally, Totals }
@@ -52,9 +52,6 @@ fn Run.serves(self, number: Int, asked: Asked) -> Bool {
   number < @heard and contains(@path, asked.path)
 }
 
-// The first release could miscount, and the versions after it went on from what it had counted.
-type Version = first | between | latest
-
 type Day {
   state: State = State {},
   now: Moment = Moment.epoch(),
@@ -87,7 +84,7 @@ fn Day.lease_end(self, claimed_at: Moment) -> Moment {
 fn Day.change(edit self, user: Str, make_edit: fn(edit State)) {
   before = copy @state
   make_edit(edit @state)
-  if @version is :first { first_release.drop_shares(edit @state) }
+  if @version is :first_release { old_versions.drop_shares(edit @state) }
   var tx = saved_state.fake_tx(user, @now, role_of(user))
   with settings.Given = settings.give(@timing()) { saved_state.run_rules(before, @state, edit tx) }
   expect tx.broken_rule is none
@@ -243,8 +240,11 @@ fn Day.report(edit self, at: Int, worker: Str, report: Report) {
       @merged_cost += @cost(run.path)
       @note_ended_holds()
     }
-    :failure if @version is :first => {
-      @change(worker, state => first_release.retry(edit state, run.path, timing, now))
+    :failure if @version is :first_release => {
+      @change(
+        worker,
+        state => old_versions.fail_as_first_release(edit state, run.path, timing, now),
+      )
       @note_failed(at, is_out_of_time: false)
     }
     :failure => {
@@ -263,8 +263,8 @@ fn Day.end_leases(edit self) {
   (timing, now) = (@timing(), @now)
   for at, run in copy @runs {
     if run.outcome is not :running { continue }
-    if @version is :first and run.lease_end <= now {
-      @change("", state => first_release.retry(edit state, run.path, timing, now))
+    if @version is :first_release and run.lease_end <= now {
+      @change("", state => old_versions.fail_as_first_release(edit state, run.path, timing, now))
     }
 
     @change("", state => queue.end_lease(edit state, run.path, timing, now))
@@ -284,7 +284,7 @@ fn Day.sweep(edit self) {
 
 fn Day.note_failed(edit self, at: Int, is_out_of_time: Bool) {
   path = copy @runs[at].path
-  @plain.record_failure(path, @now, @split_after, is_out_of_time, @version is :first)
+  @plain.record_failure(path, @now, @split_after, is_out_of_time, @version is :first_release)
   @runs[at].outcome = :failed
   for number in 0..@asked.size {
     was_split = @is_held(path) and contains(path, @asked[number].path)
@@ -557,8 +557,7 @@ test "so does a day on which jobs are stopped" (seed: u64) {
 
 // Leaves the data as a version with no tallies would have, and tallies it.
 fn Day.tally(edit self) {
-  @state.tallies = State {}.tallies
-  @state.sweeps = State {}.sweeps
+  old_versions.drop_tallies(edit @state)
   for edit asked in @asked { asked.estimate = @plain.cost(asked.path) }
   while @state.upgrade is :from(_, _) {
     @change("", state => upgrade.tally_batch(edit state, limit: 3))
@@ -588,13 +587,13 @@ test "so does a day that began before there were tallies" (seed: u64) {
 test "so does a day that began on the first release" (seed: u64) {
   set_time_limit(120s)
   var rng = random.new(seed), day = new_day(edit rng, has_fixed_costs: each(true, false))
-  day.version = :first
+  day.version = :first_release
   day.split_after = Int.max_value()
   day.wait_for_slow_page(edit rng)
   day.play(edit rng, rng.below(40))
 
   day.tally()
-  day.version = :between
+  day.version = :before_recount
   day.play(edit rng, [0, 20][rng.below(2)])
 
   day.upgrade()

@@ -1,6 +1,5 @@
-// Puts right the counts that the first release left. It counted a request in the section that the
-// request joined, even if a job inside would satisfy it first, and later versions went on from
-// there. The tallies were made from the requests themselves, so they say what the counts should be.
+// Puts right the counts in old data (see upgrade.stet). The tallies were made from the requests
+// themselves, so they say what the counts should be.
 import ./paths { SitePath }
 import ./progress
 import ./shares

@@ -125,6 +125,7 @@ pub data Tally { first: Tick, requests: Int, unmerged_cost: Int, estimated_cost:
 // tallied.
 pub type Upgrade = from(owner: Text, id: Text) | tallied | recounted
 
+// Before there was a recount, `tallied` was the last stage, and data from then has it as "done".
 pub Upgrade is store.Row { tallied as "done" }
 
 // A section's rebuild, which started at this tick, has satisfied tallies that are still stored.

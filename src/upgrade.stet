@@ -1,6 +1,19 @@
-// Tallies the unsatisfied requests that were saved before there were tallies, so that their jobs
-// can be split, and then corrects the jobs' counts by them. The saved data says how far that has
-// got, so it happens once, whatever stops it.
+// Brings old data up to date. These are the old versions, from the oldest, each with its last
+// commit and what its data lacks. The tests use the same names.
+//
+// - `first_release` (2e0812f) had no shares. It counted a request in the section that the request
+//   joined, even if a job inside would satisfy it first. `recount.run` corrects the counts.
+// - `before_passing_up` (cc23ef7) left shares that no job could take, and perhaps more of them than
+//   one change could remove. `pass_up_shares` moves them.
+// - `before_decoding` (bdcc301) saved paths with their escapes, and leases with no time limit. No
+//   step corrects those. The paths keep their spelling, and the leases stand.
+// - `before_tallies` (91c01ec) had no tallies, which a split needs, and didn't save each request's
+//   cost. `tally_batch` makes the tallies from the requests, and estimates their costs.
+// - `before_recount` (b58e057) made the tallies, but left the old counts and shares as they were.
+//
+// Each version also lacks what those after it do, and went on from whatever data it was given. So
+// the steps don't ask which one wrote the data. `State.upgrade` says how far they have got, so the
+// upgrade happens once, whatever stops it. Any other new field or table just takes its default.
 import server/rules
 import ./paths { SitePath }
 import ./progress
@@ -22,8 +35,7 @@ pub fn run() {
   database.change(rules.no_caller(), (state, _) => finish(edit state))
 }
 
-// One version never passed shares up, and may have left more than one change could remove. This
-// goes first, since it frees memory for the rest.
+// This goes first, since it frees memory for the rest.
 fn pass_up_shares() {
   var last: SitePath = "/"  // No share is for the root, since each is inside its host.
   loop {

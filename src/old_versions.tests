@@ -1,12 +1,14 @@
-// How the first release (2e0812f) differed from today's queue, so that tests can make its data. It
-// had no tallies and no splits either.
+// Imitates what old versions did, so that tests can make their data. upgrade.stet lists them.
 import ./paths { SitePath }
 import ./queue
-import ./state { State, WaitingJob, Work }
+import ./state { Share, State, WaitingJob, Work }
 import ./timing { Timing }
 
+// The versions that a test can run. The others' data is made by the edits below.
+pub type Version = first_release | before_decoding | before_recount | latest
+
 // A failed job joined the nearest waiting section, even if jobs were waiting inside it.
-pub fn retry(edit state: State, path: SitePath, timing: Timing, now: Moment) {
+pub fn fail_as_first_release(edit state: State, path: SitePath, timing: Timing, now: Moment) {
   (section, waiting) = state.waiting_job_for(path) else {
     never_split = Timing { ..timing, split_after: Int.max_value() }
     return queue.record_failure(edit state, path, "it broke", never_split, now)
@@ -21,10 +23,27 @@ pub fn retry(edit state: State, path: SitePath, timing: Timing, now: Moment) {
   queue.set_cost(edit state, path, state.costs.get(path))  // This makes the merges that are due.
 }
 
-// Every request was counted in the job that it joined.
+// The first release counted every request in the job that it joined.
 pub fn drop_shares(edit state: State) {
   for (_, share) in state.shares.remove_range(:all) {
     work = Work { requests: share.requests, unmerged_cost: share.unmerged_cost }
     _ = state.waiting.update(share.host, job => { job.work = job.work.merged_with(work) })
   }
+}
+
+// Leaves the data as it was before tallies, so that the whole upgrade has yet to run.
+pub fn drop_tallies(edit state: State) {
+  _ = state.tallies.remove_range(:all)
+  _ = state.sweeps.remove_range(:all)
+  state.upgrade = State {}.upgrade
+}
+
+// Moves a request of "/" to a share that no job can take, as was common before passing up.
+pub fn strand_share(edit state: State) {
+  _ = state.waiting.update("/", job => {
+    job.work.requests -= 1
+    job.work.unmerged_cost -= 1
+  })
+
+  state.shares.put("/a/", Share { host: "/", requests: 1, unmerged_cost: 1 })
 }
