@@ -2,7 +2,7 @@
 // tests of the whole server are in scenes/, with a file for each subject.
 import server/access_test
 import server/scenarios { checkpoint, kill, start, wait }
-import ./scenes/actions { claim_job, look_up, submit, token }
+import ./scenes/actions { claim_job, look_up, submit, time_in, token }
 
 with scenarios
 
@@ -37,6 +37,17 @@ test "the waits and the lease can be set" {
     expect claim_job().status() == 204
     wait(1s)
     expect claim_job().is_time_near("lease_ends_at", 10m)
+  })
+}
+
+test "a maximum wait that's shorter than the quiet spell ends it" {
+  with_settings(["QUIET=1h", "MAX_WAIT=2s", "LEASE=10m"], () => {
+    request = look_up(submit("/a"))
+    due = time_in(request, "arrived_at") + 2s
+    expect time_in(request, "job.ready_at") == due and time_in(request, "job.deadline") == due
+    expect claim_job().status() == 204
+    wait(2s)
+    expect claim_job().text_at("path") == "/a"
   })
 }
 

@@ -3,7 +3,7 @@ import server/access_test { Customer }
 import server/request_search
 import server/scenarios { anonymous, wait }
 import server/two_worlds
-import ../main { with_server }
+import ../main { with_server, with_settings }
 import ./actions {
   claim_job, client, end_hold, forget_cost, post_path, renew, report_failure, report_success,
   set_cost, stop_job, submit,
@@ -46,6 +46,12 @@ test "only an administrator may see the savings and the queue, set costs or end 
       expect forget_cost("/", by: other) == 403
       expect end_hold("/", by: other) == 403
     }
+  })
+}
+
+test "a caller with no token may check the server's health, but can't see the stats" {
+  with_settings(["QUIET=0s", "LEASE=10m"], () => {
+    expect anonymous().get("/healthz").status() == 200 and anonymous().get("/stats").status() == 401
   })
 }
 

@@ -10,6 +10,11 @@ pub fn client(name: Str) -> TestClient {
   as_user(name).with_header("authorization", "Bearer {token(name)}")
 }
 
+// Returns a client who sends this idempotency key with each call.
+pub fn with_key(name: Str, key: Str) -> TestClient {
+  client(name).with_header("idempotency-key", key)
+}
+
 pub fn time_in(reply: Reply, field: Str) -> Moment {
   time.parse(reply.text_at(field)) else panic("it's a time")
 }

@@ -1,9 +1,9 @@
 // An administrator sets costs, lists the queue and reads the stats.
 import server/scenarios { kill, start, wait }
-import ../main { with_server }
+import ../main { with_server, with_settings }
 import ./actions {
-  claim_when_quiet, client, expect_counts, expect_stats, forget_cost, look_up, renew,
-  report_failure, report_success, set_cost, submit,
+  claim_now, claim_when_quiet, client, expect_counts, expect_stats, forget_cost, listed, look_up,
+  renew, report_failure, report_success, set_cost, submit,
 }
 
 with scenarios
@@ -22,6 +22,16 @@ test "an administrator's costs decide when siblings are promoted" {
   })
 }
 
+test "a cost is a whole number up to 1,000,000,000, and forgetting one that isn't set does nothing" {
+  with_settings(["QUIET=0s", "LEASE=10m"], () => {
+    root = client("root")
+    expect set_cost("/a", 1_000_000_000) == 204 and set_cost("/a", 1_000_000_001) == 400
+    expect root.put("/costs", `{"path":"/a","cost":1.5}`).status() == 400
+    expect forget_cost("/b") == 204
+    expect root.get("/costs").json_at("costs") == `[{"path":"/a","cost":1000000000}]`
+  })
+}
+
 test "the queue is listed in pages" {
   with_server(() => {
     for path in ["/a", "/b", "/c"] { _ = submit(path) }
@@ -29,6 +39,26 @@ test "the queue is listed in pages" {
     rest = client("root").get("/jobs/waiting?from={first.text_at("next")}")
     expect first.int_at("jobs.size") == 2
     expect rest.int_at("jobs.size") == 1 and rest.text_at("jobs.0.path") == "/c"
+  })
+}
+
+test "the costs and the running jobs are listed 50 at a time, or up to 200" {
+  with_settings(["QUIET=0s", "LEASE=10m"], () => {
+    root = client("root")
+    paths = List.filled_by(51, number => "/p{number.zero_pad(2)}")
+    for path in paths {
+      expect set_cost(path, 2) == 204
+      _ = submit(path)
+      _ = claim_now(path)
+    }
+
+    for (route, name) in [("/costs", "costs"), ("/jobs/running", "jobs")] {
+      expect listed(route, name, ["path"]) == paths[..50]
+      rest = "{route}?from={root.get(route).text_at("next")}"
+      expect listed(rest, name, ["path"]) == ["/p50"] and not root.get(rest).contains(`"next"`)
+      expect listed("{route}?limit=200", name, ["path"]) == paths
+      for limit in [0, 201] { expect root.get("{route}?limit={limit}").status() == 400 }
+    }
   })
 }
 
@@ -56,6 +86,16 @@ test "an administrator sees the queue, and the work that was saved" {
       ("merged_cost", 2),
       ("cost_saved", 4),
     ])
+  })
+}
+
+test "the savings take a request's cost when it arrived, and a job's when it ended" {
+  with_settings(["QUIET=0s", "LEASE=10m"], () => {
+    expect set_cost("/a", 2) == 204
+    for _ in 0..2 { _ = submit("/a") }
+    job = claim_now("/a")
+    expect set_cost("/a", 9) == 204 and report_success(job) == 204
+    expect_stats([("jobs_saved", 1), ("unmerged_cost", 4), ("merged_cost", 9), ("cost_saved", -5)])
   })
 }
 

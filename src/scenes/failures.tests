@@ -56,6 +56,19 @@ test "a failure is recorded however long its error is, or if that's empty" {
   })
 }
 
+test "an error has to be valid Unicode, and keeps its line breaks and tabs" {
+  with_settings(["QUIET=0s", "LEASE=10m"], () => {
+    id = submit("/a")
+    job = claim_now("/a")
+    expect client("builder").post("/jobs/{job}/failure", `{"error":"\ud83d"}`).status() == 400
+    expect status_of(id) == "running"
+    expect_stats([("jobs_failed", 0)])
+
+    expect report_failure(job, "one\n\ttwo") == 204
+    expect look_up(id).text_at("job.last_error") == "one\n\ttwo"
+  })
+}
+
 // Even if it's all escaped, this fits in a body.
 type ShortText = Text where it.size <= 2_000
 

@@ -5,13 +5,13 @@ import server/scenarios { Reply, checkpoint, move_clock, set_disk_fault, wait }
 import ../main { with_server }
 import ./actions {
   claim_job, claim_when_quiet, client, expect_stats, post_path, report_success, set_cost, status_of,
-  submit,
+  submit, with_key,
 }
 
 with scenarios
 
 fn post_page(number: Int) -> Reply {
-  post_path(client("cms").with_header("idempotency-key", "edit-{number}"), "/docs/{number}")
+  post_path(with_key("cms", "edit-{number}"), "/docs/{number}")
 }
 
 // `simulate` runs this with a crash, a power loss, a full disk or a failed sync at each write.

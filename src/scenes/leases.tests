@@ -3,6 +3,7 @@ import server/scenarios { kill, start, wait }
 import ../main { with_server, with_settings }
 import ./actions {
   claim_job, claim_when_quiet, client, expect_stats, renew, report_success, status_of, submit,
+  with_key,
 }
 import ./stopwatch { begin_rebuild }
 
@@ -16,6 +17,23 @@ test "only the worker that holds a job can report on it, and only once" {
       and report_success(job, by: client("helper")) == 404
     expect report_success(job) == 204
     expect report_success(job) == 404
+  })
+}
+
+test "a claim ignores its idempotency key, and a success that's repeated with one counts once" {
+  with_settings(["QUIET=0s", "LEASE=10m"], () => {
+    for path in ["/a", "/b"] { _ = submit(path) }
+    claims = List.filled_by(3, _ => claim_job(by: with_key("builder", "c")))
+    expect claims[0].text_at("path") == "/a" and claims[1].text_at("path") == "/b"
+    expect claims[2].status() == 204
+
+    job = claims[0].text_at("id")
+    for _ in 0..2 {
+      expect report_success(job, by: with_key("builder", "s")) == 204
+    }
+
+    expect report_success(job) == 404
+    expect_stats([("jobs_succeeded", 1)])
   })
 }
 
@@ -39,7 +57,7 @@ test "a worker keeps its job by renewing the lease" {
   with_server(() => {
     _ = submit("/docs")
     job = claim_when_quiet("/docs")
-    builder = client("builder").with_header("idempotency-key", "the same each time")
+    builder = with_key("builder", "the same each time")
     for _ in 0..3 {
       wait(45s)
       expect renew(job, by: builder).is_time_near("lease_ends_at", 60s)

@@ -1,21 +1,37 @@
 // A request waits in a job, which a worker claims and which then satisfies it.
 import server/scenarios { kill, move_clock, start, wait }
-import ../main { with_server }
+import ../main { with_server, with_settings }
 import ./actions {
-  claim_job, claim_when_quiet, client, look_up, post_path, report_success, status_of, submit,
+  claim_job, claim_when_quiet, expect_stats, look_up, post_path, report_success, running_jobs,
+  status_of, submit, waiting_jobs, with_key,
 }
 
 with scenarios
 
 test "a request is saved once for each idempotency key, and survives a crash" {
   with_server(() => {
-    cms = client("cms").with_header("idempotency-key", "edit-1")
+    cms = with_key("cms", "edit-1")
     first = post_path(cms, "/docs/intro/")
     expect first.status() == 201 and first.text_at("path") == "/docs/intro"
 
     kill()
     start([])
     expect post_path(cms, "/docs/intro/").text_at("id") == first.text_at("id")
+  })
+}
+
+test "an idempotency key is for one request of one application" {
+  with_settings(["QUIET=0s", "LEASE=10m"], () => {
+    (cms, shop) = (with_key("cms", "k"), with_key("shop", "k"))
+    (first, again) = (post_path(cms, "/a"), post_path(cms, "/a"))
+    expect first.status() == 201 and again.status() == 201
+    expect again.text_at("id") == first.text_at("id")
+    expect post_path(cms, "/b").status() == 409
+
+    other = post_path(shop, "/a")
+    expect other.status() == 201 and other.text_at("id") != first.text_at("id")
+    expect_stats([("requests_received", 2)])
+    expect waiting_jobs() == ["/a 2 0"] and running_jobs().is_empty()
   })
 }
 

@@ -6,7 +6,7 @@ import ../main { with_settings }
 import ./actions {
   claim_job, claim_now, claim_when_quiet, client, expect_stats, first_error, held_sections, look_up,
   renew, report_failure, report_success, running_jobs, status_of, stop_error, stop_job, submit,
-  time_in, waiting_jobs,
+  time_in, waiting_jobs, with_key,
 }
 import ./stopwatch { begin_rebuild }
 
@@ -202,7 +202,7 @@ test "a stopped job fails as soon as its own worker reports, whatever the report
 
 test "a stop that's repeated with its idempotency key doesn't stop the next claim" {
   with_settings(["QUIET=0s", "LEASE=2s"], () => {
-    root = client("root").with_header("idempotency-key", "stop-1")
+    root = with_key("root", "stop-1")
     _ = submit("/a")
     hung = claim_now("/a")
     expect stop_job("/a", by: root) == 204
