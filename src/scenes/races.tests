@@ -3,7 +3,7 @@ import random
 import tasks
 import server/scenarios { Reply, move_clock, start, wait }
 import ../main { with_server }
-import ../plain_queue { contains, overlap }
+import ../days/plain_queue { contains, overlap }
 import ./actions {
   claim_job, client, look_up, renew, report_failure, report_success, status_of, submit, time_in,
 }

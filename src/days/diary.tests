@@ -1,31 +1,30 @@
-// Plays generated days on a small site, and judges the queue by the spec's words. The judge keeps
-// a diary of requests and rebuilds, and has its own idea of which paths cover which. The finer
-// rules, on when jobs merge and which goes first, are compared with a plain version.
-import random
+// Judges the whole queue through a day on a small site, by the spec's words. It keeps a diary of
+// requests and rebuilds, and has its own idea of which paths cover which. The finer rules, on when
+// jobs merge and which goes first, are compared with a plain version. play.tests plays the days.
 import settings
 import server/saved_state
-import ./callers { role_of }
-import ./old_versions { Version }
+import ../callers { role_of }
+import ../old_versions { Version }
+import ../paths { SitePath }
+import ../progress { Progress }
+import ../queue
+import ../state { Cost, State, Tally, Totals }
+import ../tallies
+import ../timing { Timing }
+import ../upgrade
 import ./plain_queue { PlainQueue, contains, is_inside, max_wait, overlap }
-import ./queue
-import ./state { Cost, Tally, Totals }
-import ./tallies
-import ./timing { Timing }
-import ./upgrade
 
-const site: List<SitePath> = [
+pub const site: List<SitePath> = [
   "/", "/a/", "/a/x/", "/a/x/1/", "/a/x/2/", "/a/y/", "/a/z/", "/ab/", "/b/", "/b/x/", "/b/y/",
 ]
 
-const slow_page: SitePath = "/slow/"
-const lease = 60s
-const workers: List<Text> = ["builder", "helper"]
+pub const lease = 60s
 
 // `queued_in` is the job that it was shown when it arrived, or when its rebuild last failed or its
 // hold ended. Only the jobs that were waiting inside that one then may go ahead of it, and `ahead`
 // counts them down. If it came before there were tallies, `estimate` is its path's cost at the
 // upgrade.
-data Asked {
+pub data Asked {
   path: SitePath,
   cost: Int,
   queued_in: SitePath,
@@ -35,10 +34,10 @@ data Asked {
   estimate: Int? = none,
 }
 
-type Outcome = running | succeeded | failed
+pub type Outcome = running | succeeded | failed
 
 // `heard` is how many requests had arrived when it started. Its id is its place in the diary.
-data Run {
+pub data Run {
   path: SitePath,
   heard: Int,
   worker: Text,
@@ -52,7 +51,7 @@ fn Run.serves(self, number: Int, asked: Asked) -> Bool {
   number < @heard and contains(@path, asked.path)
 }
 
-type Day {
+pub data Day {
   state: State = State {},
   now: Moment = Moment.epoch(),
   plain: PlainQueue = PlainQueue(),
@@ -90,15 +89,15 @@ fn Day.change(edit self, user: Str, make_edit: fn(edit State)) {
   expect tx.broken_rule is none
 }
 
-fn Day.shown(self, number: Int) -> Progress {
-  of(@state, @state.requests.get(("cms", "{number}")) else panic("a request is lost"))
+pub fn Day.shown(self, number: Int) -> Progress {
+  progress.of(@state, @state.requests.get(("cms", "{number}")) else panic("a request is lost"))
 }
 
 fn Day.first_run_for(self, number: Int) -> Run? {
   @runs.first_where(run => run.outcome is not :failed and run.serves(number, @asked[number]))
 }
 
-fn Day.is_held(self, path: Str) -> Bool { @plain.holds.any(hold => hold.path == path) }
+pub fn Day.is_held(self, path: Str) -> Bool { @plain.holds.any(hold => hold.path == path) }
 
 fn Day.note_queued(edit self, number: Int) {
   @asked[number].is_held = @is_held(@asked[number].path)
@@ -114,14 +113,14 @@ fn Day.note_ended_holds(edit self) {
   }
 }
 
-fn Day.end_hold(edit self, path: SitePath) {
+pub fn Day.end_hold(edit self, path: SitePath) {
   now = @now
   @change("root", state => queue.end_hold(edit state, path, now))
   @plain.end_hold(path, now)
   @note_ended_holds()
 }
 
-fn Day.ask(edit self, path: SitePath) {
+pub fn Day.ask(edit self, path: SitePath) {
   (number, timing, now) = (@asked.size, @timing(), @now)
   key = ("cms", "{number}")
   if not @plain.accepts(path, now) {
@@ -154,12 +153,12 @@ fn Day.unserved(self) -> List<Asked> {
 
 fn Day.cost(self, path: Str) -> Int { @plain.cost(path) }
 
-fn Day.set_cost(edit self, path: SitePath, cost: Cost?) {
+pub fn Day.set_cost(edit self, path: SitePath, cost: Cost?) {
   @change("root", state => queue.set_cost(edit state, path, cost))
   @plain.set_cost(path, cost.map(known => Int(known)))
 }
 
-fn Day.claim_job(edit self, worker: Str) -> Bool {
+pub fn Day.claim_job(edit self, worker: Str) -> Bool {
   (timing, now) = (@timing(), @now)
   path = queue.next_available(@state, timing, now) else {
     // Only a rebuild or a hold excuses a longer wait, and not a merge that came after the request.
@@ -202,7 +201,7 @@ fn Day.note_overtaken(edit self, path: SitePath) {
   }
 }
 
-fn Day.stop(edit self, path: SitePath) {
+pub fn Day.stop(edit self, path: SitePath) {
   now = @now
   found =
     @runs.find_where(run => run.outcome is :running and run.path == path and now < run.lease_end)
@@ -215,17 +214,17 @@ fn Day.stop(edit self, path: SitePath) {
   @plain.stop(path)
 }
 
-type Report = success | failure | renewal
+pub type Report = success | failure | renewal
 
 // Anyone may try to report on any run, however old. Only its worker is heard, and only in time.
-fn Day.report(edit self, at: Int, worker: Str, report: Report) {
+pub fn Day.report(edit self, at: Int, worker: Str, report: Report) {
   (run, timing, now) = (copy @runs[at], @timing(), @now)
-  is_held = run.outcome is :running and run.worker == worker and now < run.lease_end
+  has_lease = run.outcome is :running and run.worker == worker and now < run.lease_end
   expect queue.leased_path(@state, "{at}", worker, now)
-    == if is_held { some(run.path) } else { none }
+    == if has_lease { some(run.path) } else { none }
   expect queue.unstopped_path(@state, "{at}", worker, now)
-    == if is_held and not run.is_stopped { some(run.path) } else { none }
-  if not is_held { return }
+    == if has_lease and not run.is_stopped { some(run.path) } else { none }
+  if not has_lease { return }
 
   match report {
     :renewal if run.is_stopped => {}
@@ -259,7 +258,7 @@ fn Day.report(edit self, at: Int, worker: Str, report: Report) {
 }
 
 // The server's timer may run early or late, so this isn't tied to the passing of time.
-fn Day.end_leases(edit self) {
+pub fn Day.end_leases(edit self) {
   (timing, now) = (@timing(), @now)
   for at, run in copy @runs {
     if run.outcome is not :running { continue }
@@ -275,7 +274,7 @@ fn Day.end_leases(edit self) {
 }
 
 // Sweeps may be late too, and here their batches are tiny.
-fn Day.sweep(edit self) {
+pub fn Day.sweep(edit self) {
   now = @now
   for section in @state.sweeps.all().keys() {
     @change("", state => tallies.sweep(edit state, section, now, limit: 2))
@@ -307,12 +306,12 @@ fn Day.check_progress(self) {
   }
 }
 
-// The jobs that are out are just those that the workers think they hold.
+// The jobs that are out are just those that the workers think they have.
 fn Day.check_leases(self) {
-  held =
+  leased =
     @runs.filter(run => run.outcome is :running).map(run => (run.path, run.worker, run.lease_end))
   expect @state.running.all().to_list().map(((path, job)) => (path, job.worker, job.lease_ends_at))
-    == held.sorted_by(((path, _, _)) => path[..])
+    == leased.sorted_by(((path, _, _)) => path[..])
 }
 
 fn Day.check_waiting(self) {
@@ -397,8 +396,35 @@ fn Day.check_merge_sizes(self) {
   }
 }
 
+pub fn Day.check(self) {
+  @check_progress()
+  @check_leases()
+  @check_waiting()
+  if @version is not :latest { return }
+  @check_holds()
+  @check_counts()
+  @check_tallies()
+  @check_merge_sizes()
+}
+
+// Leaves the data as a version with no tallies would have, and tallies it.
+pub fn Day.tally(edit self) {
+  old_versions.drop_tallies(edit @state)
+  for edit asked in @asked { asked.estimate = @plain.cost(asked.path) }
+  while @state.upgrade is :from(_, _) {
+    @change("", state => upgrade.tally_batch(edit state, limit: 3))
+  }
+}
+
+// From here on, every count has to be right.
+pub fn Day.upgrade(edit self) {
+  @change("", state => upgrade.finish(edit state))
+  @version = :latest
+  @check()
+}
+
 // Once the edits stop and the workers succeed, every request is satisfied.
-fn Day.finish(edit self) {
+pub fn Day.finish(edit self) {
   @now += lease
   @end_leases()
   @now += max_wait
@@ -410,280 +436,4 @@ fn Day.finish(edit self) {
 
   while @state.sweeps.size() > 0 { @sweep() }
   expect @state.tallies.size() == 0
-}
-
-// Usually a worker reports on a job that it holds, but it may be another's, or one that has ended.
-fn Day.report_at_random(edit self, edit rng: random.Rng) {
-  report: Report = [Report.success, :success, :failure, :renewal][rng.below(4)]
-  for at, run in copy @runs {
-    if run.outcome is :running and run.path != slow_page and rng.below(3) == 0 {
-      @report(at, run.worker, report)
-    }
-  }
-
-  if not @runs.is_empty() {
-    @report(rng.below(@runs.size), workers[rng.below(2)], report)
-  }
-}
-
-fn Day.check(self) {
-  @check_progress()
-  @check_leases()
-  @check_waiting()
-  if @version is not :latest { return }
-  @check_holds()
-  @check_counts()
-  @check_tallies()
-  @check_merge_sizes()
-}
-
-// Meanwhile the worker that has the slow page keeps renewing its lease.
-fn Day.pass(edit self, time: Duration) {
-  for _ in 0..2 {
-    @now += time / 2
-    if @runs.find_last_where(run => run.path == slow_page) is some(at) {
-      @report(at, "builder", :renewal)
-    }
-  }
-}
-
-fn Day.play(edit self, edit rng: random.Rng, steps: Int) {
-  for _ in 0..steps {
-    // The deeper of two paths is asked for, or sections would soon absorb everything.
-    (one, other) = (site[rng.below(site.size)], site[rng.below(site.size)])
-    match rng.below(10) {
-      0..=2 => @ask(if one.size > other.size { one } else { other })
-      3..=4 => _ = @claim_job(workers[rng.below(2)])
-      5 => @pass([1s, 4s, 5s, 55s, 60s][rng.below(5)])
-      6 => @end_leases()
-      7 => if not @has_fixed_costs { @set_cost(one, Cost.of(rng.below(4))) }
-      else => @report_at_random(edit rng)
-    }
-
-    if rng.below(4) == 0 { @sweep() }
-    if rng.below(4) == 0 and @is_held(one) { @end_hold(one) }
-    @check()
-  }
-}
-
-fn new_day(edit rng: random.Rng, has_fixed_costs: Bool) -> Day {
-  var day = Day { has_fixed_costs, split_after: [1, 2, 5][rng.below(3)] }
-  for path in site { day.set_cost(path, Cost.of(rng.below(4))) }
-  day
-}
-
-test "a day of edits, claims and reports keeps the spec's rules" (seed: u64) {
-  set_time_limit(120s)
-  var rng = random.new(seed), day = new_day(edit rng, has_fixed_costs: each(true, false))
-  day.play(edit rng, 100)
-  day.finish()
-}
-
-// An ordinary day seldom has jobs that run, fail and are promoted inside a section that's waiting.
-fn Day.wait_for_slow_page(edit self, edit rng: random.Rng) {
-  @ask(slow_page)
-  for _ in 0..2 { @ask(site[1 + rng.below(site.size - 1)]) }
-  @pass(max_wait)
-  while @claim_job("builder") {}
-
-  pages = site.filter(path => path.size > "/ab/".size)
-  for _ in 0..6 { @ask(pages[rng.below(pages.size)]) }
-  @ask("/")
-}
-
-test "so does a day on which the whole site waits for one slow page" (seed: u64) {
-  set_time_limit(120s)
-  var rng = random.new(seed), day = new_day(edit rng, has_fixed_costs: each(true, false))
-  day.wait_for_slow_page(edit rng)
-  day.play(edit rng, 60)
-  day.finish()
-}
-
-// The queue is tiny, and its sections are often asked for while a rebuild is running inside.
-test "so does a day on which the queue is full" (seed: u64) {
-  set_time_limit(120s)
-  var rng = random.new(seed), day = new_day(edit rng, has_fixed_costs: false)
-  day.plain.max_jobs = 3 + rng.below(4)
-  day.plain.spare_jobs = 1 + rng.below(2)
-  for _ in 0..5 {
-    for _ in 0..4 { day.ask(site[1 + rng.below(site.size - 1)]) }
-    day.pass(5s)
-    for _ in 0..2 { _ = day.claim_job("builder") }
-    for path in site.sorted_by(path => -path.size) {
-      if rng.below(2) == 0 { day.ask(path) }
-    }
-
-    day.play(edit rng, 8)
-  }
-
-  day.finish()
-}
-
-// The slow page's worker renews whenever it can, and never reports. The limit changes through the
-// day, as it may at a restart.
-test "so does a day with a hung page, on which no rebuild outlasts the highest limit" (seed: u64) {
-  set_time_limit(120s)
-  var rng = random.new(seed), day = new_day(edit rng, has_fixed_costs: each(true, false))
-  day.ask(slow_page)
-  for _ in 0..8 {
-    day.max_run = [1s, 59s, 60s, 61s, 90s][rng.below(5)]
-    day.pass(55s)
-    day.end_leases()
-    expect day.state.running.all().to_list().all(((_, job)) => day.now < job.started_at + 90s)
-    _ = day.claim_job("builder")
-    day.play(edit rng, 8)
-  }
-
-  day.finish()
-}
-
-// The administrator tries paths at random, so some aren't running, or have been stopped already.
-test "so does a day on which jobs are stopped" (seed: u64) {
-  set_time_limit(120s)
-  var rng = random.new(seed), day = new_day(edit rng, has_fixed_costs: each(true, false))
-  day.ask(slow_page)
-  for _ in 0..12 {
-    day.pass(5s)
-    _ = day.claim_job("builder")
-    for path in site + [slow_page] {
-      if rng.below(3) == 0 { day.stop(path) }
-    }
-
-    day.play(edit rng, 6)
-  }
-
-  day.finish()
-}
-
-// Leaves the data as a version with no tallies would have, and tallies it.
-fn Day.tally(edit self) {
-  old_versions.drop_tallies(edit @state)
-  for edit asked in @asked { asked.estimate = @plain.cost(asked.path) }
-  while @state.upgrade is :from(_, _) {
-    @change("", state => upgrade.tally_batch(edit state, limit: 3))
-  }
-}
-
-// From here on, every count has to be right.
-fn Day.upgrade(edit self) {
-  @change("", state => upgrade.finish(edit state))
-  @version = :latest
-  @check()
-}
-
-test "so does a day that began before there were tallies" (seed: u64) {
-  set_time_limit(120s)
-  var rng = random.new(seed), day = new_day(edit rng, has_fixed_costs: true)
-  day.split_after = Int.max_value()
-  day.play(edit rng, 40)
-  day.tally()
-  day.upgrade()
-  day.split_after = 1
-  day.play(edit rng, 40)
-  day.finish()
-}
-
-// Only a busy section was miscounted. The data may pass through a later version on the way.
-test "so does a day that began on the first release" (seed: u64) {
-  set_time_limit(120s)
-  var rng = random.new(seed), day = new_day(edit rng, has_fixed_costs: each(true, false))
-  day.version = :first_release
-  day.split_after = Int.max_value()
-  day.wait_for_slow_page(edit rng)
-  day.play(edit rng, rng.below(40))
-
-  day.tally()
-  day.version = :before_recount
-  day.play(edit rng, [0, 20][rng.below(2)])
-
-  day.upgrade()
-  day.split_after = 1
-  day.play(edit rng, 30)
-  day.finish()
-}
-
-test "an upgrade changes nothing on a day whose counts were right" (seed: u64) {
-  set_time_limit(120s)
-  var rng = random.new(seed), day = new_day(edit rng, has_fixed_costs: false)
-  if each(true, false) { day.wait_for_slow_page(edit rng) }
-  for _ in 0..6 {
-    day.play(edit rng, 8)
-    (waiting, shared) = (day.state.waiting.all().to_list(), day.state.shares.all().to_list())
-    day.state.upgrade = :tallied
-    day.upgrade()
-    expect day.state.waiting.all().to_list() == waiting
-    expect day.state.shares.all().to_list() == shared
-  }
-
-  day.finish()
-}
-
-// An ordinary day seldom has a hold inside a section that's waiting.
-test "so does a day on which a section is split, and then the site waits for a slow page" (
-  seed: u64,
-) {
-  set_time_limit(120s)
-  var rng = random.new(seed), day = new_day(edit rng, has_fixed_costs: false)
-  day.split_after = 1
-  day.set_cost("/", none)
-  day.set_cost("/a/x/", none)
-  for path in [slow_page, "/a/", "/a/x/1/", "/a/x/2/", "/a/x/3/", "/a/x/4/", "/a/y/"] {
-    day.ask(path)
-  }
-
-  day.pass(5s)
-  while day.claim_job("builder") {}
-  day.report(
-    day.runs.find_where(run => run.path == "/a/") else panic("it started"),
-    "builder",
-    :failure,
-  )
-  for _ in 0..rng.below(3) { _ = day.claim_job("helper") }
-  day.ask("/")
-  day.play(edit rng, 5)
-  day.set_cost("/a/x/", 1)
-  day.play(edit rng, 50)
-  day.finish()
-}
-
-// Workers take every job that they can, and fail just those that cover a broken page.
-fn Day.work_around(edit self, broken: [SitePath]) {
-  while @claim_job("builder") {}
-  for at, run in copy @runs {
-    if run.outcome is not :running { continue }
-    @report(
-      at,
-      run.worker,
-      if broken.any(page => contains(run.path, page)) { :failure } else { :success },
-    )
-  }
-}
-
-// This doesn't look at how jobs are split. The edits never stop, and come both between rebuilds and
-// during them. A broken page may never have been asked for.
-test "pages that keep failing hold up only the requests that cover them" (seed: u64) {
-  set_time_limit(120s)
-  var rng = random.new(seed), day = new_day(edit rng, has_fixed_costs: false)
-  day.play(edit rng, 20)
-  day.now += lease
-  day.end_leases()
-  broken = List.filled_by(2, _ => site[1 + rng.below(site.size - 1)])
-  for _ in 0..4 { day.ask(site[rng.below(site.size)]) }
-
-  var good = List
-    .filled_by(day.asked.size, number => number)
-    .filter(number => not broken.any(page => contains(day.asked[number].path, page)))
-  for _ in 0..30 {
-    good.retain(number => day.shown(number) is not :satisfied(_, _))
-    if good.is_empty() { break }
-    day.ask(site[rng.below(site.size)])
-    day.now += max_wait
-    _ = day.claim_job("builder")
-    day.ask(site[rng.below(site.size)])
-    day.work_around(broken)
-    day.check()
-  }
-
-  expect good.is_empty()
-  day.finish()
 }
