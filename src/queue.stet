@@ -409,23 +409,41 @@ pub fn stop(edit state: State, path: SitePath, now: Moment) -> Bool {
   true
 }
 
-const stop_reason: Reason = "stopped by an administrator"
+// Why a job ended without success.
+type Cause = stopped | reported(Reason) | out_of_time | lease_ended
+
+// A stop comes before anything else that went wrong. With no stop and no report, the lease has
+// ended.
+fn cause_of(job: RunningJob, report: Reason?, timing: Timing) -> Cause {
+  if job.is_stopped { return :stopped }
+  if report is some(reason) { return :reported(reason) }
+  if job.lease_ends_at >= timing.time_limit(job.started_at) { :out_of_time } else { :lease_ended }
+}
+
+fn Cause.reason(self) -> Reason {
+  match self {
+    :stopped => "stopped by an administrator"
+    :reported(reason) => reason
+    :out_of_time => "the rebuild reached its time limit"
+    :lease_ended => "the worker's lease ended"
+  }
+}
 
 // Ends a job that its worker has finished, but only if it was stopped.
 pub fn end_if_stopped(edit state: State, path: SitePath, timing: Timing, now: Moment) {
   if state.running.get(path)?.is_stopped == true {
-    record_failure(edit state, path, stop_reason, timing, now)
+    record_failure(edit state, path, none, timing, now)
   }
 }
 
-// Ends a running job that didn't succeed, and splits it or queues it again.
+// Ends a running job that didn't succeed, and splits it or queues it again. `report` is the error
+// that its worker gave, if it gave one.
 pub fn record_failure(
   edit state: State,
   path: SitePath,
-  reason: Reason,
+  report: Reason?,
   timing: Timing,
   now: Moment,
-  is_out_of_time: Bool = false,
 ) {
   if state.has_running_inside(path) { panic("nothing runs inside a running job") }
   if state.covers_hold(path) {
@@ -434,9 +452,9 @@ pub fn record_failure(
 
   job = take_running(edit state, path)
   state.totals.jobs_failed += 1
-  last_error = if job.is_stopped { stop_reason } else { reason }
-  work = Work { ..job.work, failures: job.work.failures + 1, last_error }
-  should_split = work.failures >= timing.split_after or is_out_of_time or job.is_stopped
+  cause = cause_of(job, report, timing)
+  work = Work { ..job.work, failures: job.work.failures + 1, last_error: cause.reason() }
+  should_split = work.failures >= timing.split_after or cause is :stopped | :out_of_time
   if should_split and split_paths(state, path, timing) is some(asked) {
     split(edit state, path, work, asked, now)
   } else {
@@ -556,8 +574,8 @@ fn retry(edit state: State, path: SitePath, work: Work, timing: Timing, now: Mom
   schedule = timing.for_retry(work.failures, now)
   failed = WaitingJob { work, schedule, cost: state.cost_of(path) }
 
-  // A job that's waiting inside this one would satisfy some of its requests, and nothing records
-  // how many. So it absorbs such jobs, instead of leaving them behind to join a section above.
+  // A job that's waiting inside this one would satisfy some of its requests, but only a split
+  // divides a job's work. So it absorbs such jobs, and doesn't leave them to join a section above.
   if state.has_waiting_inside(path) and not state.waiting.has(path) {
     state.waiting.insert(path, failed)
     merge_upward(edit state, path)
@@ -573,14 +591,7 @@ pub fn end_lease(edit state: State, path: SitePath, timing: Timing, now: Moment)
   claim if state.running.row(path) is some(job) { now < job.lease_ends_at }
 
   if state.running.get(path) is some(job) and job.lease_ends_at <= now {
-    is_out_of_time = job.lease_ends_at >= timing.time_limit(job.started_at)
-    reason: Reason = if is_out_of_time {
-      "the rebuild reached its time limit"
-    } else {
-      "the worker's lease ended"
-    }
-
-    record_failure(edit state, path, reason, timing, now, is_out_of_time)
+    record_failure(edit state, path, none, timing, now)
   }
 }
 
