@@ -19,24 +19,17 @@ pub fn begin(
   claim state.holds.differs_only_at((old state).holds, section)
   claim result.size == asked.size and every at in 0..asked.size { result[at].0 == asked[at].0 }
 
-  work = Work {
-    requests: 0,
-    unmerged_cost: 0,
-    failures: failed.failures,
-    last_error: failed.last_error,
-    awaited: [],
-  }
-
+  work = failed.without_requests()
   released = asked.count(((path, _)) => path != section)
-  state.holds.insert(section, Hold { work, split: state.last_tick, awaited: released })
+  state.holds.insert(section, Hold { work, split: state.last_tick, paths_left: released })
 
   holds = paths.lineage(section).reversed().map(above => state.holds.get(above))
-  costs = tallies.divide_cost(failed.unmerged_cost, asked.map(((_, tally)) => tally))
+  parts = tallies.to_work(failed.unmerged_cost, asked.map(((_, tally)) => tally))
   List.filled_by(asked.size, at => {
     (path, tally) = asked[at]
     awaited =
       holds.map(held => Size(if held is some(hold) and tally.first <= hold.split { 1 } else { 0 }))
-    (path, Work { requests: tally.requests, unmerged_cost: costs[at], awaited })
+    (path, Work { ..parts[at], awaited })
   })
 }
 
@@ -54,9 +47,9 @@ pub fn count_off(edit state: State, path: SitePath, work: Work) -> List<SitePath
   for depth, section in reverse paths.lineage(path).reversed() {
     count = work.awaited.get(depth) else continue
     var hold = state.holds.get(section) else continue
-    hold.awaited -= count
+    hold.paths_left -= count
     state.holds.put(section, hold)
-    if hold.awaited == 0 { finished.push(section) }
+    if hold.paths_left == 0 { finished.push(section) }
   }
 
   finished
@@ -69,7 +62,7 @@ spec fn only_counts_down(before: State, after: State) -> Bool {
       after.holds.row(path) is some(hold)
         and hold.work.requests == earlier.work.requests
         and hold.split == earlier.split
-        and hold.awaited <= earlier.awaited
+        and hold.paths_left <= earlier.paths_left
     } else {
       after.holds.row(path) is none
     }

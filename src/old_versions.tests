@@ -26,8 +26,7 @@ pub fn fail_as_first_release(edit state: State, path: SitePath, timing: Timing, 
 // The first release counted every request in the job that it joined.
 pub fn drop_shares(edit state: State) {
   for (_, share) in state.shares.remove_range(:all) {
-    work = Work { requests: share.requests, unmerged_cost: share.unmerged_cost }
-    _ = state.waiting.update(share.host, job => { job.work = job.work.merged_with(work) })
+    _ = state.waiting.update(share.host, job => { job.work = job.work.merged_with(share.work()) })
   }
 }
 

@@ -4,26 +4,26 @@
 // to cover the request, by a promotion or by merging with a failed job. So the request is counted
 // in a share of the section, which goes to whichever job covers it first.
 import ./paths { SitePath }
-import ./state { add_awaited, Share, State, Work }
+import ./state { no_work, Share, State, Work }
 
 // Counts work for `path` that's joining the waiting job at `host`. Returns what is left for the job
 // itself to count.
 pub fn set_aside(edit state: State, host: SitePath, path: SitePath, work: Work) -> Work {
   section = smallest_future_job(state, host, path) else return work
-  var share = state.shares.get(section) else Share { host, requests: 0, unmerged_cost: 0 }
-  share.requests += work.requests
-  share.unmerged_cost += work.unmerged_cost
-  share.awaited = add_awaited(share.awaited, work.awaited)
-  state.shares.put(section, share)
-  Work { ..work, requests: 0, unmerged_cost: 0, awaited: [] }
+  state.shares.put(section, Share.of(host, work_at(state, section).merged_with(work)))
+  work.without_requests()
+}
+
+// Returns what's counted in the share for just this section.
+pub fn work_at(state: State, section: SitePath) -> Work {
+  share = state.shares.get(section) else return no_work
+  share.work()
 }
 
 // Removes the shares that a section covers, and returns this work with them added to it.
 pub fn collect(edit state: State, section: SitePath, take work: Work) -> Work {
   for (_, share) in state.shares.remove_range(:prefix(section)) {
-    work.requests += share.requests
-    work.unmerged_cost += share.unmerged_cost
-    work.awaited = add_awaited(work.awaited, share.awaited)
+    work = work.merged_with(share.work())
   }
 
   work
@@ -39,13 +39,7 @@ pub fn pass_up(edit state: State, path: SitePath) {
     share = state.shares.get(section) else continue
     if may_become_job(state, section) { continue }
     state.shares.remove(section)
-    work = Work {
-      requests: share.requests,
-      unmerged_cost: share.unmerged_cost,
-      awaited: share.awaited,
-    }
-
-    left = set_aside(edit state, share.host, section, work)
+    left = set_aside(edit state, share.host, section, share.work())
     is_waiting = state.waiting.update(share.host, job => { job.work = job.work.merged_with(left) })
     if not is_waiting { panic("a share's host is waiting") }
   }

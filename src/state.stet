@@ -22,7 +22,7 @@ pub type Reason = Text where 1 <= it.size <= 1_000
 // afresh.
 pub type Awaited = List<Size>
 
-pub fn add_awaited(one: Awaited, other: Awaited) -> Awaited {
+fn add_awaited(one: Awaited, other: Awaited) -> Awaited {
   List.filled_by(
     max(one.size, other.size),
     depth => Size((one.get(depth) else 0) + (other.get(depth) else 0)),
@@ -31,6 +31,9 @@ pub fn add_awaited(one: Awaited, other: Awaited) -> Awaited {
 
 // What a job carries from waiting to running, and back again if it fails. `unmerged_cost` is what
 // its requests would have cost, if each had been rebuilt by itself.
+//
+// Requests move between jobs, holds and shares only as Work. A Share and a Tally have fields of
+// their own for the count, since that's how they're saved, and each is made into Work in one place.
 pub data Work {
   requests: Int,
   unmerged_cost: Int,
@@ -38,6 +41,8 @@ pub data Work {
   last_error: Reason? = none,
   awaited: Awaited = [],
 }
+
+pub const no_work = Work { requests: 0, unmerged_cost: 0 }
 
 pub fn Work.merged_with(self, other: Work) -> Work {
   worse = if @failures >= other.failures { self } else { other }
@@ -47,6 +52,11 @@ pub fn Work.merged_with(self, other: Work) -> Work {
     unmerged_cost: @unmerged_cost + other.unmerged_cost,
     awaited: add_awaited(@awaited, other.awaited),
   }
+}
+
+// Returns the failures that stay with a job when its requests are counted elsewhere.
+pub fn Work.without_requests(self) -> Work {
+  Work { ..no_work, failures: @failures, last_error: @last_error }
 }
 
 // `cost` is a copy of its path's, so that the index can add up what siblings cost.
@@ -70,9 +80,18 @@ pub WaitingIndexes is store.Indexes<SitePath, WaitingJob> {
   }
 }
 
-// Requests that joined the waiting job at `host`, but that a job inside it may serve first. They're
-// counted here, and not in that job's work. shares.stet says why.
+// Requests that joined the waiting job at `host`, which is the nearest above them, but that a job
+// inside it may serve first. They're counted here, and not in that job's work. shares.stet says
+// why.
 pub data Share { host: SitePath, requests: Size, unmerged_cost: Int, awaited: Awaited = [] }
+
+pub fn Share.of(host: SitePath, work: Work) -> Share {
+  Share { host, requests: work.requests, unmerged_cost: work.unmerged_cost, awaited: work.awaited }
+}
+
+pub fn Share.work(self) -> Work {
+  Work { requests: @requests, unmerged_cost: @unmerged_cost, awaited: @awaited }
+}
 
 pub data ShareIndexes { host: store.Index<SitePath> }
 
@@ -109,9 +128,11 @@ pub RunningIndexes is store.Indexes<SitePath, RunningJob> {
 }
 
 // A section that was split. Its work is the requests for just that path, with its job's failures.
-// The split released the requests that had arrived by its tick, and `awaited` is how many paths
+// The split released the requests that had arrived by its tick, and `paths_left` is how many paths
 // still have one of those unsatisfied.
-pub data Hold { work: Work, split: Tick, awaited: Size }
+pub data Hold { work: Work, split: Tick, paths_left: Size }
+
+pub Hold is store.Row { paths_left as "awaited" }  // That's its name in the saved data.
 
 // A job that succeeded.
 pub data Rebuild { started_at: Moment, finished_at: Moment }
@@ -120,6 +141,15 @@ pub data Rebuild { started_at: Moment, finished_at: Moment }
 // A request from before there were tallies has no cost on record. It adds what its path cost at the
 // upgrade to `estimated_cost`, and nothing to `unmerged_cost`.
 pub data Tally { first: Tick, requests: Int, unmerged_cost: Int, estimated_cost: Int = 0 }
+
+pub fn Tally.merged_with(self, other: Tally) -> Tally {
+  Tally {
+    first: min(@first, other.first),
+    requests: @requests + other.requests,
+    unmerged_cost: @unmerged_cost + other.unmerged_cost,
+    estimated_cost: @estimated_cost + other.estimated_cost,
+  }
+}
 
 // How far upgrade.stet has got. `from` has the first of the older requests that has yet to be
 // tallied.
@@ -562,7 +592,7 @@ pub State is saved_state.Stored {
     count_down = holds.all_changes(before.holds, (_, was, now) => {
       hold = now else return true
       earlier = was else return true
-      hold.split == earlier.split and hold.awaited <= earlier.awaited
+      hold.split == earlier.split and hold.paths_left <= earlier.paths_left
     })
 
     kept_short = tx.keeps_rule("a hold never gets more to wait for", count_down)

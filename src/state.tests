@@ -365,7 +365,7 @@ fn add_hold(edit state: State, path: SitePath, requests: Int) {
   state.holds.put(path, Hold {
     work: Work { requests, unmerged_cost: requests },
     split: 0,
-    awaited: 2,
+    paths_left: 2,
   })
 }
 
@@ -462,7 +462,7 @@ test "a split may queue the paths that were asked for in its section, and no oth
 test "a hold never gets more to wait for" {
   rule = "a hold never gets more to wait for"
   expect broken_holding("/shop/", "cms", state => _ =
-      state.holds.update("/shop/", hold => { hold.awaited += 1 }))
+      state.holds.update("/shop/", hold => { hold.paths_left += 1 }))
     == rule
   expect broken_holding("/shop/", "cms", state => _ =
       state.holds.update("/shop/", hold => { hold.split += 1 }))

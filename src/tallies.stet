@@ -4,7 +4,7 @@
 // Any number of paths can join one job, so its success may be unable to remove all their tallies in
 // one change. It leaves a sweep, which hides them at once and removes them a batch at a time.
 import ./paths { SitePath }
-import ./state { State, Sweep, Tally, Tick }
+import ./state { State, Sweep, Tally, Tick, Work }
 
 const paths_per_batch = 1_000
 
@@ -43,33 +43,30 @@ pub fn for_each(state: State, visit: fn(SitePath, Tally)) {
   }
 }
 
-// Divides an unmerged cost among tallies. What their known costs leave over belongs to
-// older requests, and goes to those in proportion to their estimates.
-pub fn divide_cost(total: Int, tallies: [Tally]) -> List<Int> {
-  var left = total - tallies.sum(tally => tally.unmerged_cost)
+// Returns each tally's work, given what they cost in all. What their known costs leave over belongs
+// to requests from before tallies, and goes to those in proportion to their estimates.
+pub fn to_work(unmerged_cost: Int, tallies: [Tally]) -> List<Work> {
+  var left = unmerged_cost - tallies.sum(tally => tally.unmerged_cost)
   var estimated = tallies.sum(tally => tally.estimated_cost)
-  var costs = List<Int>()
+  var all = List<Work>()
   for tally in tallies {
     var part = 0
     if tally.estimated_cost > 0 {
       part = left.mul_div(tally.estimated_cost, estimated, :floor) else panic("a part fits")
     }
 
-    costs.push(tally.unmerged_cost + part)
+    all.push(Work { requests: tally.requests, unmerged_cost: tally.unmerged_cost + part })
     left -= part
     estimated -= tally.estimated_cost
   }
 
-  costs
+  all
 }
 
 fn total(tallies: [Tally]) -> Tally? {
-  Tally {
-    first: try tallies.map(tally => tally.first).min(),
-    requests: tallies.sum(tally => tally.requests),
-    unmerged_cost: tallies.sum(tally => tally.unmerged_cost),
-    estimated_cost: tallies.sum(tally => tally.estimated_cost),
-  }
+  var sum = try tallies.first()
+  for tally in tallies[1..] { sum = sum.merged_with(tally) }
+  sum
 }
 
 // Leaves out those of a path's tallies that are waiting to be swept away.

@@ -101,7 +101,7 @@ spec fn has_lease(state: State, path: SitePath, id: Str, worker: Str, now: Momen
 
 spec fn awaits_the_same(before: State, after: State, path: SitePath) -> Bool {
   after.holds.row(path)?.split == before.holds.row(path)?.split
-    and after.holds.row(path)?.awaited == before.holds.row(path)?.awaited
+    and after.holds.row(path)?.paths_left == before.holds.row(path)?.paths_left
 }
 
 // Whether the holds wait for what they did, and each new job is for one of these parts that isn't

@@ -4,7 +4,7 @@ import ../state { Hold }
 fn held_section() -> State {
   var state = State {}
   work = Work { requests: 0, unmerged_cost: 0, failures: 2, last_error: "out of memory" }
-  state.holds.put("/docs/", Hold { work, split: 0, awaited: 1 })
+  state.holds.put("/docs/", Hold { work, split: 0, paths_left: 1 })
   state
 }
 
