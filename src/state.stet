@@ -1,4 +1,6 @@
 // The stored data, and the rules that every change to it has to pass.
+part state/lookups, state/specs
+
 import settings
 import server/saved_state { Tx }
 import server/store
@@ -206,107 +208,6 @@ pub fn State.next_tick(edit self) -> Tick {
   @last_tick
 }
 
-// A hold counts, since it may become a job.
-pub fn State.job_count(self) -> Int { @waiting.size() + @running.size() + @holds.size() }
-
-// A path whose cost hasn't been set counts as an ordinary page.
-pub fn State.cost_of(self, path: SitePath) -> Cost { @costs.get(path) else 1 }
-
-// Returns the nearest waiting job that covers this path.
-pub fn State.waiting_job_for(self, path: SitePath) -> (SitePath, WaitingJob)? {
-  claim if result is some((section, job)) {
-    paths.covers(section, path) and @waiting.row(section) == some(job)
-  }
-
-  claim if result is none {
-    every section: SitePath {
-      if paths.covers(section, path) { @waiting.row(section) is none }
-    }
-  }
-
-  for section in paths.lineage(path) {
-    if @waiting.get(section) is some(job) { return (section, job) }
-  }
-
-  none
-}
-
-// Returns how many requests are waiting for the job at this path.
-pub fn State.requests_in(self, path: SitePath, job: WaitingJob) -> Int {
-  job.work.requests + @shares.sum_by(it => it.host, path)
-}
-
-pub fn State.has_waiting_above(self, path: SitePath) -> Bool {
-  claim result == any section: SitePath {
-    section != path and paths.covers(section, path) and @waiting.row(section) is not none
-  }
-
-  paths.lineage(path).any(section => section != path and @waiting.has(section))
-}
-
-pub fn State.has_waiting_inside(self, section: SitePath) -> Bool {
-  claim result == @is_waiting_inside(section)
-
-  inside = @waiting.all().with_prefix(section).after(section).limit(1).keys()
-  prove if inside.first() is some(path) {
-    path != section and paths.covers(section, path) and @waiting.row(path) is not none
-  }
-
-  not inside.is_empty()
-}
-
-pub spec fn State.is_waiting_inside(self, section: SitePath) -> Bool {
-  any path: SitePath {
-    path != section and paths.covers(section, path) and @waiting.row(path) is not none
-  }
-}
-
-// Whether this section, or one inside it, is held.
-pub fn State.covers_hold(self, section: SitePath) -> Bool {
-  claim result == @is_over_hold(section)
-
-  covered = @holds.all().with_prefix(section).limit(1).keys()
-  prove if covered.first() is some(path) {
-    paths.covers(section, path) and @holds.row(path) is not none
-  }
-
-  not covered.is_empty()
-}
-
-pub spec fn State.is_over_hold(self, section: SitePath) -> Bool {
-  any path: SitePath { paths.covers(section, path) and @holds.row(path) is not none }
-}
-
-// Returns the running job that covers this path.
-pub fn State.running_job_for(self, path: SitePath) -> (SitePath, RunningJob)? {
-  claim if result is some((section, job)) {
-    paths.covers(section, path) and @running.row(section) == some(job)
-  }
-
-  claim if result is none {
-    every section: SitePath {
-      if paths.covers(section, path) { @running.row(section) is none }
-    }
-  }
-
-  for section in paths.lineage(path) {
-    if @running.get(section) is some(job) { return (section, job) }
-  }
-
-  none
-}
-
-pub fn State.has_running_inside(self, section: SitePath) -> Bool {
-  claim result == @is_busy_inside(section)
-
-  inside = @running.all().with_prefix(section).after(section).limit(1).keys()
-  prove if inside.first() is some(path) {
-    path != section and paths.covers(section, path) and @running.row(path) is not none
-  }
-
-  not inside.is_empty()
-}
-
 fn State.has_running_above(self, path: SitePath) -> Bool {
   claim result == any section: SitePath {
     section != path and paths.covers(section, path) and @running.row(section) is not none
@@ -317,25 +218,6 @@ fn State.has_running_above(self, path: SitePath) -> Bool {
 
 fn State.has_running_around(self, path: SitePath) -> Bool {
   @has_running_above(path) or @has_running_inside(path)
-}
-
-pub spec fn State.is_busy_inside(self, section: SitePath) -> Bool {
-  any path: SitePath {
-    path != section and paths.covers(section, path) and @running.row(path) is not none
-  }
-}
-
-// Whether work that was waiting at `path` is no worse off in the job at `section`. That job covers
-// it, has no later deadline, and can't be blocked by a rebuild that wouldn't block `path` too.
-pub spec fn State.job_keeps(self, section: SitePath, path: SitePath, deadline: Moment) -> Bool {
-  paths.covers(section, path)
-    and @waiting.row(section) is some(job)
-    and job.schedule.deadline <= deadline
-    and (section == path or not @is_busy_inside(section))
-}
-
-pub spec fn State.keeps(self, path: SitePath, deadline: Moment) -> Bool {
-  any section: SitePath { @job_keeps(section, path, deadline) }
 }
 
 fn State.is_still_waiting(self, path: SitePath, deadline: Moment) -> Bool {
@@ -365,14 +247,6 @@ fn State.was_split(self, path: SitePath, before: State) -> Bool {
 
   paths.lineage(path).any(section => @holds.has(section) and not before.holds.has(section))
 }
-
-pub spec fn State.has_current_costs(self) -> Bool {
-  every path: SitePath {
-    if @waiting.row(path) is some(job) { job.cost == @cost_of(path) }
-  }
-}
-
-pub proof fn new_state_has_current_costs() { claim State {}.has_current_costs() }
 
 fn State.has_current_cost(self, path: SitePath) -> Bool {
   job = @waiting.get(path) else return true
