@@ -155,8 +155,8 @@ fn extend_lease(edit state: State) { edit_running(edit state, job => job.lease_e
 
 const lease_end = noon + 1m
 
-test "only its worker can change a job, until the lease ends it" {
-  rule = "but for a stop, only its worker can change a job, until the lease ends it"
+test "only its worker can renew or end a job, until the lease ends it" {
+  rule = "a job is its worker's until the lease ends, and others can only stop or recount it"
   just_in_time = lease_end - 1ms
   expect broken_as("builder", just_in_time, queue_again) == ""
   expect broken_as("builder", just_in_time, extend_lease) == ""
@@ -173,12 +173,12 @@ test "only its worker can change a job, until the lease ends it" {
 }
 
 test "an upgrade may correct a running job's counts, but nothing else of it, and only once" {
-  rule = "but for a stop, only its worker can change a job, until the lease ends it"
+  rule = "a job is its worker's until the lease ends, and others can only stop or recount it"
   for (stage, user, changes_more, broken) in [
     (Upgrade.tallied, "", false, ""),
     (Upgrade.tallied, "", true, rule),
     (Upgrade.recounted, "", false, rule),
-    (Upgrade.tallied, "root", false, "requests, claims, stops and costs each need their own role"),
+    (Upgrade.tallied, "root", false, "requests, jobs and costs are each changed by their own role"),
   ] {
     var before = sample()
     before.upgrade = stage
@@ -228,7 +228,7 @@ fn mark_stopped(edit state: State) { edit_running(edit state, job => job.is_stop
 test "only an administrator can stop a job" {
   expect broken_as("root", noon, mark_stopped) == ""
   expect broken_as(each("cms", "builder", "helper", ""), noon, mark_stopped)
-    == "requests, claims, stops and costs each need their own role"
+    == "requests, jobs and costs are each changed by their own role"
 }
 
 // Like `broken_as`, where the running job had been stopped.
@@ -239,7 +239,7 @@ fn broken_stopped(user: Str, now: Moment, make_edit: fn(edit State)) -> Text {
 }
 
 test "a stop changes nothing else, and lets nobody take the job from its worker" {
-  rule = "but for a stop, only its worker can change a job, until the lease ends it"
+  rule = "a job is its worker's until the lease ends, and others can only stop or recount it"
   expect broken_as("root", lease_end, mark_stopped) == rule
   expect broken_as("root", noon, state => {
     mark_stopped(edit state)
@@ -291,8 +291,8 @@ test "a job that starts was waiting, and takes all it covers" {
   expect broken_with(["/docs/"], state => start_waiting(edit state, "/docs/")) == rule
 }
 
-test "a job is asked for, retried, or promoted at a known cost" {
-  rule = "a job is asked for, retried, or promoted at a known cost"
+test "a job is asked for, retried, split off, freed from a hold, or promoted at a known cost" {
+  rule = "a job is asked for, retried, split off, freed from a hold, or promoted at a known cost"
   expect broken_by(state => add_waiting(edit state, each("/shop/", "/blog/2027/"), noon)) == rule
   for (queued, broken) in [("/shop/a/", ""), ("/shop/", rule)] {
     expect broken_as("cms", noon, state => {
@@ -312,8 +312,8 @@ test "a request is saved under its sender's name" {
     == "a request is saved under its sender's name"
 }
 
-test "requests, claims and costs each need their own role" {
-  rule = "requests, claims, stops and costs each need their own role"
+test "requests, jobs and costs are each changed by their own role" {
+  rule = "requests, jobs and costs are each changed by their own role"
   request = RebuildRequest { path: "/docs/a/", arrived: 3, arrived_at: noon }
   for user in ["cms", "builder", "root", ""] {
     expect broken_as(user, noon, state => {
@@ -399,7 +399,7 @@ test "no job waits for a held section" {
 
 test "nothing is promoted to a section above a hold" {
   expect broken_holding("/docs/b/", "builder", state => move_waiting(edit state, "/docs/", noon))
-    == "a job is asked for, retried, or promoted at a known cost"
+    == "a job is asked for, retried, split off, freed from a hold, or promoted at a known cost"
 }
 
 test "a job that starts leaves no hold inside it" {
@@ -445,7 +445,7 @@ test "a split may queue the paths that were asked for in its section, and no oth
     before.tallies.put(path, [Tally { first: 1, requests: 1, unmerged_cost: 1 }])
   }
 
-  rule = "a job is asked for, retried, or promoted at a known cost"
+  rule = "a job is asked for, retried, split off, freed from a hold, or promoted at a known cost"
   for (path, broken) in [("/blog/2027/jan/", ""), ("/blog/2027/feb/", rule), ("/shop/", rule)] {
     expect broken_from(before, "builder", noon, state => {
       hold_blog(edit state)
