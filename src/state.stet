@@ -212,7 +212,7 @@ pub fn State.next_tick(edit self) -> Tick {
 
 pub State is saved_state.Stored {
   // If a rule is broken, nothing is saved, and the log names the first that was. Each group is in
-  // the part that's named above it. state.tests breaks each rule on purpose.
+  // the part that's named above it, whose tests break each rule on purpose.
   fn rules(before: State, after: State, edit tx: Tx) {
     // A new table won't compile until it's listed here.
     State {
