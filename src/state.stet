@@ -269,8 +269,8 @@ pub State is saved_state.Stored {
     queue_stays_within_its_room(before, after, edit tx)
     requests_are_counted_once(before, after, edit tx)
 
-    // This has to stay here. Only a function with a `proved require` of its own passes those of the
-    // rules above on to the routes.
+    // The claim that merges save work relies on this. It can't move to a part, since only a
+    // function with a `proved require` of its own passes those of the rules above on to the routes.
     if not tx.skips_proof {
       proved require if before.has_current_costs() { after.has_current_costs() }
     }

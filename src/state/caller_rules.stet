@@ -11,15 +11,14 @@ fn requests_are_their_senders(before: State, after: State, edit tx: Tx) {
 }
 
 fn changes_need_their_role(before: State, after: State, edit tx: Tx) {
-  by_role = after.requests.all_changes(
-    before.requests,
-    (_, _, _) => tx.role == access.application_role,
-  )
-    and after.running.all_changes(before.running, (_, was, now) => {
-      has_role_for(tx, job_change(was, now, is_recount(before, after)))
-    })
-    and after.costs.all_changes(before.costs, (_, _, _) => tx.role == access.admin_role)
+  for_requests =
+    after.requests.all_changes(before.requests, (_, _, _) => tx.role == access.application_role)
+  for_costs = after.costs.all_changes(before.costs, (_, _, _) => tx.role == access.admin_role)
+  for_jobs = after.running.all_changes(before.running, (_, was, now) => {
+    has_role_for(tx, job_change(was, now, is_recount(before, after)))
+  })
 
+  by_role = for_requests and for_costs and for_jobs
   tx.guard_rule("requests, jobs and costs are each changed by their own role", by_role)
 }
 

@@ -91,3 +91,11 @@ pub fn State.has_running_inside(self, section: SitePath) -> Bool {
 
   not inside.is_empty()
 }
+
+fn State.has_started_since(self, path: SitePath, tick: Tick) -> Bool {
+  claim result == any section: SitePath {
+    paths.covers(section, path) and @running.row(section) is some(job) and job.started > tick
+  }
+
+  paths.lineage(path).any(section => @running.get(section) is some(job) and job.started > tick)
+}

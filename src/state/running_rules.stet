@@ -58,7 +58,8 @@ fn running_work_is_never_dropped(before: State, after: State, edit tx: Tx) {
   proved require kept
 }
 
-// What a change does to one running job.
+// What a change does to one running job. Any edit that isn't a stop or a recount is judged as a
+// renewal.
 type JobChange = start | renewal | stop | recount | end
 
 fn job_change(was: RunningJob?, now: RunningJob?, may_recount: Bool) -> JobChange {

@@ -22,14 +22,6 @@ fn State.is_still_waiting(self, path: SitePath, deadline: Moment) -> Bool {
   })
 }
 
-fn State.has_started_since(self, path: SitePath, tick: Tick) -> Bool {
-  claim result == any section: SitePath {
-    paths.covers(section, path) and @running.row(section) is some(job) and job.started > tick
-  }
-
-  paths.lineage(path).any(section => @running.get(section) is some(job) and job.started > tick)
-}
-
 // Whether a section that covers this path has been split since `before`.
 fn State.was_split(self, path: SitePath, before: State) -> Bool {
   claim result == any section: SitePath {
@@ -77,12 +69,10 @@ fn new_jobs_have_a_reason(before: State, after: State, edit tx: Tx) {
 }
 
 fn waiting_jobs_have_current_costs(before: State, after: State, edit tx: Tx) {
-  costs_agree = after.waiting.all_changes(
-    before.waiting,
-    (path, _, _) => after.has_current_cost(path),
-  ) and after.costs.all_changes(before.costs, (path, _, _) => after.has_current_cost(path))
-
-  tx.guard_rule("a waiting job has its path's cost", costs_agree)
+  jobs_agree =
+    after.waiting.all_changes(before.waiting, (path, _, _) => after.has_current_cost(path))
+  costs_agree = after.costs.all_changes(before.costs, (path, _, _) => after.has_current_cost(path))
+  tx.guard_rule("a waiting job has its path's cost", jobs_agree and costs_agree)
 }
 
 fn State.has_current_cost(self, path: SitePath) -> Bool {
