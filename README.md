@@ -171,14 +171,18 @@ you upgrade, and set them again afterward.
 
 ## What's proved, and what's only tested
 
-Proved, taking the store library's word for how its tables work. Three things are only tested
-throughout:
-- Telling which paths are inside which.
-- That a valid call is accepted, and finishes in time. One that's refused or cut off saves nothing.
-- That a split queues or holds every request in its section. It finds them in a saved tally of the
-  paths that were asked for, and no proof says that the tally is right.
+`stet prove` checks the proofs, and `stet test --scripts` runs the tests.
 
-The rules are:
+### Proved
+
+The proofs take the store library's word for how its tables work. They also rest on three things that
+are only tested:
+- The code can tell which paths are inside which.
+- A valid call is accepted, and finishes in time. One that's refused or cut off saves nothing.
+- A split queues or holds every request in its section. It finds them in a saved tally of the paths
+  that were asked for, and no proof says that the tally is right.
+
+Given those, these rules are proved, except where one says that a part is only tested:
 - Two spellings that decode to the same text are never read as two different paths. Which spellings
   are accepted, that different pages stay apart, and that each route reads its path so are only tested.
 - A request shows as satisfied exactly when a covering job that started after it arrived has been
@@ -227,15 +231,19 @@ The rules are:
   name is only tested. Jobs are shared, so their paths, times and errors aren't private (see
   NOTES.md), and one application can fill the queue for all.
 
-Checked at run time, on every change:
+### Checked on every change
+
+The server refuses to save a change that breaks any of these:
 - The count of requests received is the sum of those in jobs, those held and those satisfied.
 - The queue never grows past 10,100 jobs.
 - Only applications add requests, only workers claim and report, and only administrators set costs or
   stop jobs.
 - A hold ends only when an administrator ends it, a job inside it succeeds, or one above it starts.
-- The proved rules about saved rows are checked then too.
 
-Only tested:
+It checks the proved rules about saved rows then too.
+
+### Only tested
+
 - Generated days of edits, changing costs and time limits, failures, stops and lapsed leases are
   compared, after each step, with a diary and a plain version of the queue. That covers the quiet
   spell, when merges and splits are made, when holds end, the order in which jobs go out, the waits
@@ -246,9 +254,9 @@ Only tested:
   satisfied.
 - Generated names, escaped at random, come back in one spelling that names them again, and cover each
   other just as their pages do.
-- Through the whole server: reading a path, who may read what, the routes' JSON, that a lapsed lease
-  is noticed, several workers at once, splitting older requests, correcting the first release's
-  counts, cutting long errors, and surviving crashes and disk faults.
+- Tests of the whole server cover how a path is read, who may read what, the routes' JSON, paged lists,
+  idempotency keys and long errors. They also check that it notices a lapsed lease, serves several
+  workers at once, upgrades old data, and survives crashes and disk faults.
 - Scripts run a full queue of the longest paths through the built server, the largest split with and
   without costs, a stop that causes it, requests for busy sections in a full queue, and a day of
   101,000 edits with idempotency keys.

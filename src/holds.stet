@@ -1,5 +1,5 @@
-// A section that was split is held, so that its pages don't merge into it again. queue.stet makes
-// the jobs when a hold begins or ends.
+// A section that was split is held, so that its pages don't merge into it again. queue/splits.stet
+// makes the jobs when a hold begins or ends.
 //
 // A hold counts down the paths that its split released. Each job carries how many of those it has,
 // so a success is counted off without reading any request, however many have joined since.

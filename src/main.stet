@@ -1,5 +1,5 @@
 // A queue that merges requests to rebuild a site's paths into fewer jobs. NOTES.md lists what must
-// always hold. queue.stet makes and ends the jobs, progress.stet says what has become of a request,
+// always hold. queue/ makes and ends the jobs, progress.stet says what has become of a request,
 // and `State.rules` in state.stet judges every change.
 import cores
 import settings

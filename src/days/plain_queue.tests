@@ -1,5 +1,6 @@
-// A slow, plain version of the waiting jobs and holds, written from NOTES.md. It shares no code
-// with the queue, and after each event it looks over the whole site for merges that are due.
+// A slow, plain version of the waiting jobs and holds, written from NOTES.md and README.md. It
+// shares no code with the queue, and after each event it looks over the whole site for merges that
+// are due.
 
 pub const quiet = 5s
 pub const max_wait = 60s
