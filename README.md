@@ -261,8 +261,8 @@ It checks the proved rules about saved rows then too.
   without costs, a stop that causes it, requests for busy sections in a full queue, and a day of
   101,000 edits with idempotency keys.
 - slow/nested_sections.stet builds up the largest merge, and takes about 135 s. slow/split_shapes.stet
-  times the largest splits, with drawn trees, costs and endings, and takes about 200 s. After
-  `stet build`, run either like this:
+  times the largest splits, with drawn trees, costs and endings, and takes about 200 s. It allows each
+  split 4 s, which a slow or busy machine may miss. After `stet build`, run either like this:
 
       DATA=$(mktemp -d) PROGRAM=$PWD/tmp/main PORT=8120 URL=http://127.0.0.1:8120 \
         stet run slow/nested_sections.stet
