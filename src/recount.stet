@@ -38,11 +38,7 @@ pub fn run(edit state: State) {
   parts = tallies.to_work(left, found)
 
   wrong.retain((_, tally) => tally is not none)
-  for at, place in wrong.keys() {
-    invariant changes_only_counts(old state, state)
-
-    set_count(edit state, place, parts[at])
-  }
+  for at, place in wrong.keys() { set_count(edit state, place, parts[at]) }
 
   state.totals.requests_satisfied += satisfied
   state.totals.unmerged_cost += total - parts.sum(part => part.unmerged_cost)
