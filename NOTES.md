@@ -54,7 +54,7 @@ None.
 - A lease that was given under a higher `MAX_RUN`, or before there was one, stands, and its time
   limit counts from its own claim. A renewal gets 200 even if the lease's end can't move.
 - A stop is for one claim, while its lease lasts. Stopping that claim again gets 204 and changes
-  nothing. Any report ends it, but a success doesn't count as one.
+  nothing. Either report from its worker ends the job as a failure, even a success that gets 404.
 - Waits, leases and time limits go by the machine's clock, and run on while the server is down.
   Setting it back stretches them. After a step back of over a minute, a job that's more than the
   maximum wait from ready is offered at once. Setting it forward ends leases early, so a job may go
